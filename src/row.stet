@@ -1,0 +1,38 @@
+// One row of a running order: a fixed bulletin, or an item such as a song or a family notice.
+import ./seconds { ClockTime, Length }
+
+pub type Importance = optional | normal | essential
+
+pub type Role = bulletin(ClockTime) | item(Importance)
+
+// How long a row was on the air, from its start until the next row could begin. If the presenter
+// passed over it without entering a duration, it's assumed to have run as the table timed it.
+pub data Actual { length: Length, is_assumed: Bool = false }
+
+pub data Row {
+  title: Text,
+  role: Role,
+  length: Length,
+  // How much of its end may be faded or talked over.
+  overlap: Length = 0,
+  actual: Actual? = none,
+} where overlap <= length, "the overlap is longer than the row"
+
+pub fn Row.fixed_time(self) -> ClockTime? {
+  if @role is :bulletin(time) { time } else { none }
+}
+
+pub fn Row.is_bulletin(self) -> Bool { @role is :bulletin(_) }
+
+// The air time that it takes if none of its overlap is used.
+pub fn Row.longest(self) -> Length {
+  if @actual is some(actual) { actual.length } else { @length }
+}
+
+// The air time that it takes if all of its overlap is used.
+pub fn Row.shortest(self) -> Length {
+  claim result <= @longest()
+  claim @longest() - result == if @actual is none { @overlap } else { 0 }
+
+  if @actual is some(actual) { actual.length } else { @length - @overlap }
+}

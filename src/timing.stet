@@ -1,0 +1,119 @@
+// Times the rows backward from each bulletin, and then forward from the sign-on and each bulletin.
+//
+// The backward pass finds how late each row could start if every overlap from there on were used.
+// The forward pass plays each row in full, unless that would make the next one later than that.
+import ./row { Row }
+import ./seconds { ClockTime, Length }
+
+// Where one row falls in the day.
+pub data Slot {
+  // When the row above it is over.
+  ready: Int,
+  start: Int,
+  // The latest start that doesn't delay the next bulletin, or none if no bulletin follows.
+  latest: Int?,
+  air_time: Length,
+}
+
+pub fn Slot.end(self) -> Int { @start + @air_time }
+
+// The gap before the row if this is positive, and the overrun into it if it's negative.
+pub fn Slot.margin(self) -> Int { @start - @ready }
+
+pub fn time_rows(sign_on: ClockTime, rows: [Row]) -> List<Slot> {
+  claim result.size == rows.size
+
+  // **A bulletin starts at its fixed time,** and an item as soon as the row above it is over.
+  claim every i in 0..rows.size {
+    result[i].start == (rows[i].fixed_time() else result[i].ready)
+  }
+
+  claim every i in 0..rows.size {
+    result[i].ready == if i == 0 { sign_on } else { result[i - 1].start + result[i - 1].air_time }
+  }
+
+  // **No row is stretched, or loses more than its permitted overlap.**
+  claim every i in 0..rows.size {
+    rows[i].shortest() <= result[i].air_time <= rows[i].longest()
+  }
+
+  // **The latest start is the last second from which the next bulletin can be met.**
+  claim every i in 0..rows.size { result[i].latest == last_chance(rows, i) }
+
+  // **Gaps and overruns are exact.**
+  claim every i in 0..rows.size {
+    if rows[i].role is :bulletin(time) {
+      result[i].start - result[i].ready == true_margin(sign_on, rows, i, time)
+    }
+  }
+
+  latest = latest_starts(rows)
+  var slots = List<Slot>(), ready: Int = sign_on
+  for i, row in rows {
+    // Each row is ready as near to its latest start as the overlaps above it allow.
+    invariant end_of(sign_on, rows, i, true) <= ready <= end_of(sign_on, rows, i, false)
+    invariant if latest[i] is some(time) {
+      time - ready == true_margin(sign_on, rows, i, time)
+    } else {
+      ready == end_of(sign_on, rows, i, false)
+    }
+
+    start: Int = row.fixed_time() else ready
+    slot = Slot { ready, start, latest: latest[i], air_time: air_time(row, start, latest[i + 1]) }
+    slots.push(slot)
+    ready = slot.end()
+  }
+
+  slots
+}
+
+// Returns the latest start of each row, and then a none for the end of the order.
+fn latest_starts(rows: [Row]) -> List<Int?> {
+  claim result.size == rows.size + 1
+  claim every i in 0..=rows.size { result[i] == last_chance(rows, i) }
+
+  var latest: List<Int?> = List.filled(rows.size + 1, none)
+  for i in reverse 0..rows.size {
+    if rows[i].role is :bulletin(time) {
+      latest[i] = time
+    } else if latest[i + 1] is some(next) {
+      latest[i] = next - rows[i].shortest()
+    }
+  }
+
+  latest
+}
+
+// Uses only as much of a row's overlap as it takes to end by the deadline.
+fn air_time(row: Row, start: Int, deadline: Int?) -> Length {
+  end = deadline else return row.longest()
+  (end - start).clamp(row.shortest(), row.longest())
+}
+
+// The time of the first bulletin from row i on, less the shortest that the rows before it can run.
+spec fn last_chance(rows: [Row], i: Int) -> Int? {
+  if i < 0 or i >= rows.size { return none }
+  if rows[i].role is :bulletin(time) { return time }
+  (try last_chance(rows, i + 1)) - rows[i].shortest()
+}
+
+// When the first `count` rows would be over, if every overlap were used, or if none were.
+spec fn end_of(sign_on: Int, rows: [Row], count: Int, is_overlapped: Bool) -> Int {
+  if count <= 0 or count > rows.size { return sign_on }
+  last = rows[count - 1]
+  start = if last.role is :bulletin(time) {
+    time
+  } else {
+    end_of(sign_on, rows, count - 1, is_overlapped)
+  }
+
+  start + if is_overlapped { last.shortest() } else { last.longest() }
+}
+
+// A gap is the silence that's left with everything played in full, and an overrun is the excess
+// that's left with every overlap used. Between the two, the bulletin is met to the second.
+spec fn true_margin(sign_on: Int, rows: [Row], bulletin: Int, time: Int) -> Int {
+  in_full = end_of(sign_on, rows, bulletin, false)
+  overlapped = end_of(sign_on, rows, bulletin, true)
+  if in_full < time { time - in_full } else if overlapped > time { time - overlapped } else { 0 }
+}
