@@ -1,4 +1,5 @@
 // Short ways to write the values that tests use.
+import ./order { Order }
 import ./row { Actual, Importance, Row }
 import ./seconds { ClockTime, Length }
 
@@ -18,3 +19,21 @@ pub fn forecast(time: ClockTime, length: Length = 120) -> Row {
 }
 
 pub fn aired(row: Row, length: Length) -> Row { Row { ..row, actual: Actual { length } } }
+
+// Makes an order that signs on at midnight.
+pub fn order_of(rows: [Row]) -> Order {
+  var built = Order.new(0)
+  for row in rows {
+    if row.is_bulletin() {
+      _ = built.add_bulletin(row) catch _ { panic("that time is taken") }
+    }
+  }
+
+  for index, row in rows {
+    if not row.is_bulletin() { built.add_item(index, row) }
+  }
+
+  built
+}
+
+pub fn titles(rows: [Row]) -> Text { rows.map(row => row.title).join(" ") }

@@ -1,0 +1,112 @@
+// A day's running order, and the only ways to change it.
+import ./row { Actual, Row }
+import ./seconds { ClockTime, Length }
+import ./timing { Slot }
+
+pub type Order { pub sign_on: ClockTime, pub readonly rows: List<Row> }
+  // **Bulletins are listed in the order of their times,** and no two share one.
+  claim every j in 0..@rows.size {
+    every i in 0..j {
+      if @rows[i].role is :bulletin(first) and @rows[j].role is :bulletin(second) { first < second }
+    }
+  }
+
+spec fn fixed_times(rows: [Row]) -> [ClockTime] { rows.filter_map(row => row.fixed_time()) }
+
+pub fn Order.new(sign_on: ClockTime) -> Order { Order { sign_on, rows: [] } }
+
+pub fn Order.slots(self) -> List<Slot> { timing.time_rows(@sign_on, @rows) }
+
+// Returns the first of the unbroken run of items that ends just above `end`.
+pub fn Order.block_start(self, end: Size) -> Size {
+  require end <= @rows.size
+
+  claim result <= end and every i in result..end { not @rows[i].is_bulletin() }
+  claim result == 0 or @rows[result - 1].is_bulletin()
+
+  if @rows[..end].find_last_where(row => row.is_bulletin()) is some(above) { above + 1 } else { 0 }
+}
+
+pub fn Order.add_item(edit self, index: Size, take item: Row) {
+  require index <= @rows.size, not item.is_bulletin()
+
+  claim fixed_times(@rows) == fixed_times(old @rows)
+
+  @rows.insert(index, item)
+}
+
+pub data TimeTaken { time: ClockTime }
+
+// Puts a bulletin below the rows that start before it, and returns its index.
+pub fn Order.add_bulletin(edit self, take bulletin: Row) -> Size {
+  require bulletin.is_bulletin()
+
+  claim fails == any row in old @rows { row.role == (old bulletin).role }
+  claim if succeeds {
+    @rows == (old @rows)[..result] + [old bulletin] + (old @rows)[result..]
+  } else {
+    @rows == old @rows
+  }
+
+  time = bulletin.fixed_time() else panic("a bulletin has a time")
+  if @rows.any(row => row.fixed_time() == time) { fail TimeTaken { time } }
+
+  // After an overrun, start times aren't in order, so look only between its two neighbors.
+  end = @rows.find_where(row => row.role is :bulletin(other) and other > time) else @rows.size
+  first = @block_start(end)
+  index = first + @slots()[first..end].count(slot => slot.start < time)
+  @rows.insert(index, bulletin)
+  index
+}
+
+pub fn Order.replace(edit self, index: Size, take row: Row) {
+  require index < @rows.size, row.fixed_time() == @rows[index].fixed_time()
+
+  claim fixed_times(@rows) == fixed_times(old @rows)
+
+  @rows[index] = row
+}
+
+pub fn Order.remove(edit self, index: Size) {
+  require index < @rows.size
+
+  claim @rows == (old @rows)[..index] + (old @rows)[index + 1..]
+
+  @rows.remove(index)
+}
+
+// Swaps an item with the row next to it. If that's a bulletin, the item goes to its other side.
+pub fn Order.move_item(edit self, from: Size, to: Size) {
+  require from < @rows.size, to < @rows.size, (from - to).abs() == 1
+  require not @rows[from].is_bulletin()
+
+  claim fixed_times(@rows) == fixed_times(old @rows)
+
+  @rows.swap(from, to)
+}
+
+// Records how long a row ran. The rows above it, back to the last bulletin, are then in the past.
+// Those with no duration yet are fixed as they were timed, or an overrun would be hidden by
+// overlaps that it's too late to use.
+pub fn Order.set_actual(edit self, index: Size, length: Length) {
+  require index < @rows.size
+
+  claim @rows.size == old @rows.size
+  claim every i in 0..@rows.size { @rows[i].role == (old @rows)[i].role }
+
+  slots = @slots()
+  first = @rows[..index + 1].find_last_where(row => row.is_bulletin()) else 0
+  for i in first..index {
+    if @rows[i].actual is none {
+      @rows[i].actual = Actual { length: slots[i].air_time, is_assumed: true }
+    }
+  }
+
+  @rows[index].actual = Actual { length }
+}
+
+pub fn Order.clear_actual(edit self, index: Size) {
+  require index < @rows.size
+
+  @replace(index, Row { ..@rows[index], actual: none })
+}

@@ -1,0 +1,50 @@
+import ./samples { forecast, item, order_of, titles }
+
+test "a new bulletin goes below the rows that start before it" {
+  (time, expected) = each((0, "Forecast a b"), (100, "a Forecast b"), (101, "a b Forecast"))
+  var order = order_of([item("a", 100), item("b", 100)])
+  _ = order.add_bulletin(forecast(time))
+  expect titles(order.rows) == expected
+}
+
+test "a new bulletin follows an earlier one, however far that's overrun" {
+  var order = order_of([item("a", 900), item("b", 100), forecast(300), item("c", 10)])
+  expect order.add_bulletin(forecast(600)) == 4
+  expect order.add_bulletin(forecast(300)) fails TimeTaken { time: 300 }
+}
+
+test "an item moves past a bulletin, which keeps its time" {
+  var order = order_of([item("a", 100), forecast(300)])
+  order.move_item(0, 1)
+  expect order.slots().map(slot => slot.start) == [300, 420]
+}
+
+test "an actual duration retimes the rest, and clearing it puts them back" {
+  var order = order_of([item("a", 100), item("b", 100), forecast(300)])
+  order.set_actual(0, 93)
+  expect order.slots().map(slot => slot.start) == [0, 93, 300]
+  order.clear_actual(0)
+  expect order.slots().map(slot => slot.start) == [0, 100, 300]
+}
+
+test "the overlap of a row that's in the past can't hide an overrun" {
+  var order = order_of([item("a", 100, 10), item("b", 100), forecast(200)])
+  order.set_actual(1, 105)
+  expect order.rows[0].actual == Actual { length: 100, is_assumed: true }
+  expect order.slots()[2].margin() == -5
+}
+
+test "an actual duration never changes a start at or above its row" (
+  sizes: List<(u8, u8)>,
+  time: u8,
+  pick: u8,
+  actual: u8,
+) {
+  items = sizes.map(((kept, overlap)) => item("a", Int(kept) + overlap, overlap))
+  var order = order_of(items)
+  _ = order.add_bulletin(forecast(Int(time) * 4))
+  index = Int(pick) % order.rows.size
+  before = order.slots()[..index + 1].map(slot => slot.start)
+  order.set_actual(index, actual)
+  expect order.slots()[..index + 1].map(slot => slot.start) == before
+}
