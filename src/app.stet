@@ -1,5 +1,8 @@
 // The state of the interface, and what the presenter can do to it. It knows nothing of the screen.
-import ./order { Order }
+import ./form { Form, Problem }
+import ./order { Order, TimeTaken }
+import ./row { Row }
+import ./seconds { length_text, time_text }
 
 // A line of the table. Each names a row of the order by its index.
 pub type Line =
@@ -12,6 +15,8 @@ pub type App {
   pub readonly order: Order,
   // An index into `lines`.
   pub readonly cursor: Size = 0,
+  // The dialog that's open.
+  pub form: Form? = none,
 }
 
 pub fn App.new(take order: Order) -> App { App { order } }
@@ -27,3 +32,74 @@ pub fn App.lines(self) -> List<Line> {
 }
 
 pub fn App.select(edit self, cursor: Size) { @cursor = cursor }
+
+fn App.line(self) -> Line { @lines()[@cursor] }
+
+fn App.select_row(edit self, index: Size) {
+  @cursor = @lines().find(:row(index)) else panic("every row has a line")
+}
+
+// Where a row would go to be just below the cursor.
+fn App.index_below(self) -> Size {
+  match @line() {
+    :sign_on => 0
+    :row(index) => index + 1
+    :junction(bulletin) => bulletin
+  }
+}
+
+pub fn App.begin_item(edit self) { @form = Form { purpose: :new_item(@index_below()) } }
+
+pub fn App.begin_bulletin(edit self) { @form = Form { purpose: :new_bulletin } }
+
+pub fn App.begin_change(edit self) {
+  match @line() {
+    :sign_on => @form = Form { purpose: :sign_on, time: time_text(@order.sign_on) }
+    :row(index) => @form = Form.to_change(index, @order.rows[index])
+    :junction(_) => {}
+  }
+}
+
+pub fn App.begin_actual(edit self) {
+  :row(index) = @line() else return @begin_change()
+  length = if @order.rows[index].actual is some(actual) { length_text(actual.length) } else { "" }
+  @form = Form { purpose: :actual(index), length }
+}
+
+// Acts on the open form and closes it, or leaves it open with the reason why it's refused.
+pub fn App.submit(edit self) {
+  form = @form.take() else return
+  @apply(form) catch e {
+    problem: Text = match e {
+      Problem(problem) => problem.message
+      TimeTaken(taken) => "There's already a bulletin at {time_text(taken.time)}."
+    }
+
+    @form = Form { ..form, problem }
+  }
+}
+
+fn App.apply(edit self, form: Form) {
+  match form.purpose {
+    :sign_on => @order.sign_on = form.read_time()
+    :new_item(index) => {
+      @order.add_item(index, form.read_row(:item(form.importance)))
+      @select_row(index)
+    }
+    :new_bulletin => {
+      index = @order.add_bulletin(form.read_row(:bulletin(form.read_time())))
+      @select_row(index)
+    }
+    :change_item(index) => @change_row(index, form.read_row(:item(form.importance)))
+    :change_bulletin(index, time) => @change_row(index, form.read_row(:bulletin(time)))
+    :actual(index) if form.length.is_blank() => @order.clear_actual(index)
+    :actual(index) => {
+      @order.set_actual(index, form.read_length())
+      if @cursor + 1 < @lines().size { @cursor += 1 }
+    }
+  }
+}
+
+fn App.change_row(edit self, index: Size, typed: Row) {
+  @order.replace(index, Row { ..typed, actual: @order.rows[index].actual })
+}

@@ -1,7 +1,11 @@
 import ./row { Row }
 import ./samples { aired, forecast, item, order_of }
 
+const up = "\x1b[A"
 const down = "\x1b[B"
+const right = "\x1b[C"
+const escape = "\x1b"
+const clear = "\x15"
 
 // The app and its screen, with no terminal.
 type Desk { app: App, session: ui.Session }
@@ -49,4 +53,56 @@ test "a long order scrolls" {
   var desk = Desk(List.filled(50, item("Song", 60)) + [forecast(3600)])
   expect not desk.press("").contains("» GAP")
   expect desk.press(down.repeat(51)).contains("00:50:00 » GAP 10:00")
+}
+
+test "an item is added below the cursor" {
+  var desk = Desk([item("Welcome", 60), item("Close", 30), forecast(600)])
+  screen = desk.press("{down}aQuiet Māui\t1:30\t5\t{right}\r")
+  expect screen.contains(
+    "00:01:00 00:08:05 Quiet Māui 1:30 0:05 essential\n00:02:30 00:09:30 Close"
+  )
+  expect desk.press("{down}{down}aLast\t10\r").contains("Last 0:10 normal\n00:03:10 » GAP 6:50")
+}
+
+test "a form that's refused says why, and stays open to be corrected" {
+  (keys, reason) = each(
+    ("a \t10\r", "Give it a title."),
+    ("ax\t3:5\r", "Write the length as"),
+    ("ax\t10\tten\r", "Write the overlap as"),
+    ("ax\t10\t11\r", "can't be longer than the item"),
+    ("bx\t48:00\t10\r", "Write the time as"),
+    ("bx\t0:10\t10\r", "already a bulletin at 00:10:00"),
+  )
+  var desk = Desk([forecast(600)])
+  expect desk.press(keys).contains(reason)
+  expect not desk.press(escape).contains(reason) and desk.app.order.rows == [forecast(600)]
+}
+
+test "a bulletin is placed by its time, which editing it can't change" {
+  var desk = Desk([item("Welcome", 60)])
+  expect desk.press("bTides\t0:05\t45\r").contains("» GAP 4:00\n00:05:00 00:05:00 Tides 0:45 FIXED")
+  expect desk.press("e!\t{clear}1:00\r").contains("00:05:00 00:05:00 Tides! 1:00 FIXED")
+}
+
+test "editing an item keeps what wasn't retyped" {
+  var desk = Desk([aired(item("Birth", 60, 5, :essential), 58)])
+  _ = desk.press("{down}es\r")
+  expect desk.app.order.rows == [aired(item("Births", 60, 5, :essential), 58)]
+}
+
+test "the sign-on can be changed" {
+  var desk = Desk([item("Welcome", 60), forecast(600)])
+  expect desk.press("e{clear}0:09:01\r").contains("» OVERRUN 0:01")
+}
+
+test "actual durations are entered row after row, and a blank clears one" {
+  var desk = Desk([item("One", 60), item("Two", 60), forecast(600)])
+  expect desk.press("{down}\r1:07\r").contains("00:01:07 00:09:00 Two")
+  expect desk.press("\r50\r").contains("» GAP 8:03")
+  expect desk.press("{up}\r{clear}\r").contains("» GAP 7:53")
+}
+
+test "a row that was passed over is marked as assumed" {
+  var desk = Desk([item("One", 60), item("Two", 60)])
+  expect desk.press("{down}{down}\r50\r").contains("One 1:00 normal ~1:00")
 }
