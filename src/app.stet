@@ -11,12 +11,18 @@ pub type Line =
   // The line above each bulletin, which shows the gap or the overrun.
   | junction(Size)
 
+type Version { order: Order, cursor: Size }
+
 pub type App {
   pub readonly order: Order,
   // An index into `lines`.
   pub readonly cursor: Size = 0,
   // The dialog that's open.
   pub form: Form? = none,
+  // Why the last key did nothing.
+  pub hint: Text = "",
+  // The state is copied for each key, so earlier versions are shared.
+  history: List<Frozen<Version>> = [],
 }
 
 pub fn App.new(take order: Order) -> App { App { order } }
@@ -38,6 +44,19 @@ fn App.line(self) -> Line { @lines()[@cursor] }
 fn App.select_row(edit self, index: Size) {
   @cursor = @lines().find(:row(index)) else panic("every row has a line")
 }
+
+fn App.version(self) -> Frozen<Version> { Frozen.of(Version { order: @order, cursor: @cursor }) }
+
+// Call this before a change, so that it can be undone.
+fn App.remember(edit self) { @history.push(@version()) }
+
+pub fn App.undo(edit self) {
+  earlier = @history.pop() else return @explain("There's nothing to undo.")
+  @order = earlier.order
+  @cursor = earlier.cursor
+}
+
+fn App.explain(edit self, hint: Str) { @hint = hint }
 
 // Where a row would go to be just below the cursor.
 fn App.index_below(self) -> Size {
@@ -69,6 +88,7 @@ pub fn App.begin_actual(edit self) {
 // Acts on the open form and closes it, or leaves it open with the reason why it's refused.
 pub fn App.submit(edit self) {
   form = @form.take() else return
+  before = @version()
   @apply(form) catch e {
     problem: Text = match e {
       Problem(problem) => problem.message
@@ -77,6 +97,8 @@ pub fn App.submit(edit self) {
 
     @form = Form { ..form, problem }
   }
+
+  if @order != before.order { @history.push(before) }
 }
 
 fn App.apply(edit self, form: Form) {
@@ -102,4 +124,32 @@ fn App.apply(edit self, form: Form) {
 
 fn App.change_row(edit self, index: Size, typed: Row) {
   @order.replace(index, Row { ..typed, actual: @order.rows[index].actual })
+}
+
+pub fn App.delete_item(edit self) {
+  :row(index) = @line() else return
+  if @order.rows[index].is_bulletin() { return @explain("To delete a bulletin, press capital D.") }
+  @delete_row()
+}
+
+pub fn App.delete_row(edit self) {
+  :row(index) = @line() else return
+  @remember()
+  @order.remove(index)
+  @cursor = min(@cursor, @lines().size - 1)
+}
+
+pub table Direction | step: Int {
+  up                | -1
+  down              | 1
+}
+
+pub fn App.move_item(edit self, direction: Direction) {
+  :row(from) = @line() else return
+  if @order.rows[from].is_bulletin() { return @explain("A bulletin is fixed, and can't be moved.") }
+  to = from + direction.step
+  if to < 0 or to >= @order.rows.size { return }
+  @remember()
+  @order.move_item(from, to)
+  @select_row(to)
 }

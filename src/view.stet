@@ -1,22 +1,40 @@
 // What the screen shows, and what each key does.
 import extra/term_ui as ui
+import extra/tui { Style }
 import ./app { App }
 import ./dialog
 import ./timetable
 
+// This has to fit in 80 columns.
+const help = "Enter actual  a add  b bulletin  e edit  d delete  [ ] move  u undo  q quit"
+const hint_time = 3s
+
 pub fn show(edit app: App) {
   timetable.show(edit app)
   handle_keys(edit app)
-  ui.key_help()
+  status_line(edit app)
   show_form(edit app)
 }
 
 fn handle_keys(edit app: App) {
-  if ui.is_pressed(:enter, help: "actual") { app.begin_actual() }
-  if ui.is_pressed(:char('a'), help: "add") { app.begin_item() }
-  if ui.is_pressed(:char('b'), help: "bulletin") { app.begin_bulletin() }
-  if ui.is_pressed(:char('e'), help: "edit") { app.begin_change() }
-  if ui.is_pressed(:char('q'), help: "quit") { ui.quit() }
+  if ui.is_pressed(:enter) { app.begin_actual() }
+  if ui.is_pressed(:char('a')) { app.begin_item() }
+  if ui.is_pressed(:char('b')) { app.begin_bulletin() }
+  if ui.is_pressed(:char('e')) { app.begin_change() }
+  if ui.is_pressed(:char('d')) { app.delete_item() }
+  if ui.is_pressed(:char('D')) { app.delete_row() }
+  if ui.is_pressed(:char('[')) { app.move_item(:up) }
+  if ui.is_pressed(:char(']')) { app.move_item(:down) }
+  if ui.is_pressed(:char('u')) { app.undo() }
+  if ui.is_pressed(:char('q')) { ui.quit() }
+}
+
+fn status_line(edit app: App) {
+  if app.hint.is_empty() { return ui.label(help, style: ui.theme().muted) }
+  ui.label(app.hint, style: Style { color: :yellow })
+
+  // The timer is named after the hint, so that a new one gets its full time.
+  if ui.after(app.hint, hint_time) { app.hint.clear() }
 }
 
 fn show_form(edit app: App) {

@@ -1,5 +1,5 @@
 import ./row { Row }
-import ./samples { aired, forecast, item, order_of }
+import ./samples { aired, forecast, item, order_of, titles }
 
 const up = "\x1b[A"
 const down = "\x1b[B"
@@ -105,4 +105,29 @@ test "actual durations are entered row after row, and a blank clears one" {
 test "a row that was passed over is marked as assumed" {
   var desk = Desk([item("One", 60), item("Two", 60)])
   expect desk.press("{down}{down}\r50\r").contains("One 1:00 normal ~1:00")
+}
+
+test "an item moves past a bulletin, and stops at either end" {
+  var desk = Desk([item("One", 60), forecast(600)])
+  expect desk.press("{down}]]").contains("00:12:00 - One")
+  expect desk.press("[[").contains("00:00:00 00:09:00 One")
+}
+
+test "a bulletin can't be moved, and only a capital D deletes it" {
+  var desk = Desk([item("One", 60), forecast(600)])
+  expect desk.press("{down.repeat(3)}[").contains("A bulletin is fixed")
+  expect desk.press("d").contains("press capital D")
+  expect titles(desk.app.order.rows) == "One Forecast"
+  desk.session.advance(hint_time)
+  expect desk.press("").contains("q quit")
+  _ = desk.press("D")
+  expect titles(desk.app.order.rows) == "One"
+}
+
+test "each kind of change can be undone" {
+  var desk = Desk([item("One", 60), item("Two", 60), forecast(600)])
+  before = desk.press(down)
+  expect desk.press(each("d", "]", "ax\t5\r", "bx\t1:00\t5\r", "e!\r", "\r5\r")) != before
+  expect desk.press("u") == before and desk.app.cursor == 1
+  expect desk.press("u").contains("nothing to undo")
 }
