@@ -1,4 +1,5 @@
 // The state of the interface, and what the presenter can do to it. It knows nothing of the screen.
+import ./advice { Advice, advise }
 import ./form { Form, Problem }
 import ./order { Order, TimeTaken }
 import ./row { Row }
@@ -41,8 +42,8 @@ pub fn App.select(edit self, cursor: Size) { @cursor = cursor }
 
 fn App.line(self) -> Line { @lines()[@cursor] }
 
-fn App.select_row(edit self, index: Size) {
-  @cursor = @lines().find(:row(index)) else panic("every row has a line")
+fn App.select_line(edit self, line: Line) {
+  @cursor = @lines().find(line) else panic("the line is in the table")
 }
 
 fn App.version(self) -> Frozen<Version> { Frozen.of(Version { order: @order, cursor: @cursor }) }
@@ -106,11 +107,11 @@ fn App.apply(edit self, form: Form) {
     :sign_on => @order.sign_on = form.read_time()
     :new_item(index) => {
       @order.add_item(index, form.read_row(:item(form.importance)))
-      @select_row(index)
+      @select_line(:row(index))
     }
     :new_bulletin => {
       index = @order.add_bulletin(form.read_row(:bulletin(form.read_time())))
-      @select_row(index)
+      @select_line(:row(index))
     }
     :change_item(index) => @change_row(index, form.read_row(:item(form.importance)))
     :change_bulletin(index, time) => @change_row(index, form.read_row(:bulletin(time)))
@@ -151,5 +152,22 @@ pub fn App.move_item(edit self, direction: Direction) {
   if to < 0 or to >= @order.rows.size { return }
   @remember()
   @order.move_item(from, to)
-  @select_row(to)
+  @select_line(:row(to))
+}
+
+// The first bulletin below the cursor, which is the one that advice is for.
+pub fn App.next_bulletin(self) -> Size? {
+  from = @index_below()
+  from + (try @order.rows[from..].find_where(row => row.is_bulletin()))
+}
+
+pub fn App.advice(self, bulletin: Size) -> Advice { advise(@order, bulletin) }
+
+pub fn App.accept_cuts(edit self) {
+  bulletin = @next_bulletin() else return
+  :cut(cuts, _) = @advice(bulletin) else return
+  if cuts.is_empty() { return }
+  @remember()
+  for cut in reverse cuts { @order.remove(cut.index) }
+  @select_line(:junction(bulletin - cuts.size))
 }

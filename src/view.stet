@@ -1,6 +1,7 @@
 // What the screen shows, and what each key does.
 import extra/term_ui as ui
 import extra/tui { Style }
+import ./advice_panel
 import ./app { App }
 import ./dialog
 import ./timetable
@@ -11,6 +12,7 @@ const hint_time = 3s
 
 pub fn show(edit app: App) {
   timetable.show(edit app)
+  advice_panel.show(app)
   handle_keys(edit app)
   status_line(edit app)
   show_form(edit app)
@@ -25,6 +27,7 @@ fn handle_keys(edit app: App) {
   if ui.is_pressed(:char('D')) { app.delete_row() }
   if ui.is_pressed(:char('[')) { app.move_item(:up) }
   if ui.is_pressed(:char(']')) { app.move_item(:down) }
+  if ui.is_pressed(:char('c')) { app.accept_cuts() }
   if ui.is_pressed(:char('u')) { app.undo() }
   if ui.is_pressed(:char('q')) { ui.quit() }
 }

@@ -131,3 +131,28 @@ test "each kind of change can be undone" {
   expect desk.press("u") == before and desk.app.cursor == 1
   expect desk.press("u").contains("nothing to undo")
 }
+
+test "an overrun offers cuts, and c makes them" {
+  var desk =
+    Desk([item("Ad", 20), item("Funeral", 90, 0, :essential), item("Chat", 30), forecast(100)])
+  screen = desk.press("")
+  expect screen.contains("OVERRUN 0:40 at 00:01:40 Forecast")
+  expect screen.contains("Ad (saves 0:20), Chat (saves 0:30)")
+  expect desk.press("c").contains("» GAP 0:10")
+    and titles(desk.app.order.rows) == "Funeral Forecast"
+  expect desk.press("u") == screen
+}
+
+test "it says so if cuts can't cover an overrun" {
+  var desk = Desk([item("Ad", 20), item("Funeral", 107, 0, :essential), forecast(100)])
+  expect desk.press("").contains("cut 1 item, which still leaves 0:07 over")
+  expect desk.press("cc").contains("Nothing here may be cut")
+  expect titles(desk.app.order.rows) == "Funeral Forecast"
+}
+
+test "advice is for the first bulletin below the cursor" {
+  var desk = Desk([forecast(0), forecast(600)])
+  expect desk.press(down).contains("On time at 00:00:00")
+  expect desk.press(down).contains("GAP 8:00 at 00:10:00")
+  expect desk.press("{down}{down}").contains("No bulletin follows")
+}
