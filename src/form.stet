@@ -57,8 +57,7 @@ pub fn Form.read_row(self, role: Role) -> Row {
   title = unicode.trim(@title)
   if title.is_empty() { fail Problem.no_title }
   length = @read_length()
-  overlap = seconds.parse_length(if @overlap.is_blank() { "0" } else { @overlap })
-    else fail Problem.bad_overlap
+  overlap = seconds.parse_overlap(@overlap) else fail Problem.bad_overlap
   if overlap > length { fail Problem.long_overlap }
   Row { title, role, length, overlap }
 }

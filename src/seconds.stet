@@ -38,6 +38,11 @@ pub fn parse_length(text: Str) -> Length? {
   })
 }
 
+// Reads an overlap or a fade, which may be left blank.
+pub fn parse_overlap(text: Str) -> Length? {
+  if text.is_blank() { 0 } else { parse_length(text) }
+}
+
 // Reads "6:30" or "06:30:15".
 pub fn parse_time(text: Str) -> ClockTime? {
   ClockTime.of(match text.trim().split(':').list() {

@@ -1,0 +1,62 @@
+// The songs that the station owns, which it lists in a CSV file.
+import csv
+import unicode
+import ./row { Row }
+import ./seconds { Length }
+
+// Rows and songs with the same key are the same song, however they got into the order.
+pub fn title_key(title: Str) -> Text { unicode.name_key(title) }
+
+pub type Song {
+  pub readonly title: Text,
+  pub readonly key: Text,
+  pub readonly length: Length,
+  // How much of its end may be lost.
+  pub readonly fade: Length,
+} where fade < length
+
+pub fn Song.new(title: Str, length: Length, fade: Length) -> Song {
+  require fade < length
+
+  Song { title, key: title_key(title), length, fade }
+}
+
+pub fn Song.to_row(self) -> Row {
+  Row { title: @title, role: :item(:optional), length: @length, overlap: @fade }
+}
+
+pub table Problem | message: LogLine {
+  no_columns      | "the first line has to name the columns title, length and fade"
+  no_title        | "the song has no title"
+  bad_length      | "write the length as 3:25 or 205"
+  bad_fade        | "write the fade as 0:10 or 10, or leave it blank"
+  long_fade       | "the song has to be longer than its fade"
+}
+
+pub data BadLine { line: Int, problem: Problem }
+
+BadLine is Shown {
+  fn text(self) -> LogLine { "line {@line}: {@problem.message}" }
+}
+
+// Other columns, such as the artist, are ignored.
+pub fn parse(text: Str) -> List<Song> {
+  var reader = csv.named_reader(text, ','), songs = List<Song>()
+  reader.rename_columns(name => name.trim().lower_ascii())
+  while reader.next() {
+    song = read_song(reader) catch problem { fail BadLine { line: reader.line, problem } }
+    songs.push(song)
+  }
+
+  songs
+}
+
+fn read_song(reader: csv.Reader) -> Song {
+  (some(title), some(typed_length), some(typed_fade)) =
+    (reader.get("title"), reader.get("length"), reader.get("fade")) else fail Problem.no_columns
+  if unicode.trim(title).is_empty() { fail Problem.no_title }
+  length = seconds.parse_length(typed_length) else fail Problem.bad_length
+  fade = seconds.parse_overlap(typed_fade) else fail Problem.bad_fade
+  if fade >= length { fail Problem.long_fade }
+  Song(unicode.trim(title), length, fade)
+}

@@ -1,0 +1,23 @@
+test "songs are read by the names of their columns" {
+  text = "Artist,Title,Length,Fade\r\nChoir,\"Isa Lei, live\",3:25,10\r\nBand, Tōfā ,90,\r\n"
+  expect parse(text) == [Song("Isa Lei, live", 205, 10), Song("Tōfā", 90, 0)]
+}
+
+test "a mistake is reported with its line" {
+  (line, problem) = each(
+    (" ,3:00,5", Problem.no_title),
+    ("b,3.00,5", Problem.bad_length),
+    ("b,3:00,-5", Problem.bad_fade),
+    ("b,3:00,3:00", Problem.long_fade),
+    ("b,0,", Problem.long_fade),
+  )
+  expect parse("title,length,fade\na,1:00,0\n{line}\n") fails BadLine { line: 3, problem }
+}
+
+test "a missing column is reported" {
+  expect parse("title,length\na,1:00\n") fails BadLine { problem: :no_columns, .. }
+}
+
+test "case, outer spaces and how a macron was typed don't make another song" {
+  expect title_key(" TŌFĀ ") == title_key("to\u{304}fa\u{304}")
+}
