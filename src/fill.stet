@@ -1,0 +1,94 @@
+// Finds one, two or three songs that fill a gap to the second.
+//
+// Trying every three songs would be too slow for a large library. But songs have only a few hundred
+// different running times, so this tries the ways to split the gap, and looks songs up by time.
+import ./library { Song }
+
+const max_songs = 3
+
+// **The songs fill the gap:** in full they leave no silence, and with their fades they don't
+// overrun.
+pub spec fn fills(songs: [Song], gap: Int) -> Bool {
+  1 <= songs.size <= 3
+    and songs.sum(song => song.length - song.fade) <= gap <= songs.sum(song => song.length)
+    and every j in 0..songs.size {
+      every i in 0..j { songs[i].key != songs[j].key }
+    }
+}
+
+// Returns as few songs as will do, or none if no three can fill the gap.
+pub fn find(songs: [Song], gap: Size) -> List<Song>? {
+  claim if result is some(found) { fills(found, gap) }
+  claim if result is some(found) {
+    every song in found { songs.has(song) }
+  }
+
+  shelf = Shelf(songs, gap)
+  if shelf.running_for(gap).first() is some(a) { return [songs[a]] }
+  if shelf.two(gap, none) is some((a, b)) { return [songs[a], songs[b]] }
+  (a, b, c) = try shelf.three(gap)
+  [songs[a], songs[b], songs[c]]
+}
+
+// For each number of seconds, `by_time` lists songs that can run for just that long. Three
+// different ones are enough, since the rest of a set rules out at most two.
+type Shelf { songs: [Song], by_time: List<List<Size>> }
+  claim every time in 0..@by_time.size {
+    every index in @by_time[time] { can_run(@songs, index, time) }
+  }
+
+spec fn can_run(songs: [Song], index: Int, time: Int) -> Bool {
+  0 <= index < songs.size and songs[index].length - songs[index].fade <= time <= songs[index].length
+}
+
+fn Shelf.new(songs: [Song], gap: Size) -> Shelf {
+  claim result.songs == songs
+
+  longest = min(songs.map(song => song.length).max() else 0, gap)
+  var by_time = List.filled(longest + 1, List<Size>())
+
+  // Shorter songs go first, because they lose the least to a fade.
+  for index in List.filled_by(songs.size, i => i).sorted_by(i => songs[i].length) {
+    song = songs[index]
+    for time in (song.length - song.fade)..(min(song.length, longest) + 1) {
+      if by_time[time].size < max_songs
+          and by_time[time].all(other => songs[other].key != song.key) {
+        by_time[time].push(index)
+      }
+    }
+  }
+
+  Shelf { songs, by_time }
+}
+
+fn Shelf.running_for(self, time: Size) -> [Size] {
+  claim every index in result { can_run(@songs, index, time) }
+
+  if time < @by_time.size { @by_time[time] } else { [] }
+}
+
+// Finds two songs other than `taken`. Even splits come first here and in `three`, so that ordinary
+// songs are preferred to a jingle and an epic.
+fn Shelf.two(self, gap: Size, taken: Str?) -> (Size, Size)? {
+  for share in reverse 1..(min(gap / 2, @by_time.size) + 1) {
+    for a in @running_for(share) {
+      for b in @running_for(gap - share) {
+        if @songs[a].key != @songs[b].key and taken != @songs[a].key and taken != @songs[b].key {
+          return (a, b)
+        }
+      }
+    }
+  }
+
+  none
+}
+
+fn Shelf.three(self, gap: Size) -> (Size, Size, Size)? {
+  for share in reverse 1..(min(gap / 3, @by_time.size) + 1) {
+    for a in @running_for(share) {
+      if @two(gap - share, @songs[a].key) is some((b, c)) { return (a, b, c) }
+    }
+  }
+
+  none
+}

@@ -1,0 +1,52 @@
+fn found(songs: [Song], gap: Size) -> Text {
+  (find(songs, gap) else []).map(song => song.title).join(" ")
+}
+
+test "a song fits from its full length down to the end of its fade, and not a second more" {
+  (gap, expected) = each((201, ""), (200, "a"), (190, "a"), (189, ""))
+  expect found([Song("a", 200, 10)], gap) == expected
+}
+
+test "the song that needs the least fade is chosen" {
+  expect found([Song("a", 210, 20), Song("b", 202, 20), Song("c", 205, 20)], 200) == "b"
+}
+
+test "up to three songs are combined, but not four" {
+  songs = [Song("a", 100, 0), Song("b", 110, 0), Song("c", 130, 0), Song("d", 170, 0)]
+  expect found(songs, 240) == "b c" and found(songs, 400) == "c a d"
+  expect found(songs, 510) == ""
+}
+
+test "a song isn't used twice, even if the library lists it twice" {
+  expect found([Song("a", 100, 0), Song("A", 120, 0)], each(200, 220)) == ""
+  copies = List.filled(3, Song("a", 100, 0))
+  expect found(copies + [Song("b", 100, 0), Song("c", 100, 0)], 300) == "a b c"
+}
+
+test "an empty library fills nothing" { expect find([], each(0, 1, 200)) is none }
+
+// Tries every set of up to three songs, and returns the size of the smallest that fits.
+fn fewest_by_trying_all(songs: [Song], gap: Int) -> Int? {
+  var sets: List<List<Song>> = [[]]
+  for size in 1..=3 {
+    sets = sets.flat_map(set => {
+      songs.filter(song => set.all(other => other.title != song.title)).map(song => set + [song])
+    })
+
+    if sets.any(set => 0 <= set.sum(song => song.length) - gap <= set.sum(song => song.fade)) {
+      return size
+    }
+  }
+
+  none
+}
+
+// Small numbers make titles and running times coincide often.
+type Small = Int where 0 <= it <= 7
+type FewSongs = List<(Small, Small, Small)> where it.size <= 7
+
+test "it finds the fewest songs whenever any set fits" (drawn: FewSongs, pick: u8) {
+  songs = drawn.map(((title, kept, fade)) => Song("{title}", 1 + kept + fade / 3, fade / 3))
+  gap = Int(pick) % 32
+  expect find(songs, gap).map(set => Int(set.size)) == fewest_by_trying_all(songs, gap)
+}
