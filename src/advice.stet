@@ -1,18 +1,56 @@
 // What to do about the gap or the overrun before a bulletin.
 import ./cuts { Cut }
+import ./fill
+import ./library { Song, title_key }
 import ./order { Order }
+import ./repeats { Limit, Play }
+
+// What songs are chosen from, apart from the day's own order.
+pub data Music { songs: List<Song> = [], limit: Limit = Limit {}, other_days: List<Play> = [] }
 
 pub type Advice =
   | on_time
   // `left` is how much of the overrun the cuts would leave.
   | cut(cuts: List<Cut>, left: Int)
+  | play(List<Song>)
   | no_songs
 
-pub fn advise(order: Order, bulletin: Size) -> Advice {
+// Every row counts as a play of its title, so a song that was typed in by hand isn't missed.
+pub fn plays(order: Order) -> List<Play> {
+  claim result.size == order.rows.size
+  claim every i in 0..result.size {
+    result[i].key == title_key(order.rows[i].title) and result[i].time == order.slots()[i].start
+  }
+
+  slots = order.slots()
+  List.filled_by(slots.size, i => Play {
+    key: title_key(order.rows[i].title),
+    time: slots[i].start,
+  })
+}
+
+// `declined` has the keys of songs that the presenter doesn't want.
+pub fn advise(order: Order, bulletin: Size, music: Music, declined: Set<Text>) -> Advice {
   require bulletin < order.rows.size
 
   claim if result is :cut(chosen, _) {
     every cut in chosen { cuts.may_be_cut(order, cut.index) }
+  }
+
+  claim if result is :play(songs) { fill.fills(songs, order.slots()[bulletin].margin()) }
+  claim if result is :play(songs) {
+    gap = order.slots()[bulletin]
+    every song in songs {
+      music.songs.has(song)
+        and repeats.allows(
+          music.limit,
+          plays(order),
+          music.other_days,
+          song.key,
+          gap.ready,
+          gap.start,
+        )
+    }
   }
 
   slot = order.slots()[bulletin]
@@ -23,5 +61,7 @@ pub fn advise(order: Order, bulletin: Size) -> Advice {
     return :cut(chosen, max(overrun - chosen.sum(cut => cut.saving), 0))
   }
 
-  :no_songs
+  barred = repeats.barred(music.limit, plays(order), music.other_days, slot.ready, slot.start)
+  allowed = music.songs.filter(song => not barred.has(song.key) and not declined.has(song.key))
+  if fill.find(allowed, slot.margin()) is some(songs) { :play(songs) } else { :no_songs }
 }

@@ -1,35 +1,33 @@
 // Draws the margin before the next bulletin, and what could be done about it.
 import extra/term_ui as ui
+import extra/tui { Style }
+import ./advice { Music }
 import ./app { App }
 import ./cuts { Cut }
+import ./library { Song }
 import ./order { Order }
 import ./seconds { length_text, time_text }
 import ./timetable { margin_style, margin_text }
 
-// It's the same whatever the advice is, so that the table doesn't jump.
-const height = ui.Length.fixed(6)
-
-pub fn show(app: App) {
-  bulletin = app.next_bulletin()
-    else return ui.panel("No bulletin follows", height: height, padding: (1, 0), () => {
-      ui.label("Press b to add a fixed bulletin, and a to add an item below the cursor.")
-    })
+pub fn show(app: App, music: Music) {
+  bulletin = app.next_bulletin() else return frame("No bulletin follows", Style {}, () => {
+    ui.label("Press b to add a fixed bulletin, and a to add an item below the cursor.")
+  })
 
   slot = app.order.slots()[bulletin]
-  title = "{margin_text(slot.margin())} at {time_text(slot.start)} {app.order.rows[bulletin].title}"
-  ui.panel(
-    title,
-    height: height,
-    padding: (1, 0),
-    border_style: margin_style(slot.margin()),
-    () => {
-      match app.advice(bulletin) {
-        :on_time => ui.label("The bulletin is met to the second.")
-        :cut(cuts, left) => show_cuts(app.order, cuts, left)
-        :no_songs => ui.label("There are no songs to offer.")
-      }
-    },
-  )
+  margin = slot.margin()
+  title = "{margin_text(margin)} at {time_text(slot.start)} {app.order.rows[bulletin].title}"
+  frame(title, margin_style(margin), () => match app.advice(bulletin, music) {
+    :on_time => ui.label("The bulletin is met to the second.")
+    :cut(cuts, left) => show_cuts(app.order, cuts, left)
+    :play(songs) => show_songs(songs, margin)
+    :no_songs => show_no_songs(music)
+  })
+}
+
+// Its height is the same whatever the advice is, so that the table doesn't jump.
+fn frame(title: Str, style: Style, children: fn()) {
+  ui.panel(title, height: :fixed(6), padding: (1, 0), border_style: style, children)
 }
 
 fn show_cuts(order: Order, cuts: [Cut], left: Int) {
@@ -39,7 +37,27 @@ fn show_cuts(order: Order, cuts: [Cut], left: Int) {
 
   outcome = if left > 0 { ", which still leaves {length_text(left)} over" } else { "" }
   ui.label("Press c to cut {cuts.size.with_noun("item", "items")}{outcome}:")
+  names = cuts.map(cut => "{order.rows[cut.index].title} (saves {length_text(cut.saving)})")
+  ui.text(names.join(", "))
+}
+
+fn show_songs(songs: [Song], gap: Int) {
+  faded = songs.sum(song => song.length) - gap
+  how = if faded == 0 { "with no fade" } else { "fading {length_text(faded)}" }
+  ui.label("Press f to fill it, {how}, or n for other songs:")
+  for song in songs {
+    ui.label("  {length_text(song.length)}  may fade {length_text(song.fade)}  {song.title}")
+  }
+}
+
+fn show_no_songs(music: Music) {
+  if music.songs.is_empty() {
+    return ui.label("There are no songs to offer. List them in songs.csv.")
+  }
+
   ui.text(
-    cuts.map(cut => "{order.rows[cut.index].title} (saves {length_text(cut.saving)})").join(", ")
+    "No one, two or three songs fit this gap within their fades and the limit on repeats "
+      + "({music.limit.plays_per_day} a day, {music.limit.rest_minutes} minutes apart). "
+      + "Add an item or change a length."
   )
 }

@@ -1,5 +1,5 @@
 // The state of the interface, and what the presenter can do to it. It knows nothing of the screen.
-import ./advice { Advice, advise }
+import ./advice { Advice, Music, advise }
 import ./form { Form, Problem }
 import ./order { Order, TimeTaken }
 import ./row { Row }
@@ -24,6 +24,8 @@ pub type App {
   pub hint: Text = "",
   // The state is copied for each key, so earlier versions are shared.
   history: List<Frozen<Version>> = [],
+  // The keys of songs that the presenter has passed over.
+  declined: Set<Text> = Set(),
 }
 
 pub fn App.new(take order: Order) -> App { App { order } }
@@ -161,13 +163,36 @@ pub fn App.next_bulletin(self) -> Size? {
   from + (try @order.rows[from..].find_where(row => row.is_bulletin()))
 }
 
-pub fn App.advice(self, bulletin: Size) -> Advice { advise(@order, bulletin) }
+// A song that was passed over is offered again only if nothing else fits.
+pub fn App.advice(self, bulletin: Size, music: Music) -> Advice {
+  preferred = advise(@order, bulletin, music, @declined)
+  if preferred is not :no_songs or @declined.is_empty() { return preferred }
+  advise(@order, bulletin, music, Set())
+}
 
-pub fn App.accept_cuts(edit self) {
+pub fn App.accept_cuts(edit self, music: Music) {
   bulletin = @next_bulletin() else return
-  :cut(cuts, _) = @advice(bulletin) else return
+  :cut(cuts, _) = @advice(bulletin, music) else return
   if cuts.is_empty() { return }
   @remember()
   for cut in reverse cuts { @order.remove(cut.index) }
   @select_line(:junction(bulletin - cuts.size))
+}
+
+// The cursor stays where it is, since the next actual duration is entered there.
+pub fn App.accept_songs(edit self, music: Music) {
+  bulletin = @next_bulletin() else return
+  :play(songs) = @advice(bulletin, music) else return
+  @remember()
+  for offset, song in songs { @order.add_item(bulletin + offset, song.to_row()) }
+}
+
+pub fn App.decline_songs(edit self, music: Music) {
+  bulletin = @next_bulletin() else return
+  :play(songs) = @advice(bulletin, music) else return
+  for song in songs { @declined.add(song.key) }
+  if advise(@order, bulletin, music, @declined) is :no_songs {
+    @declined = Set()
+    @explain("No other songs fit, so this is the first offer again.")
+  }
 }

@@ -1,6 +1,7 @@
 // What the screen shows, and what each key does.
 import extra/term_ui as ui
 import extra/tui { Style }
+import ./advice { Music }
 import ./advice_panel
 import ./app { App }
 import ./dialog
@@ -10,15 +11,15 @@ import ./timetable
 const help = "Enter actual  a add  b bulletin  e edit  d delete  [ ] move  u undo  q quit"
 const hint_time = 3s
 
-pub fn show(edit app: App) {
+pub fn show(edit app: App, music: Music) {
   timetable.show(edit app)
-  advice_panel.show(app)
-  handle_keys(edit app)
+  advice_panel.show(app, music)
+  handle_keys(edit app, music)
   status_line(edit app)
   show_form(edit app)
 }
 
-fn handle_keys(edit app: App) {
+fn handle_keys(edit app: App, music: Music) {
   if ui.is_pressed(:enter) { app.begin_actual() }
   if ui.is_pressed(:char('a')) { app.begin_item() }
   if ui.is_pressed(:char('b')) { app.begin_bulletin() }
@@ -27,7 +28,9 @@ fn handle_keys(edit app: App) {
   if ui.is_pressed(:char('D')) { app.delete_row() }
   if ui.is_pressed(:char('[')) { app.move_item(:up) }
   if ui.is_pressed(:char(']')) { app.move_item(:down) }
-  if ui.is_pressed(:char('c')) { app.accept_cuts() }
+  if ui.is_pressed(:char('c')) { app.accept_cuts(music) }
+  if ui.is_pressed(:char('f')) { app.accept_songs(music) }
+  if ui.is_pressed(:char('n')) { app.decline_songs(music) }
   if ui.is_pressed(:char('u')) { app.undo() }
   if ui.is_pressed(:char('q')) { ui.quit() }
 }

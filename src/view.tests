@@ -1,3 +1,4 @@
+import ./library { Song }
 import ./row { Row }
 import ./samples { aired, forecast, item, order_of, titles }
 
@@ -6,6 +7,10 @@ const down = "\x1b[B"
 const right = "\x1b[C"
 const escape = "\x1b"
 const clear = "\x15"
+
+const music = Music {
+  songs: [Song("Reef", 200, 10), Song("Lagoon", 205, 20), Song("Canoe", 150, 0)],
+}
 
 // The app and its screen, with no terminal.
 type Desk { app: App, session: ui.Session }
@@ -17,7 +22,8 @@ fn Desk.new(rows: [Row]) -> Desk {
 // Types the keys, and returns what's then on the screen, with one space between words.
 fn Desk.press(edit self, keys: Str) -> Text {
   @session.send_keys(keys, uses_alt: false)
-  frame = @session.render((edit provider) => with ui.View = edit provider { show(edit @app) })
+  frame =
+    @session.render((edit provider) => with ui.View = edit provider { show(edit @app, music) })
   frame.text().lines().map(line => line.words().list().join(" ")).join("\n")
 }
 
@@ -155,4 +161,70 @@ test "advice is for the first bulletin below the cursor" {
   expect desk.press(down).contains("On time at 00:00:00")
   expect desk.press(down).contains("GAP 8:00 at 00:10:00")
   expect desk.press("{down}{down}").contains("No bulletin follows")
+}
+
+test "an actual duration that opens a gap brings an offer, and f fills it" {
+  var desk = Desk([item("Talk", 600), forecast(600)])
+  screen = desk.press("{down}\r1:00\r")
+  expect screen.contains("GAP 9:00 at") and screen.contains("fill it, fading 0:15")
+  expect screen.contains("3:25 may fade 0:20 Lagoon")
+  expect desk.press("f").contains("00:10:00 » On time")
+  expect titles(desk.app.order.rows) == "Talk Canoe Reef Lagoon Forecast"
+  expect desk.press("u") == screen
+}
+
+test "n offers other songs, and comes round again" {
+  var desk = Desk([forecast(200)])
+  expect desk.press("").contains("Reef")
+  expect desk.press("n").contains("Lagoon")
+  expect desk.press("n").contains("first offer again")
+  _ = desk.press("nf")
+  expect titles(desk.app.order.rows) == "Lagoon Forecast"
+}
+
+test "a song that was passed over is still offered if nothing else fits" {
+  var desk = Desk([forecast(200), forecast(875)])
+  expect desk.press("n{down}{down}").contains("Reef")
+}
+
+test "a song that's typed in after the bulletin isn't offered before it" {
+  var desk = Desk([forecast(200), item("REEF", 10)])
+  expect desk.press("").contains("Lagoon")
+  expect desk.press("alagoon\t1\r").contains("No one, two or three songs fit")
+}
+
+table Action  | keys: Str {
+  cursor_up   | up
+  cursor_down | down
+  add         | "aChat\t1:37\t4\r"
+  retype      | "e\t{clear}0:30\r{escape}"
+  run_short   | "\r{clear}0:05\r"
+  run_long    | "\r{clear}7:00\r"
+  move_up     | "["
+  move_down   | "]"
+  cut         | "c"
+  fill        | "f"
+  decline     | "n"
+  undo        | "u"
+}
+
+type Actions = List<Action> where it.size <= 25
+
+test "through any session, bulletins and essentials stay, and an offer meets its bulletin" (
+  actions: Actions,
+) {
+  set_time_limit(120s)
+  var desk =
+    Desk([item("Funeral", 90, 0, :essential), item("Talk", 160, 9), forecast(600), forecast(920)])
+  var screen = desk.press("")
+  for action in actions {
+    is_filling = action is :fill and screen.contains("Press f")
+    screen = desk.press(action.keys)
+    if is_filling { expect screen.contains("met to the second") }
+
+    rows = desk.app.order.rows
+    expect rows.filter_map(row => row.fixed_time()) == [600, 920]
+    expect titles(rows).contains("Funeral")
+    expect music.songs.all(song => rows.count(row => row.title == song.title) <= 1)
+  }
 }
