@@ -1,34 +1,63 @@
 // These tests run the real main on a fake terminal. Time is simulated, so waiting takes no time.
 import sockets { FakeSignals }
-import system { FakeEnv, FakeLog, FakeStdin, FakeStdout }
+import system { FakeDisk, FakeEnv, FakeLog, FakeStdin, FakeStdout }
 import unix { FakeTerminal }
 
-with Env = FakeEnv.new(),
+const day_file = "radio/2027-01-07.json"
+
+with Env = FakeEnv { vars: Map(), arguments: ["radio", "--date", "2027-01-07"] },
+  Fs, Disk, FileInfo, FileControl = FakeDisk.new(),
   Log = FakeLog.new(),
   Signals = FakeSignals.new(),
   Stdin = FakeStdin { input: [], stays_open: true },
   Stdout, Console = FakeStdout.new(),
   Terminal = FakeTerminal.new()
 
-test "q quits, and the terminal is put back" {
+test "q saves and quits, and the terminal is put back" {
   // If the q were lost, the program would rightly keep running.
   run_as_written()
-  Stdin.after(2s, "q")
+  Stdin.after(1s, "aWelcome\t60\rq")
   expect main() == 0 and Terminal.mode is :normal
-  expect Stdout.out.contains("Sign-on")
+  expect Stdout.out.contains("Sign-on") and Fs.files[day_file].contains("Welcome")
 }
 
-test "Ctrl-C isn't a success" {
+test "Ctrl-C saves, but isn't a success" {
   run_as_written()
-  Stdin.after(1s, "\x03")
-  expect main() == 130
+  Stdin.after(1s, "aWelcome\t60\r\x03")
+  expect main() == 130 and Fs.files[day_file].contains("Welcome")
 }
 
-test "the terminal is put back after SIGTERM" {
+test "after SIGTERM, the order is saved and the terminal is put back" {
   run_as_written()  // If the signal were lost, the program would rightly keep running.
+  Stdin.after(900ms, "aWelcome\t60\r")
   Signals.after(1s, :term)
   _ = main()
   expect Terminal.mode is :normal and Signals.exit_signal == :term
+  expect Fs.files[day_file].contains("Welcome")
+}
+
+test "a failed save shows on the screen, and the order is printed at the end" {
+  run_as_written()
+  io.make_folders("radio")
+  Fs.free_bytes = 0
+  Stdin.after(1s, "aWelcome\t60\r")
+  Stdin.after(2s, "q")
+  expect main() == 1
+  expect Stdout.out.contains("NOT SAVED") and Stdout.out.contains(`"title":"Welcome"`)
+}
+
+test "a file that isn't a valid order is reported and left alone" {
+  run_as_written()
+  bulletin = `{"title":"x","role":{"bulletin":60},"length":5}`
+  contents = each(
+    "shopping list",
+    `{"sign_on":0,"rows":[],"notes":"keep me"}`,
+    `{"sign_on":0,"rows":[{"title":"x","role":{"item":"normal"},"length":5,"overlap":6}]}`,
+    "\{\"sign_on\":0,\"rows\":[{bulletin},{bulletin}]}",
+  )
+  Fs.files[day_file] = copy contents.bytes
+  expect main() == 1 and Fs.files[day_file] == contents
+  expect Log.lines.any(line => line.contains("2027-01-07.json"))
 }
 
 test "it says so if there's no terminal" {

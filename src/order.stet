@@ -1,15 +1,19 @@
 // A day's running order, and the only ways to change it.
+import json { Json }
 import ./row { Actual, Row }
 import ./seconds { ClockTime, Length }
 import ./timing { Slot }
 
 pub type Order { pub sign_on: ClockTime, pub readonly rows: List<Row> }
   // **Bulletins are listed in the order of their times,** and no two share one.
+  // allow(slow-guard): a day has some hundreds of rows.
   claim every j in 0..@rows.size {
     every i in 0..j {
       if @rows[i].role is :bulletin(first) and @rows[j].role is :bulletin(second) { first < second }
     }
   }
+
+pub Order is Json { is_saved = true }
 
 spec fn fixed_times(rows: [Row]) -> [ClockTime] { rows.filter_map(row => row.fixed_time()) }
 

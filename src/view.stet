@@ -1,15 +1,34 @@
 // What the screen shows, and what each key does.
+import time { Date }
 import extra/term_ui as ui
 import extra/tui { Style }
 import ./advice { Music }
 import ./advice_panel
 import ./app { App }
 import ./dialog
+import ./order { Order }
 import ./timetable
 
 // This has to fit in 80 columns.
 const help = "Enter actual  a add  b bulletin  e edit  d delete  [ ] move  u undo  q quit"
 const hint_time = 3s
+
+// The top line counts the day's gaps and overruns, since some may be scrolled out of sight.
+pub fn heading(date: Date, order: Order, save_problem: Str?) {
+  slots = order.slots()
+  gaps = slots.count(slot => slot.margin() > 0)
+  overruns = slots.count(slot => slot.margin() < 0)
+  ui.row(gap: 2, () => {
+    if save_problem is some(problem) {
+      ui.label("NOT SAVED: {problem}", style: Style { color: :red, reverse: true }, width: :fill)
+    } else {
+      ui.label("Running order for {date}", style: Style { bold: true }, width: :fill)
+    }
+
+    ui.label(gaps.with_noun("gap", "gaps"), style: timetable.margin_style(gaps))
+    ui.label(overruns.with_noun("overrun", "overruns"), style: timetable.margin_style(-overruns))
+  })
+}
 
 pub fn show(edit app: App, music: Music) {
   timetable.show(edit app)
