@@ -10,7 +10,6 @@ import terminal
 import time { Date }
 import zone
 import extra/term_ui as ui
-import ./advice { Music }
 import ./app { App }
 import ./order { Order }
 import ./station
@@ -64,7 +63,7 @@ fn run(folder: Path, date: Date) -> ui.Ending {
   }
 
   order = station.open_order(folder, date)
-  music = Music {}
+  music = station.read_music(folder, date)
   var state = State { app: App.new(order), saved: order }
   (ending, received) = terminal.full_screen(time_to_stop, screen => with ScreenIo = screen.io() {
     ui.run(

@@ -19,6 +19,16 @@ spec fn fixed_times(rows: [Row]) -> [ClockTime] { rows.filter_map(row => row.fix
 
 pub fn Order.new(sign_on: ClockTime) -> Order { Order { sign_on, rows: [] } }
 
+// The pattern for another day: the same sign-on and bulletins, none of which has gone out.
+pub fn Order.bulletins_only(self) -> Order {
+  var pattern = copy self
+  for index in reverse 0..@rows.size {
+    if @rows[index].is_bulletin() { pattern.clear_actual(index) } else { pattern.remove(index) }
+  }
+
+  pattern
+}
+
 pub fn Order.slots(self) -> List<Slot> { timing.time_rows(@sign_on, @rows) }
 
 // Returns the first of the unbroken run of items that ends just above `end`.

@@ -1,8 +1,14 @@
-// The station's folder, which has a running order for each day, as in 2027-01-07.json.
+// The station's folder, which has:
+// - songs.csv, the library
+// - repeats.json, the limit on repeats
+// - a running order for each day, as in 2027-01-07.json
 import io
 import json
 import time { Date }
+import ./advice { Music }
+import ./library { Song }
 import ./order { Order }
+import ./repeats { Limit, Play }
 import ./seconds
 
 const first_sign_on = 6 * seconds.hour
@@ -25,8 +31,54 @@ fn read_order(folder: Path, date: Date) -> Order? {
   json.decode_saved<Order>(text) catch e { fail BadFile { name, reason: "{e}" } }
 }
 
+fn saved_dates(folder: Path) -> List<Date> {
+  io.list_names(folder).filter_map(name => Date.parse(try name.strip_suffix(".json")))
+}
+
+// A new day begins with the sign-on and the bulletins of the last day before it.
 pub fn open_order(folder: Path, date: Date) -> Order {
-  read_order(folder, date) else Order.new(first_sign_on)
+  if read_order(folder, date) is some(saved) { return saved }
+  if saved_dates(folder).filter(other => other < date).max() is some(previous)
+      and read_order(folder, previous) is some(pattern) {
+    return pattern.bulletins_only()
+  }
+
+  Order.new(first_sign_on)
+}
+
+pub fn read_music(folder: Path, date: Date) -> Music {
+  limit = read_limit(folder)
+  Music { songs: read_songs(folder), limit, other_days: nearby_plays(folder, date, limit) }
+}
+
+fn read_songs(folder: Path) -> List<Song> {
+  name = "songs.csv"
+  text = read_if_there(folder, name) else return []
+  library.parse(text) catch e { fail BadFile { name, reason: "{e}" } }
+}
+
+// A misspelled field is refused, or the station's limit would silently become the default.
+fn read_limit(folder: Path) -> Limit {
+  name = "repeats.json"
+  text = read_if_there(folder, name) else return Limit {}
+  json.decode_strict<Limit>(text) catch e { fail BadFile { name, reason: "{e}" } }
+}
+
+// Returns the plays of the days before and after this one that a song's rest could reach.
+fn nearby_plays(folder: Path, date: Date, limit: Limit) -> List<Play> {
+  // A day's clock runs for two days.
+  reach = limit.rest().ceil_div(seconds.day) + 2
+  var plays = List<Play>()
+  for other in saved_dates(folder) {
+    days = time.days_between(date, other)
+    if days == 0 or days.abs() > reach { continue }
+    nearby = read_order(folder, other) else continue
+    for play in advice.plays(nearby) {
+      plays.push(Play { key: play.key, time: play.time + days * seconds.day })
+    }
+  }
+
+  plays
 }
 
 pub fn save(folder: Path, date: Date, order: Order) {

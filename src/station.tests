@@ -1,9 +1,12 @@
 // These tests run the whole program on a simulated machine, to see what it does with its folder.
 import extra/tui
 import server/scenarios {
-  HostProcess, becomes_true, power_loss, read_file, set_disk_fault, start_command, wait,
+  HostProcess, becomes_true, power_loss, read_file, set_disk_fault, run_command, start_command,
+  wait, write_file,
 }
 import ./main as program
+import ./row { Row }
+import ./samples { aired, at, forecast, item, order_of }
 
 const day_file = "radio/2027-01-07.json"
 
@@ -50,5 +53,53 @@ test "a second copy is refused while the first has the folder" with scenarios {
     second = open_day()
     expect second.wait_for_exit(2s) == 1 and screen(second).contains("open in another window")
     press(first, "aWelcome\t60\r", "Welcome")
+  })
+}
+
+fn write_day(date: Str, sign_on: Str, rows: [Row]) {
+  var day = order_of(rows)
+  day.sign_on = at(sign_on)
+  write_file("radio/{date}.json", json.encode(day))
+}
+
+test "a new day has the last one's sign-on and bulletins, and nothing else" with scenarios {
+  scenarios.run(program.main, autostart: false, () => {
+    write_day("2026-12-01", "4:00", [])
+    write_day("2026-12-24", "5:00", [item("Carol", 60), aired(forecast(at("5:30")), 77)])
+    write_day("2027-01-08", "7:00", [])
+    window = open_day()
+    press(window, "", "GAP 30:00 at 05:30:00")
+    expect not screen(window).contains("1:17")
+  })
+}
+
+test "a song's rest reaches into the days before and after, to the second" with scenarios {
+  (date, start, rest_minutes, expected) = each(
+    ("2027-01-06", "21:00:00", 180, "Press f"),
+    ("2027-01-06", "21:00:01", 180, "No one, two or three"),
+    ("2027-01-05", "45:00:01", 180, "No one, two or three"),
+    ("2027-01-14", "00:03:20", 10_080, "Press f"),
+    ("2027-01-14", "00:03:19", 10_080, "No one, two or three"),
+  )
+  scenarios.run(program.main, autostart: false, () => {
+    write_file("radio/songs.csv", "title,length,fade\nReef,3:20,0\n")
+    write_file("radio/repeats.json", "\{\"rest_minutes\": {rest_minutes}}")
+    write_day(date, start, [item("Reef", 200)])
+    write_day("2027-01-07", "0:00", [forecast(200)])
+    press(open_day(), "", expected)
+  })
+}
+
+test "a mistake in a file that the offers depend on is reported" with scenarios {
+  (name, contents) = each(
+    ("songs.csv", "title,length,fade\nReef,long,0\n"),
+    ("repeats.json", `{"rest_minute": 600}`),
+    ("repeats.json", `{"plays_per_day": 0}`),
+    ("2027-01-06.json", "damaged"),
+  )
+  scenarios.run(program.main, autostart: false, () => {
+    write_file("radio/{name}", contents)
+    ended = run_command("radio --date 2027-01-07")
+    expect ended.exit_code == 1 and ended.stderr.contains(name)
   })
 }
