@@ -33,8 +33,9 @@ Failure is Shown {
   fn text(self) -> LogLine { @message }
 }
 
-// `saved` is the order as it was last saved, and `save_problem` is why a later save failed.
-type State { app: App, saved: Order, save_problem: Text? = none }
+// `saved` is the order that the files hold, or none if they disagree. `save_problem` is why the
+// last save failed.
+type State { app: App, saved: Order?, save_problem: Text? = none }
 
 fn State.needs_save(self) -> Bool { @app.order != @saved or @save_problem is not none }
 
@@ -64,7 +65,8 @@ fn run(folder: Path, date: Date) -> ui.Ending {
 
   order = station.open_order(folder, date)
   music = station.read_music(folder, date)
-  var state = State { app: App.new(order), saved: order }
+  saved: Order? = if station.is_log_stale(folder, date, order) { none } else { order }
+  var state = State { app: App.new(order), saved }
   (ending, received) = terminal.full_screen(time_to_stop, screen => with ScreenIo = screen.io() {
     ui.run(
       edit state,

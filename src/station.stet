@@ -2,10 +2,12 @@
 // - songs.csv, the library
 // - repeats.json, the limit on repeats
 // - a running order for each day, as in 2027-01-07.json
+// - a log for each day, as in 2027-01-07-log.csv, which is made from its running order
 import io
 import json
 import time { Date }
 import ./advice { Music }
+import ./air_log
 import ./library { Song }
 import ./order { Order }
 import ./repeats { Limit, Play }
@@ -24,6 +26,8 @@ fn read_if_there(folder: Path, name: Str) -> Text? {
 }
 
 fn order_name(date: Date) -> Text { "{date}.json" }
+
+fn log_name(date: Date) -> Text { "{date}-log.csv" }
 
 fn read_order(folder: Path, date: Date) -> Order? {
   name = order_name(date)
@@ -83,4 +87,12 @@ fn nearby_plays(folder: Path, date: Date, limit: Limit) -> List<Play> {
 
 pub fn save(folder: Path, date: Date, order: Order) {
   io.save("{folder}/{order_name(date)}", json.pretty(json.encode(order)) + "\n")
+  io.save("{folder}/{log_name(date)}", air_log.to_csv(order))
+}
+
+// Whether a saved order's log is missing or behind, as it is after a crash in the middle of `save`.
+pub fn is_log_stale(folder: Path, date: Date, order: Order) -> Bool {
+  if not io.exists("{folder}/{order_name(date)}") { return false }
+  log = io.read("{folder}/{log_name(date)}") catch io.Error { reason: :missing, .. } { return true }
+  log != air_log.to_csv(order).bytes
 }

@@ -9,6 +9,7 @@ import ./row { Row }
 import ./samples { aired, at, forecast, item, order_of }
 
 const day_file = "radio/2027-01-07.json"
+const log_file = "radio/2027-01-07-log.csv"
 
 fn screen(window: HostProcess) -> Text {
   var pane = tui.Pane.new(80, 24, 0)
@@ -29,6 +30,7 @@ test "an actual duration survives a power cut a second later" with scenarios {
     press(open_day(), "aWelcome\t60\r\r1:07\r", "1:07")
     wait(1s)
     power_loss()
+    expect read_file(log_file) is some(log) and log.contains("00:01:07,actual")
     press(open_day(), "", "1:07")
   })
 }
@@ -101,5 +103,26 @@ test "a mistake in a file that the offers depend on is reported" with scenarios 
     write_file("radio/{name}", contents)
     ended = run_command("radio --date 2027-01-07")
     expect ended.exit_code == 1 and ended.stderr.contains(name)
+  })
+}
+
+test "if the disk and then the power fail during a save, the order is whole and its log catches up"
+    with scenarios {
+  steps = each(0..14)
+  scenarios.run(program.main, autostart: false, () => {
+    window = open_day()
+    press(window, "aWelcome\t60\r", "Welcome")
+    wait(1s)
+    set_disk_fault(:error_after(steps), optional: true)
+    press(window, "\r1:07\r", "1:07")
+    wait(1s)
+    power_loss()
+    set_disk_fault(:ok)
+
+    reopened = open_day()
+    press(reopened, "", "Welcome")
+    wait(1s)
+    log = read_file(log_file) else panic("there's no log")
+    expect log.contains("Welcome") and log.contains("1:07") == screen(reopened).contains("1:07")
   })
 }

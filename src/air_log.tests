@@ -1,0 +1,22 @@
+import ./samples { forecast, item, order_of }
+
+test "the log has each row, how it was timed, and each gap and overrun" {
+  var order = order_of([
+    item("Births, deaths", 60, 0, :essential),
+    item("=Reef", 200, 10, :optional),
+    forecast(300),
+    item("Talk", 100, 5),
+    forecast(514),
+  ])
+  order.set_actual(1, 193)
+  expect to_csv(order).trim_prefix(byte_order_mark).lines() == [
+    "start,title,kind,length,on air,timing",
+    `00:00:00,"Births, deaths",essential,00:01:00,00:01:00,assumed`,
+    `"00:01:00","'=Reef","optional","00:03:20","00:03:13","actual"`,
+    "00:04:13,,gap,00:00:47,,",
+    "00:05:00,Forecast,bulletin,00:02:00,00:02:00,planned",
+    "00:07:00,Talk,normal,00:01:40,00:01:35,planned",
+    "00:08:34,,overrun,00:00:01,,",
+    "00:08:34,Forecast,bulletin,00:02:00,00:02:00,planned",
+  ]
+}
