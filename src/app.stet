@@ -89,8 +89,9 @@ pub fn App.begin_actual(edit self) {
 }
 
 // Acts on the open form and closes it, or leaves it open with the reason why it's refused.
-pub fn App.submit(edit self) {
-  form = @form.take() else return
+pub fn App.submit(edit self, music: Music) {
+  var form = @form.take() else return
+  form.complete_from(music.songs)
   before = @version()
   @apply(form) catch e {
     problem: Text = match e {

@@ -1,5 +1,6 @@
 // What the presenter has typed into a dialog, and how that's read.
 import unicode
+import ./library { Song, title_key }
 import ./row { Importance, Role, Row }
 import ./seconds { ClockTime, Length, length_text }
 
@@ -45,6 +46,16 @@ pub fn Form.to_change(index: Size, row: Row) -> Form {
       importance,
     }
   }
+}
+
+// A new item with no length takes the length and fade of the song that its title names.
+pub fn Form.complete_from(edit self, songs: [Song]) {
+  if @purpose is not :new_item(_) or not @length.is_blank() { return }
+  key = title_key(@title)
+  song = songs.first_where(listed => listed.key == key) else return
+  @title = song.title
+  @length = length_text(song.length)
+  if @overlap.is_blank() { @overlap = length_text(song.fade) }
 }
 
 pub fn Form.read_time(self) -> ClockTime { seconds.parse_time(@time) else fail Problem.bad_time }

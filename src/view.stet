@@ -35,7 +35,7 @@ pub fn show(edit app: App, music: Music) {
   advice_panel.show(app, music)
   handle_keys(edit app, music)
   status_line(edit app)
-  show_form(edit app)
+  show_form(edit app, music)
 }
 
 fn handle_keys(edit app: App, music: Music) {
@@ -62,11 +62,11 @@ fn status_line(edit app: App) {
   if ui.after(app.hint, hint_time) { app.hint.clear() }
 }
 
-fn show_form(edit app: App) {
+fn show_form(edit app: App, music: Music) {
   edit form = app.form else return
   match dialog.show(edit form, app.order) {
     :open => {}
-    :submitted => app.submit()
+    :submitted => app.submit(music)
     :canceled => app.form = none
   }
 }

@@ -193,6 +193,12 @@ test "a song that's typed in after the bulletin isn't offered before it" {
   expect desk.press("alagoon\t1\r").contains("No one, two or three songs fit")
 }
 
+test "a song from the library needs only its title" {
+  var desk = Desk([])
+  expect desk.press("areef\r").contains("Reef 3:20 0:10 normal")
+  expect desk.press("aReefs\r").contains("Write the length as")
+}
+
 table Action  | keys: Str {
   cursor_up   | up
   cursor_down | down
