@@ -64,3 +64,10 @@ test "it says so if there's no terminal" {
   Terminal.attached = false
   expect main() == 1 and Log.lines.any(line => line.contains("can't use the terminal"))
 }
+
+test "today is the station's date, on either side of the date line" {
+  Env.vars["TZ"] = "TOT-13"
+  tonga = today()
+  Env.vars["TZ"] = "NUT11"
+  expect time.days_between(today(), tonga) == 1
+}

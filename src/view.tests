@@ -234,3 +234,12 @@ test "through any session, bulletins and essentials stay, and an offer meets its
     expect music.songs.all(song => rows.count(row => row.title == song.title) <= 1)
   }
 }
+
+type Extent = Int where 0 <= it <= 90
+
+test "a screen of any size can be drawn" (columns: Extent, rows: Extent, has_dialog: Bool) {
+  var desk = Desk([item("Talk", 400), forecast(600)])
+  desk.session.resize((columns, rows))
+  screen = desk.press(if has_dialog { "a" } else { "" })
+  if columns >= 40 and rows >= 12 and not has_dialog { expect screen.contains("GAP 3:20") }
+}
