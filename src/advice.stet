@@ -37,7 +37,11 @@ pub fn advise(order: Order, bulletin: Size, music: Music, declined: Set<Text>) -
     every cut in chosen { cuts.may_be_cut(order, cut.index) }
   }
 
-  claim if result is :play(songs) { fill.fills(songs, order.slots()[bulletin].margin()) }
+  claim if result is :play(songs) {
+    gap = order.slots()[bulletin]
+    fill.fills(songs, gap.start - gap.ready)
+  }
+
   claim if result is :play(songs) {
     gap = order.slots()[bulletin]
     every song in songs {

@@ -25,7 +25,7 @@ pub fn time_rows(sign_on: ClockTime, rows: [Row]) -> List<Slot> {
 
   // **A bulletin starts at its fixed time,** and an item as soon as the row above it is over.
   claim every i in 0..rows.size {
-    result[i].start == (rows[i].fixed_time() else result[i].ready)
+    result[i].start == if rows[i].role is :bulletin(time) { time } else { result[i].ready }
   }
 
   claim every i in 0..rows.size {
