@@ -16,3 +16,28 @@
 5. The songs that I'm offered, three at most, fill the gap exactly within their allowed fades.
 6. I'm never offered a song that would break the station's limit on repeats.
 7. What I've entered is saved, or I'm told that it isn't. A crash never leaves half a file.
+
+## Other rules
+- Overlaps nearest the bulletin are used first. A bulletin has no overlap of its own.
+- Rows that overrun are timed on past the bulletin, and those below it are timed from its own start.
+- A bulletin's time can't be edited. Delete it and add it again. No two share a time.
+- A day's clock counts on past midnight, up to 47:59:59, and ignores clock changes. To carry on with
+  last night's programme after a restart, give its `--date`. A row is at most 24 hours long.
+- A new day starts with the sign-on and bulletins of the last saved day before it, or else at 06:00.
+- Entering a duration fixes the untimed rows above it, back to the last bulletin, as they were
+  timed. They show a `~`, and the log calls them assumed. A blank duration clears that row's alone.
+- Optional items are cut before normal ones, and short before long. If no cuts are enough, all that
+  may go are suggested, with the overrun that's left. A cut row leaves the log too.
+- An offer has as few songs as will fit, and they go just before the bulletin, as optional items.
+  A gap that no three songs fill exactly gets no offer.
+- A song that was passed over with `n` comes back only when nothing else fits, or after a restart.
+- A song is known by its title, ignoring case but not accents. Any row with that title is a play,
+  aired or planned, earlier or later.
+- The rest between plays is measured to the nearer end of the gap, and crosses into other days.
+- The limit on repeats applies to an offer as the table stands then. It doesn't stop the presenter
+  from adding or moving a song by hand.
+- songs.csv, repeats.json and nearby days are read at the start. A mistake in one of them, or in the
+  day's own file, is reported and stops the program, with nothing overwritten.
+- Only one copy can have a station's folder open.
+- A failed save shows NOT SAVED and is retried. If it still fails at the end, the running order is
+  printed, and the exit code is 1.

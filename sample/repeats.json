@@ -1,0 +1,1 @@
+{ "rest_minutes": 180, "plays_per_day": 3 }
