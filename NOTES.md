@@ -18,7 +18,8 @@
 7. What I've entered is saved, or I'm told that it isn't. A crash never leaves half a file.
 
 ## Other rules
-- Overlaps nearest the bulletin are used first. A bulletin has no overlap of its own.
+- Overlaps nearest the bulletin are used first. A bulletin has no overlap of its own, and one that
+  a day's file gives it is ignored.
 - Rows that overrun are timed on past the bulletin, and those below it are timed from its own start.
 - A bulletin's time can't be edited. Delete it and add it again. No two share a time.
 - A day's clock counts on past midnight, up to 47:59:59, and ignores clock changes. To carry on with

@@ -13,7 +13,7 @@ pub data Row {
   title: Text,
   role: Role,
   length: Length,
-  // How much of its end may be faded or talked over.
+  // Read this through `permitted_overlap`, since a day's file can give one to a bulletin.
   overlap: Length = 0,
   actual: Actual? = none,
 } where overlap <= length, "the overlap is longer than the row"
@@ -24,6 +24,11 @@ pub fn Row.fixed_time(self) -> ClockTime? {
 
 pub fn Row.is_bulletin(self) -> Bool { @role is :bulletin(_) }
 
+// How much of its end may be faded or talked over. A bulletin is always read in full.
+pub fn Row.permitted_overlap(self) -> Length {
+  if @is_bulletin() { 0 } else { @overlap }
+}
+
 // The air time that it takes if none of its overlap is used.
 pub fn Row.longest(self) -> Length {
   if @actual is some(actual) { actual.length } else { @length }
@@ -32,7 +37,7 @@ pub fn Row.longest(self) -> Length {
 // The air time that it takes if all of its overlap is used.
 pub fn Row.shortest(self) -> Length {
   claim result <= @longest()
-  claim @longest() - result == if @actual is none { @overlap } else { 0 }
+  claim @longest() - result == if @role is :item(_) and @actual is none { @overlap } else { 0 }
 
-  if @actual is some(actual) { actual.length } else { @length - @overlap }
+  if @actual is some(actual) { actual.length } else { @length - @permitted_overlap() }
 }

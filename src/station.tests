@@ -75,6 +75,17 @@ test "a new day has the last one's sign-on and bulletins, and nothing else" with
   })
 }
 
+test "an overlap that a file gives to a bulletin doesn't hide an overrun" with scenarios {
+  first = `{"title":"Tides","role":{"bulletin":10},"length":60,"overlap":30}`
+  second = `{"title":"Forecast","role":{"bulletin":50},"length":60}`
+  scenarios.run(program.main, autostart: false, () => {
+    write_file(day_file, "\{\"sign_on\":10,\"rows\":[{first},{second}]}")
+    window = open_day()
+    press(window, "", "» OVERRUN 0:20")
+    expect not screen(window).contains("0:30")
+  })
+}
+
 test "a song's rest reaches into the days before and after, to the second" with scenarios {
   (date, start, rest_minutes, expected) = each(
     ("2027-01-06", "21:00:00", 180, "Press f"),

@@ -57,7 +57,7 @@ fn row_cell(row: Row, slot: Slot, column: Column) -> Text {
     :latest => if slot.latest is some(latest) { time_text(latest) } else { "-" }
     :item => row.title
     :length => length_text(row.length)
-    :overlap => overlap_text(row.longest() - slot.air_time, row.overlap)
+    :overlap => overlap_text(row.longest() - slot.air_time, row.permitted_overlap())
     :importance => if row.role is :item(importance) { importance.name } else { "FIXED" }
     :actual => match row.actual {
       some(actual) => "{if actual.is_assumed { "~" } else { "" }}{length_text(actual.length)}"
