@@ -29,7 +29,23 @@ pub fn Order.bulletins_only(self) -> Order {
   pattern
 }
 
-pub fn Order.slots(self) -> List<Slot> { timing.time_rows(@sign_on, @rows) }
+// The gap before a row if this is positive, and the overrun into it if it's negative.
+pub spec fn Order.margin_before(self, index: Int) -> Int {
+  if index < 0 or index >= @rows.size { return 0 }
+  :bulletin(time) = @rows[index].role else return 0
+  timing.true_margin(@sign_on, @rows, index, time)
+}
+
+pub fn Order.slots(self) -> List<Slot> {
+  // Every claim on `time_rows` holds for these slots.
+  claim result == timing.time_rows(@sign_on, @rows)
+
+  // **The margin that the screen and the log are given is exact,** and only a bulletin has one.
+  claim result.size == @rows.size
+  claim every i in 0..@rows.size { result[i].margin() == @margin_before(i) }
+
+  timing.time_rows(@sign_on, @rows)
+}
 
 // Returns the first of the unbroken run of items that ends just above `end`.
 pub fn Order.block_start(self, end: Size) -> Size {

@@ -19,10 +19,16 @@ pub data Row {
 } where overlap <= length, "the overlap is longer than the row"
 
 pub fn Row.fixed_time(self) -> ClockTime? {
+  claim every time: ClockTime { (result == time) == (@role == :bulletin(time)) }
+
   if @role is :bulletin(time) { time } else { none }
 }
 
-pub fn Row.is_bulletin(self) -> Bool { @role is :bulletin(_) }
+pub fn Row.is_bulletin(self) -> Bool {
+  claim result == (@role is not :item(_))
+
+  @role is :bulletin(_)
+}
 
 // How much of its end may be faded or talked over. A bulletin is always read in full.
 pub fn Row.permitted_overlap(self) -> Length {
@@ -31,11 +37,16 @@ pub fn Row.permitted_overlap(self) -> Length {
 
 // The air time that it takes if none of its overlap is used.
 pub fn Row.longest(self) -> Length {
+  // **A row runs for its length, until an actual duration takes the place of that.**
+  claim if @actual is none { result == @length }
+  claim if @actual is some(actual) { result == actual.length }
+
   if @actual is some(actual) { actual.length } else { @length }
 }
 
 // The air time that it takes if all of its overlap is used.
 pub fn Row.shortest(self) -> Length {
+  // **Only an item that has yet to go out can lose anything,** and then just its overlap.
   claim result <= @longest()
   claim @longest() - result == if @role is :item(_) and @actual is none { @overlap } else { 0 }
 

@@ -18,7 +18,11 @@ pub data Slot {
 pub fn Slot.end(self) -> Int { @start + @air_time }
 
 // The gap before the row if this is positive, and the overrun into it if it's negative.
-pub fn Slot.margin(self) -> Int { @start - @ready }
+pub fn Slot.margin(self) -> Int {
+  claim @ready + result == @start
+
+  @start - @ready
+}
 
 pub fn time_rows(sign_on: ClockTime, rows: [Row]) -> List<Slot> {
   claim result.size == rows.size
@@ -47,6 +51,16 @@ pub fn time_rows(sign_on: ClockTime, rows: [Row]) -> List<Slot> {
     }
   }
 
+  // **An item that starts by its latest time never leads to an overrun,** and a later one does.
+  claim every next in 0..rows.size {
+    every i in 0..next {
+      if rows[next].is_bulletin() and are_items(rows, i, next) {
+        result[i].latest is some(latest)
+          and (result[i].start <= latest) == (result[next].ready <= result[next].start)
+      }
+    }
+  }
+
   latest = latest_starts(rows)
   var slots = List<Slot>(), ready: Int = sign_on
   for i, row in rows {
@@ -56,6 +70,21 @@ pub fn time_rows(sign_on: ClockTime, rows: [Row]) -> List<Slot> {
       time - ready == true_margin(sign_on, rows, i, time)
     } else {
       ready == end_of(sign_on, rows, i, false)
+    }
+
+    invariant every above in 0..i {
+      if latest[i] is some(time) and are_items(rows, above, i) {
+        slots[above].latest is some(own) and (slots[above].start <= own) == (ready <= time)
+      }
+    }
+
+    invariant every next in 0..i {
+      every above in 0..next {
+        if rows[next].is_bulletin() and are_items(rows, above, next) {
+          slots[above].latest is some(own)
+            and (slots[above].start <= own) == (slots[next].ready <= slots[next].start)
+        }
+      }
     }
 
     start: Int = row.fixed_time() else ready
@@ -90,6 +119,11 @@ fn air_time(row: Row, start: Int, deadline: Int?) -> Length {
   (end - start).clamp(row.shortest(), row.longest())
 }
 
+// Whether the rows from `first` to just above `end` exist, and have no bulletin among them.
+pub spec fn are_items(rows: [Row], first: Int, end: Int) -> Bool {
+  0 <= first <= end <= rows.size and every i in first..end { rows[i].role is :item(_) }
+}
+
 // The time of the first bulletin from row i on, less the shortest that the rows before it can run.
 spec fn last_chance(rows: [Row], i: Int) -> Int? {
   if i < 0 or i >= rows.size { return none }
@@ -112,7 +146,7 @@ spec fn end_of(sign_on: Int, rows: [Row], count: Int, is_overlapped: Bool) -> In
 
 // A gap is the silence that's left with everything played in full, and an overrun is the excess
 // that's left with every overlap used. Between the two, the bulletin is met to the second.
-spec fn true_margin(sign_on: Int, rows: [Row], bulletin: Int, time: Int) -> Int {
+pub spec fn true_margin(sign_on: Int, rows: [Row], bulletin: Int, time: Int) -> Int {
   in_full = end_of(sign_on, rows, bulletin, false)
   overlapped = end_of(sign_on, rows, bulletin, true)
   if in_full < time { time - in_full } else if overlapped > time { time - overlapped } else { 0 }
