@@ -107,7 +107,7 @@ pub fn App.submit(edit self, music: Music) {
 
 fn App.apply(edit self, form: Form) {
   match form.purpose {
-    :sign_on => @order.sign_on = form.read_time()
+    :sign_on => @order.set_sign_on(form.read_time())
     :new_item(index) => {
       @order.add_item(index, form.read_row(:item(form.importance)))
       @select_line(:row(index))

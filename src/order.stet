@@ -4,7 +4,7 @@ import ./row { Actual, Row }
 import ./seconds { ClockTime, Length }
 import ./timing { Slot }
 
-pub type Order { pub sign_on: ClockTime, pub readonly rows: List<Row> }
+pub type Order { pub readonly sign_on: ClockTime, pub readonly rows: List<Row> }
   // **Bulletins are listed in the order of their times,** and no two share one.
   // allow(slow-guard): a day has some hundreds of rows.
   claim every j in 0..@rows.size {
@@ -12,17 +12,27 @@ pub type Order { pub sign_on: ClockTime, pub readonly rows: List<Row> }
       if @rows[i].role is :bulletin(first) and @rows[j].role is :bulletin(second) { first < second }
     }
   }
+  // No change to the rows changes the sign-on.
+  claim every method except [set_sign_on] { @sign_on == old @sign_on }
 
 pub Order is Json { is_saved = true }
 
 spec fn fixed_times(rows: [Row]) -> [ClockTime] { rows.filter_map(row => row.fixed_time()) }
 
+spec fn unaired(row: Row) -> Row { Row { ..row, actual: none } }
+
 pub fn Order.new(sign_on: ClockTime) -> Order { Order { sign_on, rows: [] } }
 
 // The pattern for another day: the same sign-on and bulletins, none of which has gone out.
 pub fn Order.bulletins_only(self) -> Order {
+  claim result.sign_on == @sign_on
+  claim result.rows == @rows.filter(row => row.is_bulletin()).map(row => unaired(row))
+
   var pattern = copy self
   for index in reverse 0..@rows.size {
+    invariant pattern.rows
+      == @rows[..index] + @rows[index..].filter(row => row.is_bulletin()).map(row => unaired(row))
+
     if @rows[index].is_bulletin() { pattern.clear_actual(index) } else { pattern.remove(index) }
   }
 
@@ -57,10 +67,17 @@ pub fn Order.block_start(self, end: Size) -> Size {
   if @rows[..end].find_last_where(row => row.is_bulletin()) is some(above) { above + 1 } else { 0 }
 }
 
+pub fn Order.set_sign_on(edit self, time: ClockTime) {
+  claim @sign_on == time and @rows == old @rows
+
+  @sign_on = time
+}
+
 pub fn Order.add_item(edit self, index: Size, take item: Row) {
   require index <= @rows.size, not item.is_bulletin()
 
   claim fixed_times(@rows) == fixed_times(old @rows)
+  claim @rows == (old @rows)[..index] + [old item] + (old @rows)[index..]
 
   @rows.insert(index, item)
 }
@@ -93,6 +110,7 @@ pub fn Order.replace(edit self, index: Size, take row: Row) {
   require index < @rows.size, row.fixed_time() == @rows[index].fixed_time()
 
   claim fixed_times(@rows) == fixed_times(old @rows)
+  claim @rows == (old @rows).with_item_at(index, old row)
 
   @rows[index] = row
 }
@@ -111,6 +129,7 @@ pub fn Order.move_item(edit self, from: Size, to: Size) {
   require not @rows[from].is_bulletin()
 
   claim fixed_times(@rows) == fixed_times(old @rows)
+  claim @rows == (old @rows).with_item_at(from, (old @rows)[to]).with_item_at(to, (old @rows)[from])
 
   @rows.swap(from, to)
 }
@@ -123,6 +142,19 @@ pub fn Order.set_actual(edit self, index: Size, length: Length) {
 
   claim @rows.size == old @rows.size
   claim every i in 0..@rows.size { @rows[i].role == (old @rows)[i].role }
+
+  // **Only actual durations change,** and no other row's is overwritten.
+  claim every i in 0..@rows.size { unaired(@rows[i]) == unaired((old @rows)[i]) }
+  claim every i in 0..@rows.size {
+    was = (old @rows)[i].actual
+    if i == index {
+      @rows[i].actual == Actual { length, is_assumed: false }
+    } else if was is none and timing.are_items(old @rows, i + 1, index + 1) {
+      @rows[i].actual == Actual { length: (old self).slots()[i].air_time, is_assumed: true }
+    } else {
+      @rows[i].actual == was
+    }
+  }
 
   slots = @slots()
   first = @rows[..index + 1].find_last_where(row => row.is_bulletin()) else 0
@@ -137,6 +169,8 @@ pub fn Order.set_actual(edit self, index: Size, length: Length) {
 
 pub fn Order.clear_actual(edit self, index: Size) {
   require index < @rows.size
+
+  claim @rows == (old @rows).with_item_at(index, unaired((old @rows)[index]))
 
   @replace(index, Row { ..@rows[index], actual: none })
 }

@@ -13,6 +13,11 @@ test "a new bulletin follows an earlier one, however far that's overrun" {
   expect order.add_bulletin(forecast(300)) fails TimeTaken { time: 300 }
 }
 
+test "a new bulletin goes above a later one, however far that's overrun" {
+  var order = order_of([item("a", 100), item("b", 900), forecast(300), item("c", 10)])
+  expect order.add_bulletin(forecast(each(101, 299))) == 2
+}
+
 test "an item moves past a bulletin, which keeps its time" {
   var order = order_of([item("a", 100), forecast(300)])
   order.move_item(0, 1)

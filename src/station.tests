@@ -60,7 +60,7 @@ test "a second copy is refused while the first has the folder" with scenarios {
 
 fn write_day(date: Str, sign_on: Str, rows: [Row]) {
   var day = order_of(rows)
-  day.sign_on = at(sign_on)
+  day.set_sign_on(at(sign_on))
   write_file("radio/{date}.json", json.encode(day))
 }
 
