@@ -2,6 +2,7 @@
 import ./order { Order }
 import ./row { Importance }
 import ./seconds { Length }
+import ./timing
 
 // An overrun is what's left with every overlap used, so a cut saves only the row's shortest time.
 pub data Cut { index: Size, importance: Importance, saving: Length }
@@ -13,17 +14,58 @@ pub spec fn may_be_cut(order: Order, index: Int) -> Bool {
     and order.rows[index].actual is none
 }
 
-// Returns cuts in the order of their rows. They don't cover the overrun only if no cuts could, and
-// are then all that may go.
+// Whether cutting this row is allowed, and would shorten the run of items before the bulletin.
+spec fn would_help(order: Order, bulletin: Int, index: Int) -> Bool {
+  may_be_cut(order, index)
+    and timing.are_items(order.rows, index, bulletin)
+    and index < bulletin
+    and order.rows[index].shortest() > 0
+}
+
+pub spec fn saved_by(cuts: [Cut]) -> Int { cuts.sum(cut => cut.saving) }
+
+// **Each cut is a different row before this bulletin,** and saves what it says that it does.
+pub spec fn are_sound(cuts: [Cut], order: Order, bulletin: Int) -> Bool {
+  (every cut in cuts {
+    would_help(order, bulletin, cut.index) and cut.saving == order.rows[cut.index].shortest()
+  })
+    and every j in 0..cuts.size {
+      every i in 0..j { cuts[i].index < cuts[j].index }
+    }
+}
+
+// **The cuts cover the overrun with none to spare,** or else they're all that would help.
+pub spec fn are_just_enough(cuts: [Cut], order: Order, bulletin: Int, overrun: Int) -> Bool {
+  if saved_by(cuts) >= overrun {
+    every cut in cuts { saved_by(cuts) - cut.saving < overrun }
+  } else {
+    every index in 0..bulletin {
+      if would_help(order, bulletin, index) {
+        any cut in cuts { cut.index == index }
+      }
+    }
+  }
+}
+
 pub fn choose(order: Order, bulletin: Size, overrun: Size) -> List<Cut> {
   require bulletin < order.rows.size
 
   claim every cut in result { may_be_cut(order, cut.index) }
+  claim are_sound(result, order, bulletin)
+  claim are_just_enough(result, order, bulletin, overrun)
 
   // Start with everything cut, and spare what there's room for: important first, and then long.
   candidates = possible_cuts(order, bulletin).sorted_by(cut => (-Int(cut.importance), -cut.saving))
   var room = candidates.sum(cut => cut.saving) - overrun, cuts = List<Cut>()
-  for cut in candidates {
+  for at, cut in candidates {
+    invariant room == saved_by(cuts) + saved_by(candidates[at..]) - overrun
+    invariant every chosen in cuts { chosen.saving > room }
+    invariant room >= 0 or cuts == candidates[..at]
+    invariant every chosen in cuts { candidates[..at].has(chosen) }
+    invariant every j in 0..cuts.size {
+      every i in 0..j { cuts[i].index != cuts[j].index }
+    }
+
     if cut.saving <= room { room -= cut.saving } else { cuts.push(cut) }
   }
 
@@ -34,6 +76,12 @@ fn possible_cuts(order: Order, bulletin: Size) -> List<Cut> {
   require bulletin < order.rows.size
 
   claim every cut in result { may_be_cut(order, cut.index) }
+  claim are_sound(result, order, bulletin)
+  claim every index in 0..bulletin {
+    if would_help(order, bulletin, index) {
+      any cut in result { cut.index == index }
+    }
+  }
 
   var cuts = List<Cut>()
   for index in order.block_start(bulletin)..bulletin {
