@@ -2,6 +2,8 @@
 //
 // Trying every three songs would be too slow for a large library. But songs have only a few hundred
 // different running times, so this tries the ways to split the gap, and looks songs up by time.
+part proofs/fill
+
 import ./library { Song }
 
 const max_songs = 3
@@ -23,7 +25,24 @@ pub fn find(songs: [Song], gap: Size) -> List<Song>? {
     every song in found { songs.has(song) }
   }
 
+  // **If any songs fill the gap, some are found,** and no more of them than it takes.
+  claim every set: List<Song> {
+    if fills(set, gap) and every song in set { songs.has(song) } {
+      result is some(found) and found.size <= set.size
+    }
+  }
+
   shelf = Shelf(songs, gap)
+  prove every set: List<Song> {
+    if fills(set, gap) and every song in set { songs.has(song) } {
+      (set.size != 1 or listed(shelf, gap).size > 0)
+        and (set.size != 2 or not has_no_two(shelf, gap, none))
+        and (set.size != 3 or not has_no_three(shelf, gap))
+    }
+  } by {
+    finds_set(shelf, gap, set)
+  }
+
   if shelf.running_for(gap).first() is some(a) { return [songs[a]] }
   if shelf.two(gap, none) is some((a, b)) { return [songs[a], songs[b]] }
   (a, b, c) = try shelf.three(gap)
@@ -43,14 +62,26 @@ spec fn can_run(songs: [Song], index: Int, time: Int) -> Bool {
 
 fn Shelf.new(songs: [Song], gap: Size) -> Shelf {
   claim result.songs == songs
+  claim is_stocked(result, gap)
 
   longest = min(songs.map(song => song.length).max() else 0, gap)
   var by_time = List.filled(longest + 1, List<Size>())
 
   // Shorter songs go first, because they lose the least to a fade.
-  for index in List.filled_by(songs.size, i => i).sorted_by(i => songs[i].length) {
+  by_length = List.filled_by(songs.size, i => i).sorted_by(i => songs[i].length)
+  prove every index in 0..songs.size { by_length.has(index) }
+  for at, index in by_length {
+    invariant by_time.size == longest + 1
+    invariant every indexes in by_time { are_different(songs, indexes) }
+    invariant every done in by_length[..at] { is_shelved(songs, by_time, done, by_time.size) }
+
     song = songs[index]
     for time in (song.length - song.fade)..(min(song.length, longest) + 1) {
+      invariant by_time.size == longest + 1
+      invariant every indexes in by_time { are_different(songs, indexes) }
+      invariant every done in by_length[..at] { is_shelved(songs, by_time, done, by_time.size) }
+      invariant is_shelved(songs, by_time, index, time)
+
       if by_time[time].size < max_songs
           and by_time[time].all(other => songs[other].key != song.key) {
         by_time[time].push(index)
@@ -63,6 +94,7 @@ fn Shelf.new(songs: [Song], gap: Size) -> Shelf {
 
 fn Shelf.running_for(self, time: Size) -> [Size] {
   claim every index in result { can_run(@songs, index, time) }
+  claim result == listed(self, time)
 
   if time < @by_time.size { @by_time[time] } else { [] }
 }
@@ -70,9 +102,23 @@ fn Shelf.running_for(self, time: Size) -> [Size] {
 // Finds two songs other than `taken`. Even splits come first here and in `three`, so that ordinary
 // songs are preferred to a jingle and an epic.
 fn Shelf.two(self, gap: Size, taken: Str?) -> (Size, Size)? {
+  claim if result is none { has_no_two(self, gap, taken) }
+
   for share in reverse 1..(min(gap / 2, @by_time.size) + 1) {
-    for a in @running_for(share) {
-      for b in @running_for(gap - share) {
+    invariant every tried in share..(gap / 2 + 1) {
+      every a in listed(self, tried) {
+        every b in listed(self, gap - tried) { clash(@songs, a, b, taken) }
+      }
+    }
+
+    for at, a in @running_for(share) {
+      invariant every tried in listed(self, share)[..at] {
+        every b in listed(self, gap - share) { clash(@songs, tried, b, taken) }
+      }
+
+      for n, b in @running_for(gap - share) {
+        invariant every tried in listed(self, gap - share)[..n] { clash(@songs, a, tried, taken) }
+
         if @songs[a].key != @songs[b].key and taken != @songs[a].key and taken != @songs[b].key {
           return (a, b)
         }
@@ -84,6 +130,8 @@ fn Shelf.two(self, gap: Size, taken: Str?) -> (Size, Size)? {
 }
 
 fn Shelf.three(self, gap: Size) -> (Size, Size, Size)? {
+  claim if result is none { has_no_three(self, gap) }
+
   for share in reverse 1..(min(gap / 3, @by_time.size) + 1) {
     for a in @running_for(share) {
       if @two(gap - share, @songs[a].key) is some((b, c)) { return (a, b, c) }
