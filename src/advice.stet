@@ -29,6 +29,34 @@ pub fn plays(order: Order) -> List<Play> {
   })
 }
 
+// **An offer fills the gap with songs from the library, each within the limit on repeats.**
+pub spec fn is_offer(songs: [Song], order: Order, bulletin: Int, music: Music) -> Bool {
+  gap = order.margin_before(bulletin)
+  end = order.rows.get(bulletin)?.fixed_time() else return false
+  gap > 0 and fill.fills(songs, gap) and every song in songs {
+    music.songs.has(song)
+      and repeats.allows(music.limit, plays(order), music.other_days, song.key, end - gap, end)
+  }
+}
+
+pub spec fn avoids(songs: [Song], keys: Set<Text>) -> Bool {
+  every song in songs { not keys.has(song.key) }
+}
+
+// **Advice answers the true gap or overrun,** and its figures are exact.
+pub spec fn is_sound(advice: Advice, order: Order, bulletin: Int, music: Music) -> Bool {
+  margin = order.margin_before(bulletin)
+  match advice {
+    :on_time => margin == 0
+    :cut(chosen, left) => margin < 0
+      and cuts.are_sound(chosen, order, bulletin)
+      and cuts.are_just_enough(chosen, order, bulletin, -margin)
+      and left == max(-margin - cuts.saved_by(chosen), 0)
+    :play(songs) => is_offer(songs, order, bulletin, music)
+    :no_songs => margin > 0
+  }
+}
+
 // `declined` has the keys of songs that the presenter doesn't want.
 pub fn advise(order: Order, bulletin: Size, music: Music, declined: Set<Text>) -> Advice {
   require bulletin < order.rows.size
@@ -54,6 +82,16 @@ pub fn advise(order: Order, bulletin: Size, music: Music, declined: Set<Text>) -
           gap.ready,
           gap.start,
         )
+    }
+  }
+
+  claim is_sound(result, order, bulletin, music)
+  claim if result is :play(songs) { avoids(songs, declined) }
+
+  // **If an offer could be made, one is,** with as few songs as will do.
+  claim every set: List<Song> {
+    if is_offer(set, order, bulletin, music) and avoids(set, declined) {
+      result is :play(songs) and songs.size <= set.size
     }
   }
 

@@ -1,6 +1,7 @@
 // The state of the interface, and what the presenter can do to it. It knows nothing of the screen.
-import ./advice { Advice, Music, advise }
+import ./advice { Advice, Music, advise, avoids, is_offer, is_sound }
 import ./form { Form, Problem }
+import ./library { Song }
 import ./order { Order, TimeTaken }
 import ./row { Row }
 import ./seconds { length_text, time_text }
@@ -164,8 +165,22 @@ pub fn App.next_bulletin(self) -> Size? {
   from + (try @order.rows[from..].find_where(row => row.is_bulletin()))
 }
 
-// A song that was passed over is offered again only if nothing else fits.
+// What the screen shows, and what `c` and `f` act on.
 pub fn App.advice(self, bulletin: Size, music: Music) -> Advice {
+  claim is_sound(result, @order, bulletin, music)
+
+  // **It says that no songs fit only if none do,** even among those that were passed over.
+  claim every set: List<Song> {
+    if is_offer(set, @order, bulletin, music) { result is :play(_) }
+  }
+
+  // **A song that was passed over is offered again only if nothing else fits.**
+  claim every set: List<Song> {
+    if is_offer(set, @order, bulletin, music) and avoids(set, @declined) {
+      result is :play(songs) and avoids(songs, @declined) and songs.size <= set.size
+    }
+  }
+
   preferred = advise(@order, bulletin, music, @declined)
   if preferred is not :no_songs or @declined.is_empty() { return preferred }
   advise(@order, bulletin, music, Set())

@@ -14,6 +14,8 @@ pub type Song {
   // How much of its end may be lost.
   pub readonly fade: Length,
 } where fade < length
+  // So once a song is in the order, its row counts as a play of it.
+  claim @key == title_key(@title)
 
 pub fn Song.new(title: Str, length: Length, fade: Length) -> Song {
   require fade < length

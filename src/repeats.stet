@@ -43,6 +43,11 @@ pub fn barred(limit: Limit, today: [Play], other_days: [Play], from: Int, to: In
     result.has(key) or allows(limit, today, other_days, key, from, to)
   }
 
+  // No song is barred without cause.
+  claim every key: Text {
+    if result.has(key) { not allows(limit, today, other_days, key, from, to) }
+  }
+
   var keys = played_out(limit, today)
   for play in today + other_days {
     if from - limit.rest() < play.time < to + limit.rest() { keys.add(play.key) }
