@@ -5,6 +5,7 @@ import ./library { Song }
 import ./order { Order, TimeTaken }
 import ./row { Row }
 import ./seconds { length_text, time_text }
+import ./timing { are_items, end_of }
 
 // A line of the table. Each names a row of the order by its index.
 pub type Line =
@@ -161,6 +162,11 @@ pub fn App.move_item(edit self, direction: Direction) {
 
 // The first bulletin below the cursor, which is the one that advice is for.
 pub fn App.next_bulletin(self) -> Size? {
+  claim are_items(@order.rows, @index_below(), result else @order.rows.size)
+  claim if result is some(found) {
+    found < @order.rows.size and @order.rows[found].is_bulletin()
+  }
+
   from = @index_below()
   from + (try @order.rows[from..].find_where(row => row.is_bulletin()))
 }
@@ -197,10 +203,36 @@ pub fn App.accept_cuts(edit self, music: Music) {
 
 // The cursor stays where it is, since the next actual duration is entered there.
 pub fn App.accept_songs(edit self, music: Music) {
+  // **`f` adds just the songs on offer, and their bulletin is then met to the second.**
+  claim if (old self).next_bulletin() is some(bulletin)
+      and (old self).advice(bulletin, music) is :play(songs) {
+    rows = old @order.rows
+    @order.rows == rows[..bulletin] + songs.map(song => song.to_row()) + rows[bulletin..]
+      and @order.margin_before(bulletin + songs.size) == 0
+  } else {
+    @order.rows == old @order.rows
+  }
+
   bulletin = @next_bulletin() else return
   :play(songs) = @advice(bulletin, music) else return
   @remember()
-  for offset, song in songs { @order.add_item(bulletin + offset, song.to_row()) }
+  spec (sign_on, rows) = (@order.sign_on, @order.rows)
+  proof timing.overlaps_never_delay(sign_on, rows, bulletin)
+  for offset, song in songs {
+    invariant @order.sign_on == sign_on
+    invariant @order.rows
+      == rows[..bulletin] + songs[..offset].map(added => added.to_row()) + rows[bulletin..]
+    invariant end_of(sign_on, @order.rows, bulletin + offset, false)
+      == end_of(sign_on, rows, bulletin, false) + songs[..offset].sum(added => added.length)
+    invariant end_of(sign_on, @order.rows, bulletin + offset, true)
+      == end_of(sign_on, rows, bulletin, true)
+        + songs[..offset].sum(added => added.length - added.fade)
+
+    index = bulletin + offset
+    spec fewer = @order.rows
+    @order.add_item(index, song.to_row())
+    proof timing.one_item_fewer(sign_on, @order.rows, fewer, index, index + 1)
+  }
 }
 
 pub fn App.decline_songs(edit self, music: Music) {

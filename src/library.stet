@@ -24,6 +24,9 @@ pub fn Song.new(title: Str, length: Length, fade: Length) -> Song {
 }
 
 pub fn Song.to_row(self) -> Row {
+  claim result.role == :item(:optional) and title_key(result.title) == @key
+  claim result.longest() == @length and result.shortest() == @length - @fade
+
   Row { title: @title, role: :item(:optional), length: @length, overlap: @fade }
 }
 

@@ -132,7 +132,7 @@ spec fn last_chance(rows: [Row], i: Int) -> Int? {
 }
 
 // When the first `count` rows would be over, if every overlap were used, or if none were.
-spec fn end_of(sign_on: Int, rows: [Row], count: Int, is_overlapped: Bool) -> Int {
+pub spec fn end_of(sign_on: Int, rows: [Row], count: Int, is_overlapped: Bool) -> Int {
   if count <= 0 or count > rows.size { return sign_on }
   last = rows[count - 1]
   start = if last.role is :bulletin(time) {
@@ -150,4 +150,36 @@ pub spec fn true_margin(sign_on: Int, rows: [Row], bulletin: Int, time: Int) -> 
   in_full = end_of(sign_on, rows, bulletin, false)
   overlapped = end_of(sign_on, rows, bulletin, true)
   if in_full < time { time - in_full } else if overlapped > time { time - overlapped } else { 0 }
+}
+
+pub proof fn overlaps_never_delay(sign_on: Int, rows: [Row], count: Int) {
+  claim end_of(sign_on, rows, count, true) <= end_of(sign_on, rows, count, false)
+}
+
+proof fn later_rows_are_ignored(sign_on: Int, a: [Row], b: [Row], count: Int, is_overlapped: Bool) {
+  require 0 <= count <= min(a.size, b.size), every i in 0..count { a[i] == b[i] }
+
+  claim end_of(sign_on, a, count, is_overlapped) == end_of(sign_on, b, count, is_overlapped)
+
+  if count > 0 {
+    later_rows_are_ignored(sign_on, a, b, count - 1, is_overlapped)
+  }
+}
+
+// Without one of the items above `end`, they're over sooner by just its running time.
+pub proof fn one_item_fewer(sign_on: Int, rows: [Row], fewer: [Row], index: Int, end: Int) {
+  require index < end, are_items(rows, index, end), fewer == rows[..index] + rows[index + 1..]
+
+  claim end_of(sign_on, fewer, end - 1, true)
+    == end_of(sign_on, rows, end, true) - rows[index].shortest()
+  claim end_of(sign_on, fewer, end - 1, false)
+    == end_of(sign_on, rows, end, false) - rows[index].longest()
+
+  if end == index + 1 {
+    later_rows_are_ignored(sign_on, rows, fewer, index, true)
+    later_rows_are_ignored(sign_on, rows, fewer, index, false)
+  } else {
+    one_item_fewer(sign_on, rows, fewer, index, end - 1)
+    prove fewer[end - 2] == rows[end - 1]
+  }
 }
