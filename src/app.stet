@@ -1,5 +1,6 @@
 // The state of the interface, and what the presenter can do to it. It knows nothing of the screen.
 import ./advice { Advice, Music, advise, avoids, is_offer, is_sound }
+import ./cuts { all_spared, saved_by, spared }
 import ./form { Form, Problem }
 import ./library { Song }
 import ./order { Order, TimeTaken }
@@ -192,13 +193,60 @@ pub fn App.advice(self, bulletin: Size, music: Music) -> Advice {
   advise(@order, bulletin, music, Set())
 }
 
+spec fn first_cut(chosen: [cuts.Cut], from: Int, bulletin: Int) -> Int {
+  if 0 <= from < chosen.size { chosen[from].index } else { bulletin }
+}
+
+spec fn must_stay(row: Row) -> Bool {
+  row.role is :bulletin(_) | :item(:essential) or row.actual is not none
+}
+
 pub fn App.accept_cuts(edit self, music: Music) {
+  // **`c` removes just the items that were named,** and leaves the overrun that it said it would.
+  claim if (old self).next_bulletin() is some(bulletin)
+      and (old self).advice(bulletin, music) is :cut(named, left) {
+    @order.rows == spared(old @order.rows, named, 0)
+      and max(-@order.margin_before(bulletin - named.size), 0) == left
+  } else {
+    @order.rows == old @order.rows
+  }
+
+  // **No essential item, bulletin or row with an actual duration is lost or changed.**
+  claim @order.rows.filter(must_stay) == (old @order.rows).filter(must_stay)
+
   bulletin = @next_bulletin() else return
-  :cut(cuts, _) = @advice(bulletin, music) else return
-  if cuts.is_empty() { return }
+  :cut(chosen, _) = @advice(bulletin, music) else return
+  spec (sign_on, rows) = (@order.sign_on, @order.rows)
+  proof all_spared(rows, chosen, 0, first_cut(chosen, 0, bulletin))
+  proof all_spared(rows, chosen, bulletin, rows.size)
+  if chosen.is_empty() { return }
   @remember()
-  for cut in reverse cuts { @order.remove(cut.index) }
-  @select_line(:junction(bulletin - cuts.size))
+  for at, cut in reverse chosen {
+    spec next = first_cut(chosen, at, bulletin)
+    spec end = bulletin - (chosen.size - at)
+
+    invariant @order.sign_on == sign_on
+    invariant @order.rows == rows[..next] + spared(rows, chosen, next)
+    invariant next <= end < @order.rows.size and @order.rows[end] == rows[bulletin]
+    invariant are_items(@order.rows, first_cut(chosen, 0, bulletin), end)
+    invariant end_of(sign_on, @order.rows, end, true)
+      == end_of(sign_on, rows, bulletin, true) - saved_by(chosen[at..])
+    invariant @order.rows.filter(must_stay) == rows.filter(must_stay)
+
+    spec more = @order.rows
+    @order.remove(cut.index)
+    proof all_spared(rows, chosen, cut.index + 1, first_cut(chosen, at + 1, bulletin))
+    proof timing.one_item_fewer(
+      sign_on,
+      more,
+      @order.rows,
+      cut.index,
+      bulletin - (chosen.size - at - 1),
+    )
+  }
+
+  proof timing.overlaps_never_delay(sign_on, @order.rows, bulletin - chosen.size)
+  @select_line(:junction(bulletin - chosen.size))
 }
 
 // The cursor stays where it is, since the next actual duration is entered there.

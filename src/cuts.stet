@@ -1,6 +1,6 @@
 // Chooses the items to cut when those before a bulletin overrun it.
 import ./order { Order }
-import ./row { Importance }
+import ./row { Importance, Row }
 import ./seconds { Length }
 import ./timing
 
@@ -45,6 +45,24 @@ pub spec fn are_just_enough(cuts: [Cut], order: Order, bulletin: Int, overrun: I
       }
     }
   }
+}
+
+// The rows from `first` on that no cut names, in their order.
+pub spec fn spared(rows: [Row], cuts: [Cut], first: Int) -> [Row] {
+  decreases rows.size - first
+
+  if first < 0 or first >= rows.size { return [] }
+  rest = spared(rows, cuts, first + 1)
+  if any cut in cuts { cut.index == first } { rest } else { [rows[first]] + rest }
+}
+
+pub proof fn all_spared(rows: [Row], cuts: [Cut], first: Int, end: Int) {
+  require 0 <= first <= end <= rows.size, every cut in cuts { not (first <= cut.index < end) }
+  decreases end - first
+
+  claim spared(rows, cuts, first) == rows[first..end] + spared(rows, cuts, end)
+
+  if first < end { all_spared(rows, cuts, first + 1, end) }
 }
 
 pub fn choose(order: Order, bulletin: Size, overrun: Size) -> List<Cut> {
