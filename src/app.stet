@@ -1,9 +1,9 @@
 // The state of the interface, and what the presenter can do to it. It knows nothing of the screen.
 import ./advice { Advice, Music, advise, avoids, is_offer, is_sound }
 import ./cuts { all_spared, saved_by, spared }
-import ./form { Form, Problem }
+import ./form { Form, Problem, Purpose }
 import ./library { Song }
-import ./order { Order, TimeTaken }
+import ./order { Order, TimeTaken, fixed_times, unaired }
 import ./row { Row }
 import ./seconds { length_text, time_text }
 import ./timing { are_items, end_of }
@@ -30,6 +30,10 @@ pub type App {
   // The keys of songs that the presenter has passed over.
   declined: Set<Text> = Set(),
 }
+  // **No key moves a bulletin.** Only a form adds one, only `D` deletes one, and `u` undoes those.
+  claim every method except [submit, apply, delete_row, undo] {
+    fixed_times(@order.rows) == fixed_times(old @order.rows)
+  }
 
 pub fn App.new(take order: Order) -> App { App { order } }
 
@@ -91,8 +95,34 @@ pub fn App.begin_actual(edit self) {
   @form = Form { purpose: :actual(index), length }
 }
 
+// What a form may do to the rows, once it's accepted.
+spec fn is_in_scope(purpose: Purpose, was: [Row], now: [Row]) -> Bool {
+  match purpose {
+    :sign_on => now == was
+    :new_item(index) =>
+      index < now.size and now.without(index) == was and not now[index].is_bulletin()
+    :new_bulletin => any index in 0..now.size {
+      now.without(index) == was and now[index].is_bulletin()
+    }
+    :change_item(index) | :change_bulletin(index, _) => index < was.size
+      and now.size == was.size
+      and now == was.with_item_at(index, now[index])
+      and now[index].fixed_time() == was[index].fixed_time()
+      and now[index].actual == was[index].actual
+    :actual(_) => now.size == was.size
+      and every i in 0..now.size { unaired(now[i]) == unaired(was[i]) }
+  }
+}
+
 // Acts on the open form and closes it, or leaves it open with the reason why it's refused.
 pub fn App.submit(edit self, music: Music) {
+  // **A form changes only what it's for,** and one that's refused changes nothing.
+  claim if old @form is some(submitted) and @form is none {
+    is_in_scope(submitted.purpose, old @order.rows, @order.rows)
+  } else {
+    @order == old @order
+  }
+
   var form = @form.take() else return
   form.complete_from(music.songs)
   before = @version()
@@ -109,6 +139,12 @@ pub fn App.submit(edit self, music: Music) {
 }
 
 fn App.apply(edit self, form: Form) {
+  claim if succeeds {
+    is_in_scope(form.purpose, old @order.rows, @order.rows)
+  } else {
+    @order == old @order
+  }
+
   match form.purpose {
     :sign_on => @order.set_sign_on(form.read_time())
     :new_item(index) => {
@@ -140,6 +176,14 @@ pub fn App.delete_item(edit self) {
 }
 
 pub fn App.delete_row(edit self) {
+  // Only the row at the cursor goes.
+  claim @order.rows
+    == if (old self).line() is :row(index) {
+      (old @order.rows).without(index)
+    } else {
+      old @order.rows
+    }
+
   :row(index) = @line() else return
   @remember()
   @order.remove(index)
@@ -152,6 +196,8 @@ pub table Direction | step: Int {
 }
 
 pub fn App.move_item(edit self, direction: Direction) {
+  claim is_permutation(@order.rows, old @order.rows)
+
   :row(from) = @line() else return
   if @order.rows[from].is_bulletin() { return @explain("A bulletin is fixed, and can't be moved.") }
   to = from + direction.step
@@ -232,6 +278,7 @@ pub fn App.accept_cuts(edit self, music: Music) {
     invariant end_of(sign_on, @order.rows, end, true)
       == end_of(sign_on, rows, bulletin, true) - saved_by(chosen[at..])
     invariant @order.rows.filter(must_stay) == rows.filter(must_stay)
+    invariant fixed_times(@order.rows) == fixed_times(rows)
 
     spec more = @order.rows
     @order.remove(cut.index)

@@ -17,9 +17,9 @@ pub type Order { pub readonly sign_on: ClockTime, pub readonly rows: List<Row> }
 
 pub Order is Json { is_saved = true }
 
-spec fn fixed_times(rows: [Row]) -> [ClockTime] { rows.filter_map(row => row.fixed_time()) }
+pub spec fn fixed_times(rows: [Row]) -> [ClockTime] { rows.filter_map(row => row.fixed_time()) }
 
-spec fn unaired(row: Row) -> Row { Row { ..row, actual: none } }
+pub spec fn unaired(row: Row) -> Row { Row { ..row, actual: none } }
 
 pub fn Order.new(sign_on: ClockTime) -> Order { Order { sign_on, rows: [] } }
 
@@ -119,6 +119,7 @@ pub fn Order.remove(edit self, index: Size) {
   require index < @rows.size
 
   claim @rows == (old @rows)[..index] + (old @rows)[index + 1..]
+  claim (old @rows)[index].is_bulletin() or fixed_times(@rows) == fixed_times(old @rows)
 
   @rows.remove(index)
 }
