@@ -9,15 +9,19 @@ import ./order { Order }
 import ./seconds { length_text, time_text }
 import ./timetable { margin_style, margin_text }
 
-pub fn show(app: App, music: Music) {
-  bulletin = app.next_bulletin() else return frame("No bulletin follows", Style {}, () => {
+// An offer takes a line for each song, and one more.
+const usual_lines = 4
+
+// `room` is how many lines it may take, if it needs more than usual.
+pub fn show(app: App, music: Music, room: Size) {
+  bulletin = app.next_bulletin() else return frame("No bulletin follows", Style {}, room, () => {
     ui.label("Press b to add a fixed bulletin, and a to add an item below the cursor.")
   })
 
   slot = app.order.slots()[bulletin]
   margin = slot.margin()
   title = "{margin_text(margin)} at {time_text(slot.start)} {app.order.rows[bulletin].title}"
-  frame(title, margin_style(margin), () => match app.advice(bulletin, music) {
+  frame(title, margin_style(margin), room, () => match app.advice(bulletin, music) {
     :on_time => ui.label("The bulletin is met to the second.")
     :cut(cuts, left) => show_cuts(app.order, cuts, left)
     :play(songs) => show_songs(songs, margin)
@@ -25,9 +29,13 @@ pub fn show(app: App, music: Music) {
   })
 }
 
-// Its height is the same whatever the advice is, so that the table doesn't jump.
-fn frame(title: Str, style: Style, children: fn()) {
-  ui.panel(title, height: :fixed(6), padding: (1, 0), border_style: style, children)
+// An empty column holds the panel open, so that the table doesn't jump as the advice changes. It
+// grows for a long list of cuts, since `c` would otherwise remove items that weren't named.
+fn frame(title: Str, style: Style, room: Size, children: fn()) {
+  ui.panel(title, height: :fit, padding: (1, 0), border_style: style, () => ui.row(() => {
+    ui.column(width: :fixed(0), height: :fixed(usual_lines), () => {})
+    ui.column(width: :fill, height: :at_most(max(room, usual_lines)), children)
+  }))
 }
 
 fn show_cuts(order: Order, cuts: [Cut], left: Int) {

@@ -31,8 +31,11 @@ pub fn heading(date: Date, order: Order, save_problem: Str?) {
 }
 
 pub fn show(edit app: App, music: Music) {
-  timetable.show(edit app)
-  advice_panel.show(app, music)
+  ui.with_size((_, lines) => {
+    timetable.show(edit app)
+    advice_panel.show(app, music, lines / 2)
+  })
+
   handle_keys(edit app, music)
   status_line(edit app)
   show_form(edit app, music)

@@ -1,6 +1,7 @@
 import ./library { Song }
 import ./row { Row }
 import ./samples { aired, forecast, item, order_of, titles }
+import ./seconds
 
 const up = "\x1b[A"
 const down = "\x1b[B"
@@ -242,4 +243,29 @@ test "a screen of any size can be drawn" (columns: Extent, rows: Extent, has_dia
   desk.session.resize((columns, rows))
   screen = desk.press(if has_dialog { "a" } else { "" })
   if columns >= 40 and rows >= 12 and not has_dialog { expect screen.contains("GAP 3:20") }
+}
+
+test "every item that c will cut is named, even if the panel has to grow" {
+  greetings = List.filled_by(12, n => item("Greetings to the family of number {n}.", 30))
+  var desk = Desk(greetings + [forecast(0)])
+  (_, some(panel)) = desk.press("").cut_text("Press c to cut 12 items") else panic("no cuts")
+  words = panel.replace("│", "").words().list().join(" ")
+  expect greetings.all(row => words.contains("{row.title} (saves 0:30)"))
+}
+
+test "otherwise the panel keeps its height, so that the table doesn't jump" {
+  (time, advice) =
+    each((50, "Press c"), (60, "met to"), (260, "Press f"), (600, "Lagoon"), (61, "No one"))
+  var desk = Desk([item("Talk", 60), forecast(time)])
+  lines = desk.press("").lines().map(line => "{line}")
+  expect lines.any(line => line.contains(advice))
+  expect lines.find_where(line => line.contains("at {seconds.time_text(time)} Forecast")) == 17
+}
+
+test "a list of cuts that's too long for that is counted and marked, and leaves room for the table" {
+  var desk = Desk(List.filled(60, item("Greetings to the family", 30)) + [forecast(0)])
+  desk.session.resize(each((80, 24), (80, 12)))
+  screen = desk.press("")
+  expect screen.contains("Press c to cut 60 items") and screen.contains("Sign-on")
+  expect screen.contains("… │\n╰")
 }
