@@ -1,3 +1,4 @@
+import ./model { Sketches, clock_text, rows_of, timed }
 import ./samples { forecast, item, order_of }
 
 test "the log has each row, how it was timed, and each gap and overrun" {
@@ -19,4 +20,23 @@ test "the log has each row, how it was timed, and each gap and overrun" {
     "00:08:34,,overrun,00:00:01,,",
     "00:08:34,Forecast,bulletin,00:02:00,00:02:00,planned",
   ]
+}
+
+test "every time, gap and overrun in the log is the plain model's" (sketches: Sketches) {
+  rows = rows_of(sketches)
+  var expected = List<Text>()
+  for entry in timed(rows) {
+    (start, margin) = (clock_text(entry.start), clock_text(entry.margin.abs()))
+    if entry.margin > 0 {
+      expected.push("{clock_text(entry.start - entry.margin)},,gap,{margin},,")
+    }
+
+    if entry.margin < 0 { expected.push("{start},,overrun,{margin},,") }
+    kind = if entry.row.role is :item(importance) { importance.name } else { "bulletin" }
+    lengths = "{clock_text(entry.row.length)},{clock_text(entry.on_air)}"
+    source = if entry.row.actual is none { "planned" } else { "actual" }
+    expected.push("{start},{entry.row.title},{kind},{lengths},{source}")
+  }
+
+  expect to_csv(order_of(rows)).lines()[1..].join("\n") == expected.join("\n")
 }

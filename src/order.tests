@@ -1,3 +1,4 @@
+import ./model { Sketches, rows_of, timed }
 import ./samples { forecast, item, order_of, titles }
 
 test "a new bulletin goes below the rows that start before it" {
@@ -52,4 +53,17 @@ test "an actual duration never changes a start at or above its row" (
   before = order.slots()[..index + 1].map(slot => slot.start)
   order.set_actual(index, actual)
   expect order.slots()[..index + 1].map(slot => slot.start) == before
+}
+
+test "nor does it with several bulletins, or rows that have gone out" (
+  sketches: Sketches,
+  actual: u8,
+) {
+  rows = rows_of(sketches)
+  for index in 0..rows.size {
+    var order = order_of(rows)
+    order.set_actual(index, actual)
+    expect order.slots()[..index + 1].map(slot => slot.start)
+      == timed(rows)[..index + 1].map(entry => entry.start)
+  }
 }

@@ -26,3 +26,18 @@ test "what's written reads back" (length: Length, time: ClockTime) {
   expect parse_length(length_text(length)) == length
   expect parse_time(time_text(time)) == time
 }
+
+test "every second of a day's clock is written as a clock would show it" {
+  var time = 0
+  for hours in 0..48 {
+    for minutes in 0..60 {
+      for seconds in 0..60 {
+        rest = "{minutes.zero_pad(2)}:{seconds.zero_pad(2)}"
+        expect time_text(time) == "{hours.zero_pad(2)}:{rest}"
+        expect length_text(time)
+          == if hours > 0 { "{hours}:{rest}" } else { "{minutes}:{seconds.zero_pad(2)}" }
+        time += 1
+      }
+    }
+  }
+}

@@ -1,7 +1,7 @@
 import ./library { Song }
+import ./model { Sketches, Timed, clock_text, minutes_text, rows_of, timed }
 import ./row { Row }
 import ./samples { aired, forecast, item, order_of, titles }
-import ./seconds
 
 const up = "\x1b[A"
 const down = "\x1b[B"
@@ -23,8 +23,11 @@ fn Desk.new(rows: [Row]) -> Desk {
 // Types the keys, and returns what's then on the screen, with one space between words.
 fn Desk.press(edit self, keys: Str) -> Text {
   @session.send_keys(keys, uses_alt: false)
-  frame =
-    @session.render((edit provider) => with ui.View = edit provider { show(edit @app, music) })
+  frame = @session.render((edit provider) => with ui.View = edit provider {
+    heading(Date.parse("2027-01-07") else panic("that's a date"), @app.order, none)
+    show(edit @app, music)
+  })
+
   frame.text().lines().map(line => line.words().list().join(" ")).join("\n")
 }
 
@@ -54,6 +57,40 @@ test "the table shows each row's times, and the margin before each bulletin" {
     00:10:44 00:10:44 Forecast 2:00 FIXED
     00:12:44 - Close 0:30 normal
     """)
+}
+
+fn margin_words(margin: Int) -> Text {
+  if margin == 0 { return "On time" }
+  "{if margin > 0 { "GAP" } else { "OVERRUN" }} {minutes_text(margin.abs())}"
+}
+
+// How a row's line begins, and for a bulletin, the line above it too.
+fn expected_lines(entry: Timed) -> Text {
+  latest = entry.latest.map(time => clock_text(time)) else "-"
+  line = "{clock_text(entry.start)} {latest} {entry.row.title} {minutes_text(entry.row.length)} "
+  if entry.row.role is :bulletin(_) {
+    return "{clock_text(entry.start - entry.margin)} » {margin_words(entry.margin)}\n{line}FIXED"
+  }
+
+  faded = entry.row.length - entry.on_air
+  if entry.row.actual is none and faded > 0 { "{line}{minutes_text(faded)}/" } else { line }
+}
+
+test "every time, gap and overrun on the screen is the plain model's" (sketches: Sketches) {
+  set_time_limit(120s)
+  rows = rows_of(sketches)
+  var desk = Desk(rows)
+  desk.session.resize((80, 36))
+  screen = desk.press("")
+  day = timed(rows)
+  for entry in day { expect screen.contains("\n{expected_lines(entry)}") }
+
+  gaps = day.count(entry => entry.margin > 0).with_noun("gap", "gaps")
+  overruns = day.count(entry => entry.margin < 0).with_noun("overrun", "overruns")
+  expect screen.starts_with("Running order for 2027-01-07 {gaps} {overruns}\n")
+  if day.first_where(entry => entry.row.role is :bulletin(_)) is some(next) {
+    expect screen.contains("╭ {margin_words(next.margin)} at {clock_text(next.start)}")
+  }
 }
 
 test "a long order scrolls" {
@@ -259,7 +296,7 @@ test "otherwise the panel keeps its height, so that the table doesn't jump" {
   var desk = Desk([item("Talk", 60), forecast(time)])
   lines = desk.press("").lines().map(line => "{line}")
   expect lines.any(line => line.contains(advice))
-  expect lines.find_where(line => line.contains("at {seconds.time_text(time)} Forecast")) == 17
+  expect lines.find_where(line => line.contains("at {clock_text(time)} Forecast")) == 17
 }
 
 test "a list of cuts that's too long for that is counted and marked, and leaves room for the table" {

@@ -1,0 +1,88 @@
+// A plain way to time a day, written from NOTES.md, and small days to try it on. It has to stay
+// free of the code that it checks, so it reads only the rows' fields.
+import ./row { Actual, Importance, Row }
+
+pub data Timed { row: Row, start: Int, latest: Int?, on_air: Int, margin: Int }
+
+fn in_full(row: Row) -> Int { row.actual?.length else row.length }
+
+fn may_lose(row: Row) -> Int {
+  if row.role is :item(_) and row.actual is none { row.overlap } else { 0 }
+}
+
+// Times a day that signs on at midnight.
+pub fn timed(rows: [Row]) -> List<Timed> {
+  var day = List<Timed>(), clock = 0
+  for index, row in rows {
+    if row.role is :bulletin(time) {
+      day.push(Timed { row, start: time, latest: time, on_air: in_full(row), margin: time - clock })
+      clock = time + in_full(row)
+      continue
+    }
+
+    // A row is faded only by what the overlaps below it can't make up.
+    var latest: Int? = none, on_air = in_full(row), needed = 0
+    for later in rows[index..] {
+      if later.role is :bulletin(time) {
+        latest = time - needed
+        on_air -= (clock + needed + may_lose(row) - time).clamp(0, may_lose(row))
+        break
+      }
+
+      needed += in_full(later) - may_lose(later)
+    }
+
+    day.push(Timed { row, start: clock, latest, on_air, margin: 0 })
+    clock += on_air
+  }
+
+  day
+}
+
+pub fn clock_text(time: Int) -> Text {
+  parts = [time.abs() / 3600, time.abs() / 60 % 60, time.abs() % 60]
+  "{if time < 0 { "-" } else { "" }}{parts.map(number => number.zero_pad(2)).join(":")}"
+}
+
+// This is only for less than an hour.
+pub fn minutes_text(length: Int) -> Text { "{length / 60}:{(length % 60).zero_pad(2)}" }
+
+// Small numbers make gaps and overruns of a second or so common.
+pub type Small = Int where 0 <= it <= 9
+
+// A bulletin's `after` sets how long after the last one it is.
+pub type Sketch =
+  | item(kept: Small, overlap: Small, importance: Importance)
+  | aired(kept: Small, overlap: Small, actual: Small)
+  | bulletin(after: Small, kept: Small, overlap: Small)
+
+pub type Sketches = List<Sketch> where it.size <= 10
+
+// Each row has a title of its own.
+pub fn rows_of(sketches: [Sketch]) -> List<Row> {
+  var rows = List<Row>(), time = -1
+  for index, sketch in sketches {
+    title = "Row{index}"
+    rows.push(match sketch {
+      :item(kept, overlap, importance) => Row {
+        title,
+        role: :item(importance),
+        length: kept + overlap,
+        overlap,
+      }
+      :aired(kept, overlap, length) => Row {
+        title,
+        role: :item(:normal),
+        length: kept + overlap,
+        overlap,
+        actual: Actual { length },
+      }
+      :bulletin(after, kept, overlap) => {
+        time += 1 + after * 4
+        Row { title, role: :bulletin(time), length: kept + overlap, overlap }
+      }
+    })
+  }
+
+  rows
+}
