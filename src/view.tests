@@ -1,5 +1,6 @@
-import ./library { Song }
-import ./model { Sketches, Timed, clock_text, minutes_text, rows_of, timed }
+import ./library { Song, title_key }
+import ./model { Sketches, Small, Timed, clock_text, minutes_text, rows_of, timed }
+import ./repeats { Limit, Play }
 import ./row { Row }
 import ./samples { aired, forecast, item, order_of, titles }
 
@@ -14,10 +15,10 @@ const music = Music {
 }
 
 // The app and its screen, with no terminal.
-type Desk { app: App, session: ui.Session }
+type Desk { app: App, session: ui.Session, music: Music }
 
 fn Desk.new(rows: [Row]) -> Desk {
-  Desk { app: App.new(order_of(rows)), session: ui.Session.new((80, 24)) }
+  Desk { app: App.new(order_of(rows)), session: ui.Session.new((80, 24)), music }
 }
 
 // Types the keys, and returns what's then on the screen, with one space between words.
@@ -25,7 +26,7 @@ fn Desk.press(edit self, keys: Str) -> Text {
   @session.send_keys(keys, uses_alt: false)
   frame = @session.render((edit provider) => with ui.View = edit provider {
     heading(Date.parse("2027-01-07") else panic("that's a date"), @app.order, none)
-    show(edit @app, music)
+    show(edit @app, @music)
   })
 
   frame.text().lines().map(line => line.words().list().join(" ")).join("\n")
@@ -225,6 +226,14 @@ test "a song that was passed over is still offered if nothing else fits" {
   expect desk.press("n{down}{down}").contains("Reef")
 }
 
+test "a song that was passed over still rests after its play on another day" {
+  var desk = Desk([forecast(200), forecast(470)])
+  desk.music.other_days = [Play { key: title_key("Canoe"), time: -600 }]
+  expect desk.press("n{down}{down}").contains("No one, two or three songs fit")
+  _ = desk.press("f")
+  expect titles(desk.app.order.rows) == "Forecast Forecast"
+}
+
 test "a song that's typed in after the bulletin isn't offered before it" {
   var desk = Desk([forecast(200), item("REEF", 10)])
   expect desk.press("").contains("Lagoon")
@@ -270,6 +279,88 @@ test "through any session, bulletins and essentials stay, and an offer meets its
     expect rows.filter_map(row => row.fixed_time()) == [600, 920]
     expect titles(rows).contains("Funeral")
     expect music.songs.all(song => rows.count(row => row.title == song.title) <= 1)
+  }
+}
+
+type Reply = next_line | fill | decline | cut | undo
+type Replies = List<Reply> where it.size <= 16
+
+data SmallStation {
+  // Each is a title's number, the time that the song needs, and its fade.
+  songs: List<(Small, Small, Small)>,
+  // Each is a title's number, and how long before midnight it was played.
+  yesterday: List<(Small, Small)>,
+  has_rest: Bool,
+  plays_per_day: Small,
+} where songs.size <= 8 and yesterday.size <= 4
+
+// The songs have the titles of the day's rows, in another case.
+fn SmallStation.music(self) -> Music {
+  Music {
+    songs: @songs.map(((n, kept, fade)) => Song("ROW{n}", 1 + kept + fade, fade)),
+    limit: Limit {
+      rest_minutes: if @has_rest { 1 } else { 0 },
+      plays_per_day: 1 + @plays_per_day % 3,
+    },
+    other_days: @yesterday.map(((n, ago)) => Play { key: title_key("row{n}"), time: -6 * ago }),
+  }
+}
+
+// The titles that the panel names, in their order.
+fn named_in(screen: Str) -> List<Text> {
+  panel = screen.cut_text("Press").1 else return []
+  panel.words().filter(word => word.lower_ascii().starts_with("row")).map(word => "{word}")
+}
+
+// Checks the limit against the times at which the songs start, now that they're in the order.
+fn expect_within_limit(day: [Timed], first: Size, end: Size, station: Music) {
+  rest = Int(station.limit.rest_minutes) * 60
+  for index in first..end {
+    song = day[index]
+    var starts = station.other_days
+      .filter(play => play.key.equals_no_case_ascii(song.row.title))
+      .map(play => play.time)
+    plays = day.filter(other => other.row.title.equals_no_case_ascii(song.row.title))
+    starts.append(plays.map(play => play.start))
+    expect plays.size <= station.limit.plays_per_day
+    expect starts.count(start => (start - song.start).abs() < rest) <= 1  // That one is its own.
+  }
+}
+
+test "f and c do just what the panel says, and songs keep to the limit once they're in" (
+  sketches: Sketches,
+  station: SmallStation,
+  replies: Replies,
+) {
+  set_time_limit(120s)
+  var desk = Desk(rows_of(sketches + [:bulletin(5, 1, 0)]))
+  desk.music = station.music()
+  var screen = desk.press("")
+  for reply in replies + [:fill, :cut, :fill] {
+    (before, named) = (timed(desk.app.order.rows), named_in(screen))
+    (is_offer, is_cut) = (screen.contains("Press f"), screen.contains("Press c"))
+    bulletin = desk.app.next_bulletin() else 0
+    screen = desk.press(match reply {
+      :next_line => down
+      :fill => "f"
+      :decline => "n"
+      :cut => "c"
+      :undo => "u"
+    })
+
+    after = timed(desk.app.order.rows)
+    if reply is :fill and is_offer {
+      end = bulletin + named.size
+      expect after[bulletin..end].map(entry => entry.row.title) == named and after[end].margin == 0
+      expect (after[..bulletin] + after[end..]).map(entry => entry.start)
+        == before.map(entry => entry.start)
+      expect_within_limit(after, bulletin, end, desk.music)
+    } else if reply is :cut and is_cut {
+      expect (after.map(entry => entry.row.title) + named).sorted()
+        == before.map(entry => entry.row.title).sorted()
+    } else if reply is not :undo {
+      expect after == before
+    }
   }
 }
 
