@@ -18,6 +18,8 @@ test "a missing column is reported" {
   expect parse("title,length\na,1:00\n") fails BadLine { problem: :no_columns, .. }
 }
 
+test "an accent does make another song" { expect title_key("Tōfā") != title_key("Tofa") }
+
 test "case, outer spaces and how a macron was typed don't make another song" {
   expect title_key(" TŌFĀ ") == title_key("to\u{304}fa\u{304}")
 }

@@ -15,6 +15,10 @@ import ./order { Order }
 import ./station
 import ./view
 
+// **A file is only ever replaced whole,** by a save that lasts through a power cut.
+claim never uses files except [files.read, io.save, io.make_folders, io.lock]
+claim before io.save(_, _, durable) { durable }
+
 // Times a day's running order around its fixed bulletins, and keeps it in the station's FOLDER.
 data Options {
   folder: cli.File,
@@ -40,6 +44,13 @@ type State { app: App, saved: Order?, save_problem: Text? = none }
 fn State.needs_save(self) -> Bool { @app.order != @saved or @save_problem is not none }
 
 fn State.save(edit self, folder: Path, date: Date) {
+  // **An order counts as saved only once that very order has been written.**
+  claim if succeeds {
+    station.save(order: @app.order) returned _ and @saved == @app.order and @save_problem is none
+  } else {
+    @saved == old @saved and @save_problem == old @save_problem
+  }
+
   station.save(folder, date, @app.order)
   @saved = @app.order
   @save_problem = none

@@ -2,6 +2,9 @@
 import sockets { FakeSignals }
 import system { FakeDisk, FakeEnv, FakeLog, FakeStdin, FakeStdout }
 import unix { FakeTerminal }
+import ./model { Sketches, rows_of }
+import ./samples { item, order_of }
+import ./seconds { ClockTime }
 
 const day_file = "radio/2027-01-07.json"
 
@@ -34,6 +37,35 @@ test "after SIGTERM, the order is saved and the terminal is put back" {
   _ = main()
   expect Terminal.mode is :normal and Signals.exit_signal == :term
   expect Fs.files[day_file].contains("Welcome")
+}
+
+test "if the keyboard is lost, the order is saved" {
+  run_as_written()
+  Stdin.stays_open = false
+  Stdin.after(1s, "aWelcome\t60\r")
+  expect main() == 130 and Fs.files[day_file].contains("Welcome")
+}
+
+test "undoing a change that has been saved is saved too" {
+  run_as_written()
+  Stdin.after(1s, "aWelcome\t60\r")
+  Stdin.after(2s, "uq")
+  expect main() == 0 and not Fs.files[day_file].contains("Welcome")
+}
+
+test "any order is read back just as it was saved" (
+  sketches: Sketches,
+  sign_on: ClockTime,
+  title: Text,
+) {
+  run_as_written()
+  var order = order_of(rows_of(sketches) + [item(title, 60), item("Last", 60)])
+  order.set_sign_on(sign_on)
+  order.set_actual(order.rows.size - 1, 61)
+  io.make_folders("radio")
+  station.save("radio", today(), order)
+  expect station.open_order("radio", today()) == order
+  expect not station.is_log_stale("radio", today(), order)
 }
 
 test "a failed save shows on the screen, and the order is printed at the end" {

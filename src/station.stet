@@ -86,6 +86,9 @@ fn nearby_plays(folder: Path, date: Date, limit: Limit) -> List<Play> {
 }
 
 pub fn save(folder: Path, date: Date, order: Order) {
+  // No failure is hidden from the caller, which has to tell the presenter.
+  claim if succeeds { io.save.calls.size == 2 and io.save never failed }
+
   io.save("{folder}/{order_name(date)}", json.pretty(json.encode(order)) + "\n")
   io.save("{folder}/{log_name(date)}", air_log.to_csv(order))
 }

@@ -35,6 +35,19 @@ test "an actual duration survives a power cut a second later" with scenarios {
   })
 }
 
+test "a save isn't put off by steady typing" with scenarios {
+  scenarios.run(program.main, autostart: false, () => {
+    window = open_day()
+    press(window, "aWelcome\t60\r", "Welcome")
+    for _ in 0..10 {
+      window.type_text("aChat\t5\r")
+      wait(100ms)
+    }
+
+    expect read_file(day_file) is some(saved) and saved.contains("Welcome")
+  })
+}
+
 test "a failed save is retried until the disk works again" with scenarios {
   scenarios.run(program.main, autostart: false, () => {
     window = open_day()
@@ -100,6 +113,39 @@ test "a song's rest reaches into the days before and after, to the second" with 
     write_day(date, start, [item("Reef", 200)])
     write_day("2027-01-07", "0:00", [forecast(200)])
     press(open_day(), "", expected)
+  })
+}
+
+test "every nearby day is searched for plays, in any row and however the title was typed"
+    with scenarios {
+  scenarios.run(program.main, autostart: false, () => {
+    write_file(
+      "radio/songs.csv",
+      "title,length,fade\nReef,200,0\nTōfā,201,1\nCanoe,202,2\nTides,203,3\n",
+    )
+    write_file("radio/repeats.json", `{"rest_minutes": 2880}`)
+    write_day("2026-06-01", "6:00", [item("Tides", 200)])
+    write_day("2027-01-05", "6:00", [item("Talk", 60), aired(item("REEF", 200), 190)])
+    write_day("2027-01-06", "6:00", [forecast(at("6:00")), item("tōfā", 200, 0, :essential)])
+    write_day("2027-01-07", "0:00", [forecast(200)])
+    write_day("2027-01-08", "6:00", [item("Canoe", 200), item("Talk", 60)])
+    window = open_day()
+    press(window, "", "may fade 0:03  Tides")
+    press(window, "n", "first offer again")
+  })
+}
+
+test "the station's plays a day are counted in the order as it stands, and not as it was saved"
+    with scenarios {
+  scenarios.run(program.main, autostart: false, () => {
+    write_file("radio/songs.csv", "title,length,fade\nReef,3:20,0\n")
+    write_file("radio/repeats.json", `{"plays_per_day": 1}`)
+    rows = [forecast(200), item("Reef", 200), forecast(at("12:00")), item("Reef", 200)]
+    write_day("2027-01-07", "0:00", rows)
+    window = open_day()
+    (up, down) = ("\x1b[A", "\x1b[B")
+    press(window, "{down.repeat(3)}d{up.repeat(2)}", "No one, two or three")
+    press(window, "{down.repeat(4)}d{up.repeat(4)}", "Press f")
   })
 }
 
