@@ -239,6 +239,7 @@ pub fn App.advice(self, bulletin: Size, music: Music) -> Advice {
   advise(@order, bulletin, music, Set())
 }
 
+// The row of the cut at `from`, or the bulletin's if that's past the last.
 spec fn first_cut(chosen: [cuts.Cut], from: Int, bulletin: Int) -> Int {
   if 0 <= from < chosen.size { chosen[from].index } else { bulletin }
 }
@@ -268,17 +269,15 @@ pub fn App.accept_cuts(edit self, music: Music) {
   if chosen.is_empty() { return }
   @remember()
   for at, cut in reverse chosen {
+    // The rows above `next` are untouched so far, and the bulletin has moved up to `end`.
     spec next = first_cut(chosen, at, bulletin)
     spec end = bulletin - (chosen.size - at)
 
-    invariant @order.sign_on == sign_on
     invariant @order.rows == rows[..next] + spared(rows, chosen, next)
     invariant next <= end < @order.rows.size and @order.rows[end] == rows[bulletin]
-    invariant are_items(@order.rows, first_cut(chosen, 0, bulletin), end)
     invariant end_of(sign_on, @order.rows, end, true)
       == end_of(sign_on, rows, bulletin, true) - saved_by(chosen[at..])
     invariant @order.rows.filter(must_stay) == rows.filter(must_stay)
-    invariant fixed_times(@order.rows) == fixed_times(rows)
 
     spec more = @order.rows
     @order.remove(cut.index)

@@ -176,10 +176,10 @@ pub proof fn one_item_fewer(sign_on: Int, rows: [Row], fewer: [Row], index: Int,
     == end_of(sign_on, rows, end, false) - rows[index].longest()
 
   if end == index + 1 {
+    // Both ways of timing see the same rows above the item.
     later_rows_are_ignored(sign_on, rows, fewer, index, true)
     later_rows_are_ignored(sign_on, rows, fewer, index, false)
   } else {
     one_item_fewer(sign_on, rows, fewer, index, end - 1)
-    prove fewer[end - 2] == rows[end - 1]
   }
 }

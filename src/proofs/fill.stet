@@ -75,14 +75,6 @@ proof fn has_stand_in(shelf: Shelf, gap: Int, song: Song, time: Int, one: [u8], 
   claim listed(shelf, time).has(stand_in(shelf, time, one, other))
   claim key_at(shelf.songs, stand_in(shelf, time, one, other)) != one
   claim key_at(shelf.songs, stand_in(shelf, time, one, other)) != other
-
-  spec indexes = listed(shelf, time)
-  prove stands_for(shelf.songs, indexes, song)
-  if indexes.size >= 3 {
-    prove key_at(shelf.songs, indexes[0]) != key_at(shelf.songs, indexes[1])
-    prove key_at(shelf.songs, indexes[0]) != key_at(shelf.songs, indexes[2])
-    prove key_at(shelf.songs, indexes[1]) != key_at(shelf.songs, indexes[2])
-  }
 }
 
 // `a` runs for `share`, and `b` for what that leaves of `rest`.
@@ -98,15 +90,6 @@ proof fn finds_two(shelf: Shelf, gap: Int, rest: Int, a: Song, b: Song, share: I
   spec first = stand_in(shelf, share, b.key.bytes, not_for_a)
   spec not_for_b = if taken is some(key) { key.bytes } else { key_at(shelf.songs, first) }
   has_stand_in(shelf, gap, b, rest - share, key_at(shelf.songs, first), not_for_b)
-  spec second = stand_in(shelf, rest - share, key_at(shelf.songs, first), not_for_b)
-  prove not clash(shelf.songs, first, second, taken)
-  prove not clash(shelf.songs, second, first, taken)
-  if share <= rest - share {
-    prove 1 <= share < rest / 2 + 1
-  } else {
-    prove 1 <= rest - share < rest / 2 + 1
-    prove listed(shelf, rest - (rest - share)).has(first)
-  }
 }
 
 // `a` runs for `least`, which is at most a third of the gap, `b` for `share`, and `c` for the rest.
@@ -120,7 +103,6 @@ proof fn finds_three(shelf: Shelf, gap: Int, a: Song, b: Song, c: Song, least: I
   has_stand_in(shelf, gap, a, least, b.key.bytes, c.key.bytes)
   spec first = stand_in(shelf, least, b.key.bytes, c.key.bytes)
   finds_two(shelf, gap, gap - least, b, c, share, shelf.songs[first].key)
-  prove 1 <= least < gap / 3 + 1
 }
 
 proof fn finds_set(shelf: Shelf, gap: Int, set: [Song]) {
