@@ -7,6 +7,9 @@
   that fill the gap together, and a key asks for another set.
 - **Is a permitted overlap always used?** Here it's only a permission: that much of a row's end may
   be faded or talked over, and it's used only to meet a bulletin. A song's fade is its overlap.
+- **When has a row gone out?** Here it's once it has an actual duration, entered or assumed. A
+  duration for a bulletin or a later row doesn't fix the untimed rows above that bulletin, so with
+  the cursor back among them, they can still be suggested for cutting.
 
 ## Rules that must always hold
 1. A fixed bulletin starts at its time, whatever I edit and however long anything runs.
@@ -29,6 +32,8 @@
   timed. They show a `~`, and the log calls them assumed. A blank duration clears that row's alone.
 - Optional items are cut before normal ones, and short before long. If no cuts are enough, all that
   may go are suggested, with the overrun that's left. A cut row leaves the log too.
+- The panel grows to about half the screen to name the cuts. A longer list ends in `…`, and `c` still
+  makes as many cuts as the panel counts.
 - An offer has as few songs as will fit, and they go just before the bulletin, as optional items.
   A gap that no three songs fill exactly gets no offer.
 - A song that was passed over with `n` comes back only when nothing else fits, or after a restart.
