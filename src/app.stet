@@ -34,6 +34,8 @@ pub type App {
   claim every method except [submit, apply, delete_row, undo] {
     fixed_times(@order.rows) == fixed_times(old @order.rows)
   }
+  // Nor does a key make up time by moving the sign-on.
+  claim every method except [submit, apply, undo] { @order.sign_on == old @order.sign_on }
 
 pub fn App.new(take order: Order) -> App { App { order } }
 
@@ -123,6 +125,8 @@ pub fn App.submit(edit self, music: Music) {
     @order == old @order
   }
 
+  claim @order.sign_on == old @order.sign_on or (old @form)?.purpose is some(:sign_on)
+
   var form = @form.take() else return
   form.complete_from(music.songs)
   before = @version()
@@ -197,6 +201,10 @@ pub table Direction | step: Int {
 
 pub fn App.move_item(edit self, direction: Direction) {
   claim is_permutation(@order.rows, old @order.rows)
+  claim if (old self).line() is :row(from) and 0 <= from + direction.step < @order.rows.size {
+    moved = (old @order.rows)[from]
+    moved.is_bulletin() or @order.rows[from + direction.step] == moved
+  }
 
   :row(from) = @line() else return
   if @order.rows[from].is_bulletin() { return @explain("A bulletin is fixed, and can't be moved.") }
