@@ -195,6 +195,20 @@ test "it says so if cuts can't cover an overrun" {
   expect titles(desk.app.order.rows) == "Funeral Forecast"
 }
 
+test "an item isn't cut once a row below it has gone out" {
+  keys = each(
+    // The bulletin's duration is entered.
+    "{down.repeat(4)}\r2:00\r{up.repeat(4)}",
+    // The second item's duration is entered, and the one that was assumed for the first is cleared.
+    "{down}{down}\r1:00\r{up}{up}\r{clear}\r",
+  )
+  var desk = Desk([item("Reef", 200), item("Talk", 60), forecast(230)])
+  screen = desk.press(keys)
+  expect screen.contains("OVERRUN 0:30 at") and not screen.contains("Press c")
+  _ = desk.press("c")
+  expect titles(desk.app.order.rows) == "Reef Talk Forecast"
+}
+
 test "advice is for the first bulletin below the cursor" {
   var desk = Desk([forecast(0), forecast(600)])
   expect desk.press(down).contains("On time at 00:00:00")
