@@ -7,11 +7,12 @@ import ./timing
 // An overrun is what's left with every overlap used, so a cut saves only the row's shortest time.
 pub data Cut { index: Size, importance: Importance, saving: Length }
 
-// **An essential item is never cut,** and nor is a bulletin or a row that has gone out.
+// **An essential item is never cut,** and nor is a bulletin or a row that has gone out. Rows go out
+// in order, so one has if it or any row below it has an actual duration.
 pub spec fn may_be_cut(order: Order, index: Int) -> Bool {
   0 <= index < order.rows.size
     and order.rows[index].role is :item(:optional | :normal)
-    and order.rows[index].actual is none
+    and every later in index..order.rows.size { order.rows[later].actual is none }
 }
 
 // Whether cutting this row is allowed, and would shorten the run of items before the bulletin.
