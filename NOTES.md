@@ -7,9 +7,9 @@
   that fill the gap together, and a key asks for another set.
 - **Is a permitted overlap always used?** Here it's only a permission: that much of a row's end may
   be faded or talked over, and it's used only to meet a bulletin. A song's fade is its overlap.
-- **When has a row gone out?** Here it's once it has an actual duration, entered or assumed. A
-  duration for a bulletin or a later row doesn't fix the untimed rows above that bulletin, so with
-  the cursor back among them, they can still be suggested for cutting.
+- **When has a row gone out?** Here it's once it or any row below it has an actual duration, entered
+  or assumed, since the program doesn't watch the clock. So a duration that's entered ahead of time
+  stops all cuts above it, until it and those that it made assumed are cleared.
 
 ## Rules that must always hold
 1. A fixed bulletin starts at its time, whatever I edit and however long anything runs.

@@ -103,10 +103,10 @@ fn possible_cuts(order: Order, bulletin: Size) -> List<Cut> {
   }
 
   var cuts = List<Cut>()
-  for index in order.block_start(bulletin)..bulletin {
+  for index in max(order.block_start(bulletin), order.aired_count())..bulletin {
     row = order.rows[index]
     :item(importance) = row.role else panic("a block has only items")
-    if importance is not :essential and row.actual is none and row.shortest() > 0 {
+    if importance is not :essential and row.shortest() > 0 {
       cuts.push(Cut { index, importance, saving: row.shortest() })
     }
   }

@@ -67,6 +67,14 @@ pub fn Order.block_start(self, end: Size) -> Size {
   if @rows[..end].find_last_where(row => row.is_bulletin()) is some(above) { above + 1 } else { 0 }
 }
 
+// How many rows have gone out, which is all of them down to the last that has an actual duration.
+pub fn Order.aired_count(self) -> Size {
+  claim result <= @rows.size and every i in result..@rows.size { @rows[i].actual is none }
+  claim result == 0 or @rows[result - 1].actual is not none
+
+  if @rows.find_last_where(row => row.actual is not none) is some(last) { last + 1 } else { 0 }
+}
+
 pub fn Order.set_sign_on(edit self, time: ClockTime) {
   claim @sign_on == time and @rows == old @rows
 

@@ -209,6 +209,13 @@ test "an item isn't cut once a row below it has gone out" {
   expect titles(desk.app.order.rows) == "Reef Talk Forecast"
 }
 
+test "it says why nothing is cut above a row that has gone out, until that duration is cleared" {
+  var desk = Desk([item("Talk", 60), forecast(30), forecast(600)])
+  expect desk.press("{down.repeat(5)}\r2:00\r{up.repeat(5)}").contains("too late to cut")
+  _ = desk.press("{down.repeat(5)}\r{clear}\r{up}{up}\r{clear}\r")
+  expect desk.press(up.repeat(3)).contains("Press c to cut 1 item")
+}
+
 test "advice is for the first bulletin below the cursor" {
   var desk = Desk([forecast(0), forecast(600)])
   expect desk.press(down).contains("On time at 00:00:00")
