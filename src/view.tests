@@ -152,6 +152,18 @@ test "a row that was passed over is marked as assumed" {
   expect desk.press("{down}{down}\r50\r").contains("One 1:00 normal ~1:00")
 }
 
+test "an overlap above a row that has gone out can't hide an overrun, however it got there" {
+  (song, talk) = (item("Song", 100, 10), aired(item("Talk", 100), 105))
+  (rows, keys): (List<Row>, Text) = each(
+    ([talk], "aSong\t100\t10\r"),
+    ([talk, song], "{down}{down}["),
+    ([aired(song, 100), talk], "{down}\r{clear}\r"),
+    ([song, forecast(100, 0), talk], "{down.repeat(3)}D"),
+  )
+  var desk = Desk(rows + [forecast(200)])
+  expect desk.press(keys).contains("00:03:25 » OVERRUN 0:05")
+}
+
 test "an item moves past a bulletin, and stops at either end" {
   var desk = Desk([item("One", 60), forecast(600)])
   expect desk.press("{down}]]").contains("00:12:00 - One")
