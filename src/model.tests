@@ -6,8 +6,15 @@ pub data Timed { row: Row, start: Int, latest: Int?, on_air: Int, margin: Int }
 
 fn in_full(row: Row) -> Int { row.actual?.length else row.length }
 
-fn may_lose(row: Row) -> Int {
-  if row.role is :item(_) and row.actual is none { row.overlap } else { 0 }
+// An item can be faded until it, or another between it and the next bulletin, has gone out.
+fn may_lose(rows: [Row], index: Size) -> Int {
+  if rows[index].role is :bulletin(_) { return 0 }
+  for row in rows[index..] {
+    if row.role is :bulletin(_) { break }
+    if row.actual is not none { return 0 }
+  }
+
+  rows[index].overlap
 }
 
 // Times a day that signs on at midnight.
@@ -22,14 +29,15 @@ pub fn timed(rows: [Row]) -> List<Timed> {
 
     // A row is faded only by what the overlaps below it can't make up.
     var latest: Int? = none, on_air = in_full(row), needed = 0
-    for later in rows[index..] {
+    fade = may_lose(rows, index)
+    for offset, later in rows[index..] {
       if later.role is :bulletin(time) {
         latest = time - needed
-        on_air -= (clock + needed + may_lose(row) - time).clamp(0, may_lose(row))
+        on_air -= (clock + needed + fade - time).clamp(0, fade)
         break
       }
 
-      needed += in_full(later) - may_lose(later)
+      needed += in_full(later) - may_lose(rows, index + offset)
     }
 
     day.push(Timed { row, start: clock, latest, on_air, margin: 0 })

@@ -41,6 +41,15 @@ pub fn time_rows(sign_on: ClockTime, rows: [Row]) -> List<Slot> {
     rows[i].shortest() <= result[i].air_time <= rows[i].longest()
   }
 
+  // **Nothing is faded in hindsight,** once a later item before the same bulletin has gone out.
+  claim every later in 0..rows.size {
+    every i in 0..later {
+      if rows[later].actual is not none and are_items(rows, i, later + 1) {
+        result[i].air_time == rows[i].longest()
+      }
+    }
+  }
+
   // **The latest start is the last second from which the next bulletin can be met.**
   claim every i in 0..rows.size { result[i].latest == last_chance(rows, i) }
 
