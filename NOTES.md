@@ -22,7 +22,8 @@
 
 ## Other rules
 - Overlaps nearest the bulletin are used first. A bulletin has no overlap of its own, and one that
-  a day's file gives it is ignored.
+  a day's file gives it is ignored. Nor is an item's used once a later one before the same bulletin
+  has an actual duration.
 - Rows that overrun are timed on past the bulletin, and those below it are timed from its own start.
 - A bulletin's time can't be edited. Delete it and add it again. No two share a time.
 - A day's clock counts on past midnight, up to 47:59:59, and ignores clock changes. To carry on with

@@ -144,8 +144,7 @@ pub fn Order.move_item(edit self, from: Size, to: Size) {
 }
 
 // Records how long a row ran. The rows above it, back to the last bulletin, are then in the past.
-// Those with no duration yet are fixed as they were timed, or an overrun would be hidden by
-// overlaps that it's too late to use.
+// Those with no duration yet are fixed as they were timed, so that none of their starts changes.
 pub fn Order.set_actual(edit self, index: Size, length: Length) {
   require index < @rows.size
 

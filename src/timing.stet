@@ -70,7 +70,8 @@ pub fn time_rows(sign_on: ClockTime, rows: [Row]) -> List<Slot> {
     }
   }
 
-  latest = latest_starts(rows)
+  shortest = shortest_times(rows)
+  latest = latest_starts(rows, shortest)
   var slots = List<Slot>(), ready: Int = sign_on
   for i, row in rows {
     // Each row is ready as near to its latest start as the overlaps above it allow.
@@ -79,6 +80,10 @@ pub fn time_rows(sign_on: ClockTime, rows: [Row]) -> List<Slot> {
       time - ready == true_margin(sign_on, rows, i, time)
     } else {
       ready == end_of(sign_on, rows, i, false)
+    }
+
+    invariant every above in 0..i {
+      if is_passed(rows, above) { slots[above].air_time == rows[above].longest() }
     }
 
     invariant every above in 0..i {
@@ -97,16 +102,44 @@ pub fn time_rows(sign_on: ClockTime, rows: [Row]) -> List<Slot> {
     }
 
     start: Int = row.fixed_time() else ready
-    slot = Slot { ready, start, latest: latest[i], air_time: air_time(row, start, latest[i + 1]) }
+    on_air = air_time(shortest[i], row.longest(), start, latest[i + 1])
+    slot = Slot { ready, start, latest: latest[i], air_time: on_air }
     slots.push(slot)
     ready = slot.end()
+  }
+
+  prove every later in 0..rows.size {
+    every i in 0..later {
+      if rows[later].actual is not none and are_items(rows, i, later + 1) { is_passed(rows, i) }
+    }
+  } by {
+    prove if are_items(rows, i, later + 1) { are_items(rows, i + 1, later + 1) }
   }
 
   slots
 }
 
+// Returns how short each row can still be. It's too late to use the overlap of one that's passed.
+fn shortest_times(rows: [Row]) -> List<Length> {
+  claim result.size == rows.size
+  claim every i in 0..rows.size { result[i] == shortest_at(rows, i) }
+
+  var times: List<Length> = List.filled(rows.size, 0), is_too_late = false
+  for i, row in reverse rows {
+    invariant is_too_late == is_passed(rows, i - 1)
+
+    times[i] = if is_too_late { row.longest() } else { row.shortest() }
+    is_too_late = not row.is_bulletin() and (is_too_late or row.actual is not none)
+  }
+
+  times
+}
+
 // Returns the latest start of each row, and then a none for the end of the order.
-fn latest_starts(rows: [Row]) -> List<Int?> {
+fn latest_starts(rows: [Row], shortest: [Length]) -> List<Int?> {
+  proved require shortest.size == rows.size
+  proved require every i in 0..rows.size { shortest[i] == shortest_at(rows, i) }
+
   claim result.size == rows.size + 1
   claim every i in 0..=rows.size { result[i] == last_chance(rows, i) }
 
@@ -115,7 +148,7 @@ fn latest_starts(rows: [Row]) -> List<Int?> {
     if rows[i].role is :bulletin(time) {
       latest[i] = time
     } else if latest[i + 1] is some(next) {
-      latest[i] = next - rows[i].shortest()
+      latest[i] = next - shortest[i]
     }
   }
 
@@ -123,9 +156,9 @@ fn latest_starts(rows: [Row]) -> List<Int?> {
 }
 
 // Uses only as much of a row's overlap as it takes to end by the deadline.
-fn air_time(row: Row, start: Int, deadline: Int?) -> Length {
-  end = deadline else return row.longest()
-  (end - start).clamp(row.shortest(), row.longest())
+fn air_time(shortest: Length, longest: Length, start: Int, deadline: Int?) -> Length {
+  end = deadline else return longest
+  (end - start).clamp(shortest, longest)
 }
 
 // Whether the rows from `first` to just above `end` exist, and have no bulletin among them.
@@ -133,11 +166,28 @@ pub spec fn are_items(rows: [Row], first: Int, end: Int) -> Bool {
   0 <= first <= end <= rows.size and every i in first..end { rows[i].role is :item(_) }
 }
 
+// Whether an item between row i and the next bulletin has gone out.
+pub spec fn is_passed(rows: [Row], i: Int) -> Bool {
+  decreases rows.size - i
+
+  claim result == any later in (i + 1)..rows.size {
+    are_items(rows, i + 1, later + 1) and rows[later].actual is not none
+  }
+
+  next = rows.get(i + 1) else return false
+  next.role is :item(_) and (next.actual is not none or is_passed(rows, i + 1))
+}
+
+spec fn shortest_at(rows: [Row], i: Int) -> Int {
+  row = rows.get(i) else return 0
+  if is_passed(rows, i) { row.longest() } else { row.shortest() }
+}
+
 // The time of the first bulletin from row i on, less the shortest that the rows before it can run.
 spec fn last_chance(rows: [Row], i: Int) -> Int? {
   if i < 0 or i >= rows.size { return none }
   if rows[i].role is :bulletin(time) { return time }
-  (try last_chance(rows, i + 1)) - rows[i].shortest()
+  (try last_chance(rows, i + 1)) - shortest_at(rows, i)
 }
 
 // When the first `count` rows would be over, if every overlap were used, or if none were.
@@ -150,7 +200,7 @@ pub spec fn end_of(sign_on: Int, rows: [Row], count: Int, is_overlapped: Bool) -
     end_of(sign_on, rows, count - 1, is_overlapped)
   }
 
-  start + if is_overlapped { last.shortest() } else { last.longest() }
+  start + if is_overlapped { shortest_at(rows, count - 1) } else { last.longest() }
 }
 
 // A gap is the silence that's left with everything played in full, and an overrun is the excess
@@ -167,6 +217,7 @@ pub proof fn overlaps_never_delay(sign_on: Int, rows: [Row], count: Int) {
 
 proof fn later_rows_are_ignored(sign_on: Int, a: [Row], b: [Row], count: Int, is_overlapped: Bool) {
   require 0 <= count <= min(a.size, b.size), every i in 0..count { a[i] == b[i] }
+  require every i in 0..count { is_passed(a, i) == is_passed(b, i) }
 
   claim end_of(sign_on, a, count, is_overlapped) == end_of(sign_on, b, count, is_overlapped)
 
@@ -175,9 +226,21 @@ proof fn later_rows_are_ignored(sign_on: Int, a: [Row], b: [Row], count: Int, is
   }
 }
 
-// Without one of the items above `end`, they're over sooner by just its running time.
+// An item with no actual duration has no bearing on whether any other row is passed.
+proof fn passed_without(rows: [Row], fewer: [Row], index: Int, i: Int) {
+  require are_items(rows, index, index + 1), rows[index].actual is none
+  require fewer == rows[..index] + rows[index + 1..], 0 <= i < fewer.size
+  decreases fewer.size - i
+
+  claim is_passed(fewer, i) == is_passed(rows, if i < index { i } else { i + 1 })
+
+  if i + 1 < fewer.size { passed_without(rows, fewer, index, i + 1) }
+}
+
+// Without one of the items to come above `end`, they're over sooner by just its running time.
 pub proof fn one_item_fewer(sign_on: Int, rows: [Row], fewer: [Row], index: Int, end: Int) {
   require index < end, are_items(rows, index, end), fewer == rows[..index] + rows[index + 1..]
+  require rows[index].actual is none, not is_passed(rows, index)
 
   claim end_of(sign_on, fewer, end - 1, true)
     == end_of(sign_on, rows, end, true) - rows[index].shortest()
@@ -186,9 +249,14 @@ pub proof fn one_item_fewer(sign_on: Int, rows: [Row], fewer: [Row], index: Int,
 
   if end == index + 1 {
     // Both ways of timing see the same rows above the item.
+    prove every i in 0..index { is_passed(rows, i) == is_passed(fewer, i) } by {
+      passed_without(rows, fewer, index, i)
+    }
+
     later_rows_are_ignored(sign_on, rows, fewer, index, true)
     later_rows_are_ignored(sign_on, rows, fewer, index, false)
   } else {
+    passed_without(rows, fewer, index, end - 2)
     one_item_fewer(sign_on, rows, fewer, index, end - 1)
   }
 }
