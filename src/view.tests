@@ -259,6 +259,13 @@ test "a song that was passed over is still offered if nothing else fits" {
   expect desk.press("n{down}{down}").contains("Reef")
 }
 
+test "a song that was passed over stays so when the offers for another gap run out" {
+  var desk = Desk([forecast(200), forecast(470)])
+  expect desk.press("n").contains("Lagoon")
+  expect desk.press("{down}{down}n").contains("first offer again")
+  expect desk.press("{up}{up}").contains("Lagoon")
+}
+
 test "a song that was passed over still rests after its play on another day" {
   var desk = Desk([forecast(200), forecast(470)])
   desk.music.other_days = [Play { key: title_key("Canoe"), time: -600 }]
