@@ -36,6 +36,8 @@ pub type App {
   }
   // Nor does a key make up time by moving the sign-on.
   claim every method except [submit, apply, undo] { @order.sign_on == old @order.sign_on }
+  // **No key forgets that a song was passed over.**
+  claim every method { @declined.has_all(old @declined) }
 
 pub fn App.new(take order: Order) -> App { App { order } }
 
@@ -345,6 +347,12 @@ pub fn App.accept_songs(edit self, music: Music) {
 }
 
 pub fn App.decline_songs(edit self, music: Music) {
+  // **`n` passes over every song on offer.**
+  claim if (old self).next_bulletin() is some(bulletin)
+      and (old self).advice(bulletin, music) is :play(songs) {
+    every song in songs { @declined.has(song.key) }
+  }
+
   bulletin = @next_bulletin() else return
   :play(songs) = @advice(bulletin, music) else return
   for song in songs { @declined.add(song.key) }
