@@ -29,6 +29,8 @@ pub type App {
   history: List<Frozen<Version>> = [],
   // The keys of songs that the presenter has passed over.
   declined: Set<Text> = Set(),
+  // Those passed over since the offers last ran out, so that `n` can go round them again.
+  declined_this_round: Set<Text> = Set(),
 }
   // **No key moves a bulletin.** Only a form adds one, only `D` deletes one, and `u` undoes those.
   claim every method except [submit, apply, delete_row, undo] {
@@ -246,6 +248,8 @@ pub fn App.advice(self, bulletin: Size, music: Music) -> Advice {
 
   preferred = advise(@order, bulletin, music, @declined)
   if preferred is not :no_songs or @declined.is_empty() { return preferred }
+  next = advise(@order, bulletin, music, @declined_this_round)
+  if next is not :no_songs or @declined_this_round.is_empty() { return next }
   advise(@order, bulletin, music, Set())
 }
 
@@ -355,9 +359,13 @@ pub fn App.decline_songs(edit self, music: Music) {
 
   bulletin = @next_bulletin() else return
   :play(songs) = @advice(bulletin, music) else return
-  for song in songs { @declined.add(song.key) }
-  if advise(@order, bulletin, music, @declined) is :no_songs {
-    @declined = Set()
+  for song in songs {
+    @declined.add(song.key)
+    @declined_this_round.add(song.key)
+  }
+
+  if advise(@order, bulletin, music, @declined_this_round) is :no_songs {
+    @declined_this_round = Set()
     @explain("No other songs fit, so this is the first offer again.")
   }
 }
