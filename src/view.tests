@@ -254,6 +254,18 @@ test "n offers other songs, and comes round again" {
   expect titles(desk.app.order.rows) == "Lagoon Forecast"
 }
 
+test "the second offer isn't called the first, however quickly n is pressed" {
+  var desk = Desk([forecast(200)])
+  screen = desk.press("nnn")
+  expect screen.contains("Lagoon") and not screen.contains("first offer again")
+}
+
+test "n doesn't say that no other songs fit, if one would with a song that was passed over" {
+  // Canoe fills this with either Reef or Lagoon.
+  var desk = Desk([forecast(350)])
+  expect desk.press("n").contains("Nothing fits without a song you passed over")
+}
+
 test "a song that was passed over is still offered if nothing else fits" {
   var desk = Desk([forecast(200), forecast(875)])
   expect desk.press("n{down}{down}").contains("Reef")
