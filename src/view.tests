@@ -334,6 +334,17 @@ test "through any session, bulletins and essentials stay, and an offer meets its
   }
 }
 
+test "a hint is about the last key, however quickly they come" (actions: Actions) {
+  set_time_limit(120s)
+  rows = [forecast(200), item("Talk", 160, 9), forecast(680)]
+  var quick = Desk(rows), slow = Desk(rows)
+  for action in actions {
+    slow.session.advance(hint_time)
+    _ = slow.press("")
+    expect quick.press(action.keys) == slow.press(action.keys)
+  }
+}
+
 type Reply = next_line | fill | decline | cut | undo
 type Replies = List<Reply> where it.size <= 16
 
