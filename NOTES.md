@@ -4,7 +4,8 @@
 - **What is the station's limit on repeats?** SPEC.md doesn't say, so the station sets it: a rest
   between two starts of a song, and a number of plays a day. Until it does, they're 3 hours and 3.
 - **Are "up to three songs" a set or three choices?** Here they're a set of one, two or three songs
-  that fill the gap together, and a key asks for another set.
+  that fill the gap together, and `n` asks for a set with none of those songs. So A with C isn't
+  offered after A with B. The alternative is to pass over just that set.
 - **Is a permitted overlap always used?** Here it's only a permission: that much of a row's end may
   be faded or talked over, and it's used only to meet a bulletin. A song's fade is its overlap.
 - **When has a row gone out?** Here it's once it or any row below it has an actual duration, entered

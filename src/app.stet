@@ -366,6 +366,6 @@ pub fn App.decline_songs(edit self, music: Music) {
 
   if advise(@order, bulletin, music, @declined_this_round) is :no_songs {
     @declined_this_round = Set()
-    @explain("No other songs fit, so this is the first offer again.")
+    @explain("Nothing fits without a song you passed over, so here's the first offer again.")
   }
 }

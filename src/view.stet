@@ -42,6 +42,12 @@ pub fn show(edit app: App, music: Music) {
 }
 
 fn handle_keys(edit app: App, music: Music) {
+  // A hint is about one key, and may be untrue after the next.
+  ui.intercept_keys(_ => {
+    app.hint.clear()
+    false
+  })
+
   if ui.is_pressed(:enter) { app.begin_actual() }
   if ui.is_pressed(:char('a')) { app.begin_item() }
   if ui.is_pressed(:char('b')) { app.begin_bulletin() }
