@@ -181,6 +181,11 @@ test "a bulletin can't be moved, and only a capital D deletes it" {
   expect titles(desk.app.order.rows) == "One"
 }
 
+test "deleting a bulletin doesn't skip the item below it" {
+  var desk = Desk([forecast(600), item("One", 60), item("Two", 60)])
+  expect desk.press("{down}{down}D\r").contains("Actual duration of One")
+}
+
 test "each kind of change can be undone" {
   var desk = Desk([item("One", 60), item("Two", 60), forecast(600)])
   before = desk.press(down)
