@@ -186,6 +186,21 @@ test "deleting a bulletin doesn't skip the item below it" {
   expect desk.press("{down}{down}D\r").contains("Actual duration of One")
 }
 
+test "after any row is deleted, the cursor is on the first line of the next, or else the last line" (
+  sketches: Sketches,
+) {
+  rows = rows_of(sketches)
+  order = order_of(rows)
+  for index in 0..rows.size {
+    var state = App.new(order)
+    state.select(state.lines().find(:row(index)) else panic("each row has a line"))
+    state.delete_row()
+    lines = state.lines()
+    next = lines.find_where(line => line == :junction(index) or line == :row(index))
+    expect state.cursor == (next else lines.size - 1)
+  }
+}
+
 test "each kind of change can be undone" {
   var desk = Desk([item("One", 60), item("Two", 60), forecast(600)])
   before = desk.press(down)
