@@ -194,6 +194,7 @@ pub fn App.delete_row(edit self) {
 
   :row(index) = @line() else return
   @remember()
+  if @order.rows[index].is_bulletin() { @select_line(:junction(index)) }  // That line goes too.
   @order.remove(index)
   @cursor = min(@cursor, @lines().size - 1)
 }
