@@ -18,6 +18,11 @@ test "a missing column is reported" {
   expect parse("title,length\na,1:00\n") fails BadLine { problem: :no_columns, .. }
 }
 
+test "a file with no header is reported, at its first line" {
+  text = each("Reef,200,10\n", "Reef,200,10\nCanoe,150,0\n")
+  expect parse(text) fails BadLine { line: 1, problem: :no_columns }
+}
+
 test "an accent does make another song" { expect title_key("Tōfā") != title_key("Tofa") }
 
 test "case, outer spaces and how a macron was typed don't make another song" {
