@@ -23,6 +23,19 @@ test "a file with no header is reported, at its first line" {
   expect parse(text) fails BadLine { line: 1, problem: :no_columns }
 }
 
+test "a header is refused just when it lacks a column, however many songs follow" {
+  columns = [each("title", "name"), each("length", "time"), each("fade", "overlap")]
+  count = each(0..3)
+  text = columns.join(",") + "\n" + "Reef,200,10\n".repeat(count)
+  if columns == ["title", "length", "fade"] {
+    expect parse(text).size == count
+  } else {
+    expect parse(text) fails BadLine { line: 1, problem: :no_columns }
+  }
+}
+
+test "an empty file is an empty library" { expect parse(each("", "\n")).is_empty() }
+
 test "an accent does make another song" { expect title_key("Tōfā") != title_key("Tofa") }
 
 test "case, outer spaces and how a macron was typed don't make another song" {
