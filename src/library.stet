@@ -44,10 +44,16 @@ BadLine is Shown {
   fn text(self) -> LogLine { "line {@line}: {@problem.message}" }
 }
 
+const columns: List<Text> = ["title", "length", "fade"]
+
 // Other columns, such as the artist, are ignored.
 pub fn parse(text: Str) -> List<Song> {
   var reader = csv.named_reader(text, ','), songs = List<Song>()
   reader.rename_columns(name => name.trim().lower_ascii())
+  if not reader.names.is_empty() and not columns.all(name => reader.names.has(name)) {
+    fail BadLine { line: reader.line, problem: :no_columns }
+  }
+
   while reader.next() {
     song = read_song(reader) catch problem { fail BadLine { line: reader.line, problem } }
     songs.push(song)
@@ -57,8 +63,11 @@ pub fn parse(text: Str) -> List<Song> {
 }
 
 fn read_song(reader: csv.Reader) -> Song {
-  (some(title), some(typed_length), some(typed_fade)) =
-    (reader.get("title"), reader.get("length"), reader.get("fade")) else fail Problem.no_columns
+  (some(title), some(typed_length), some(typed_fade)) = (
+    reader.get("title"),
+    reader.get("length"),
+    reader.get("fade"),
+  ) else panic("the header has these columns")
   if unicode.trim(title).is_empty() { fail Problem.no_title }
   length = seconds.parse_length(typed_length) else fail Problem.bad_length
   fade = seconds.parse_overlap(typed_fade) else fail Problem.bad_fade
