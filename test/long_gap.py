@@ -55,3 +55,10 @@ def type_a_notice(folder, library, gap):
 
 
 type_a_notice("programmes", SONGS + PROGRAMMES, 6 * HOUR)
+
+# One far longer recording mustn't undo that, whether the gap is longer or shorter than it is.
+type_a_notice("tape", SONGS + PROGRAMMES + [(3 * HOUR, 60)], 6 * HOUR)
+type_a_notice("overnight", SONGS + PROGRAMMES + [(6 * HOUR, 60)], 4 * HOUR)
+
+# A spreadsheet has turned every 3:25 into hours and minutes.
+type_a_notice("hours", [(length * 60, fade * 60) for length, fade in SONGS[:320]], 23 * HOUR)
