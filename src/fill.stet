@@ -50,11 +50,14 @@ pub fn find(songs: [Song], gap: Size) -> List<Song>? {
 }
 
 // For each number of seconds, `by_time` lists songs that can run for just that long. Three
-// different ones are enough, since the rest of a set rules out at most two.
-type Shelf { songs: [Song], by_time: List<List<Size>> }
+// different ones are enough, since the rest of a set rules out at most two. `times` has the
+// numbers of seconds for which there are any, in order.
+type Shelf { songs: [Song], by_time: List<List<Size>>, times: List<Size> }
   claim every time in 0..@by_time.size {
     every index in @by_time[time] { can_run(@songs, index, time) }
   }
+  claim @times.is_sorted()
+  claim every time in 0..@by_time.size { @by_time[time].is_empty() or @times.has(time) }
 
 spec fn can_run(songs: [Song], index: Int, time: Int) -> Bool {
   0 <= index < songs.size and songs[index].length - songs[index].fade <= time <= songs[index].length
@@ -89,7 +92,9 @@ fn Shelf.new(songs: [Song], gap: Size) -> Shelf {
     }
   }
 
-  Shelf { songs, by_time }
+  all_times: List<Size> = List.filled_by(by_time.size, time => time)
+  times = all_times.filter(time => not by_time[time].is_empty())
+  Shelf { songs, by_time, times }
 }
 
 fn Shelf.running_for(self, time: Size) -> [Size] {
@@ -104,20 +109,24 @@ fn Shelf.running_for(self, time: Size) -> [Size] {
 fn Shelf.two(self, gap: Size, taken: Str?) -> (Size, Size)? {
   claim if result is none { has_no_two(self, gap, taken) }
 
-  for share in reverse 1..(min(gap / 2, @by_time.size) + 1) {
-    invariant every tried in share..(gap / 2 + 1) {
-      every a in listed(self, tried) {
-        every b in listed(self, gap - tried) { clash(@songs, a, b, taken) }
+  // One song takes at least half of the gap. If that's long, few or none can.
+  longer_times = @times[@times.partition_point(time => time < gap - gap / 2)..]
+  for done, longer in longer_times {
+    invariant every tried in longer_times[..done] {
+      every a in listed(self, gap - tried) {
+        every b in listed(self, tried) { clash(@songs, a, b, taken) }
       }
     }
 
+    if longer > gap { break }
+    share = gap - longer
     for at, a in @running_for(share) {
       invariant every tried in listed(self, share)[..at] {
-        every b in listed(self, gap - share) { clash(@songs, tried, b, taken) }
+        every b in listed(self, longer) { clash(@songs, tried, b, taken) }
       }
 
-      for n, b in @running_for(gap - share) {
-        invariant every tried in listed(self, gap - share)[..n] { clash(@songs, a, tried, taken) }
+      for n, b in @running_for(longer) {
+        invariant every tried in listed(self, longer)[..n] { clash(@songs, a, tried, taken) }
 
         if @songs[a].key != @songs[b].key and taken != @songs[a].key and taken != @songs[b].key {
           return (a, b)

@@ -3,6 +3,7 @@
 
 A new day has such gaps, since it has only its bulletins, and the search runs again at each key.
 """
+import atexit
 import fcntl
 import json
 import os
@@ -10,11 +11,14 @@ import pty
 import signal
 import struct
 import subprocess
+import sys
 import termios
 import time
 
 # This takes a second or two, and took minutes when the search tried every split of the gap.
+signal.signal(signal.SIGALRM, lambda *_: sys.exit("the keys took too long"))
 signal.alarm(45)
+
 HOUR = 3600
 SONGS = [(100 + n % 320, n % 20) for n in range(3000)]
 PROGRAMMES = [(600 + n * 15, 30) for n in range(200)]
@@ -32,6 +36,7 @@ def type_a_notice(folder, library, gap):
     fcntl.ioctl(terminal, termios.TIOCSWINSZ, struct.pack("4H", 24, 80, 0, 0))
     command = [os.environ["PROGRAM"], folder, "--date", "2027-01-07"]
     program = subprocess.Popen(command, stdin=terminal, stdout=terminal)
+    atexit.register(program.kill)
     os.close(terminal)
 
     screen = b""
