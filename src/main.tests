@@ -103,3 +103,15 @@ test "today is the station's date, on either side of the date line" {
   Env.vars["TZ"] = "NUT11"
   expect time.days_between(today(), tonga) == 1
 }
+
+const sample_files = embed "../sample/"
+
+// A thorough run damages each of these files too.
+test "the sample station loads, and does what the README says" {
+  run_as_written()
+  for (name, contents) in sample_files { Fs.files["radio/{name}"] = copy contents }
+  Stdin.after(1s, "\x1b[B\r2:07\r")
+  Stdin.after(2s, "fq")
+  expect main() == 0 and Stdout.out.contains("GAP 6:01")
+  expect not Fs.files["radio/2027-01-07-log.csv"].contains("06:08:59,,gap")
+}

@@ -447,6 +447,24 @@ test "f and c do just what the panel says, and songs keep to the limit once they
   }
 }
 
+type Choices = List<u8> where it.size <= 30
+
+// The other sessions finish each form, and never click.
+test "no run of keys and clicks panics, or leaves the cursor outside the table" (
+  sketches: Sketches,
+  choices: Choices,
+) {
+  set_time_limit(120s)
+  var desk = Desk(rows_of(sketches))
+  _ = desk.press("")
+  for choice in choices {
+    events = desk.session.active_events()
+    desk.session.send_event(events[Int(choice) % events.size])
+    _ = desk.press(if choice % 3 == 0 { "1" } else { "" })
+    expect desk.app.cursor < desk.app.lines().size
+  }
+}
+
 type Extent = Int where 0 <= it <= 90
 
 test "a screen of any size can be drawn" (columns: Extent, rows: Extent, has_dialog: Bool) {
