@@ -11,6 +11,15 @@
 - **When has a row gone out?** Here it's once it or any row below it has an actual duration, entered
   or assumed, since the program doesn't watch the clock. So a duration that's entered ahead of time
   stops all cuts above it, until it and those that it made assumed are cleared.
+- **Should songs be offered for a gap that's past?** Here they are, if the cursor is above it, as it
+  is after a restart. `f` then logs them as planned, and the gap leaves the log. The alternative is
+  to show that gap with no offer.
+- **Should `c` make cuts that the panel has no room to name?** The panel grows to about half the
+  screen, which is some 20 titles at 80 by 24. A longer list ends in `…`, and `c` still makes as many
+  cuts as the panel counts, which `u` undoes. The alternative is to cut just those that are named.
+- **Is Hawai'i the same title as Hawaiʻi?** Here it isn't, and nor is a title with an extra space
+  inside it, so a row that's typed that way isn't a play of the library's song. The alternative is to
+  ignore punctuation and spacing, which could take two songs for one.
 
 ## Rules that must always hold
 1. A fixed bulletin starts at its time, whatever I edit and however long anything runs.
@@ -34,8 +43,7 @@
   timed. They show a `~`, and the log calls them assumed. A blank duration clears that row's alone.
 - Optional items are cut before normal ones, and short before long. If no cuts are enough, all that
   may go are suggested, with the overrun that's left. A cut row leaves the log too.
-- The panel grows to about half the screen to name the cuts. A longer list ends in `…`, and `c` still
-  makes as many cuts as the panel counts.
+- The table is laid out for 80 columns. In a narrower window, its cells may end in `…`.
 - An offer has as few songs as will fit, and they go just before the bulletin, as optional items.
   A gap that no three songs fill exactly gets no offer.
 - A song that was passed over with `n` comes back only when nothing else fits, or after a restart.
