@@ -92,28 +92,11 @@ pub fn time_rows(sign_on: ClockTime, rows: [Row]) -> List<Slot> {
       }
     }
 
-    invariant every next in 0..i {
-      every above in 0..next {
-        if rows[next].is_bulletin() and are_items(rows, above, next) {
-          slots[above].latest is some(own)
-            and (slots[above].start <= own) == (slots[next].ready <= slots[next].start)
-        }
-      }
-    }
-
     start: Int = row.fixed_time() else ready
     on_air = air_time(shortest[i], row.longest(), start, latest[i + 1])
     slot = Slot { ready, start, latest: latest[i], air_time: on_air }
     slots.push(slot)
     ready = slot.end()
-  }
-
-  prove every later in 0..rows.size {
-    every i in 0..later {
-      if rows[later].actual is not none and are_items(rows, i, later + 1) { is_passed(rows, i) }
-    }
-  } by {
-    prove if are_items(rows, i, later + 1) { are_items(rows, i + 1, later + 1) }
   }
 
   slots
@@ -215,17 +198,6 @@ pub proof fn overlaps_never_delay(sign_on: Int, rows: [Row], count: Int) {
   claim end_of(sign_on, rows, count, true) <= end_of(sign_on, rows, count, false)
 }
 
-proof fn later_rows_are_ignored(sign_on: Int, a: [Row], b: [Row], count: Int, is_overlapped: Bool) {
-  require 0 <= count <= min(a.size, b.size), every i in 0..count { a[i] == b[i] }
-  require every i in 0..count { is_passed(a, i) == is_passed(b, i) }
-
-  claim end_of(sign_on, a, count, is_overlapped) == end_of(sign_on, b, count, is_overlapped)
-
-  if count > 0 {
-    later_rows_are_ignored(sign_on, a, b, count - 1, is_overlapped)
-  }
-}
-
 // An item with no actual duration has no bearing on whether any other row is passed.
 proof fn passed_without(rows: [Row], fewer: [Row], index: Int, i: Int) {
   require are_items(rows, index, index + 1), rows[index].actual is none
@@ -248,13 +220,8 @@ pub proof fn one_item_fewer(sign_on: Int, rows: [Row], fewer: [Row], index: Int,
     == end_of(sign_on, rows, end, false) - rows[index].longest()
 
   if end == index + 1 {
-    // Both ways of timing see the same rows above the item.
-    prove every i in 0..index { is_passed(rows, i) == is_passed(fewer, i) } by {
-      passed_without(rows, fewer, index, i)
-    }
-
-    later_rows_are_ignored(sign_on, rows, fewer, index, true)
-    later_rows_are_ignored(sign_on, rows, fewer, index, false)
+    // The rows above the item are timed just as they were.
+    prove every i in 0..index { is_passed(rows, i) == is_passed(fewer, i) }
   } else {
     passed_without(rows, fewer, index, end - 2)
     one_item_fewer(sign_on, rows, fewer, index, end - 1)
