@@ -20,6 +20,11 @@ pub fn forecast(time: ClockTime, length: Length = 120) -> Row {
 
 pub fn aired(row: Row, length: Length) -> Row { Row { ..row, actual: Actual { length } } }
 
+// From a sign-on at 06:00, these leave gaps of 3:20 and 3:00.
+pub fn morning() -> List<Row> {
+  [item("Talk", 700), forecast(at("6:15"), 180), item("Notices", 540), forecast(at("6:30"), 180)]
+}
+
 // Makes an order that signs on at midnight.
 pub fn order_of(rows: [Row]) -> Order {
   var built = Order.new(0)

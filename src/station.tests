@@ -6,7 +6,7 @@ import server/scenarios {
 }
 import ./main as program
 import ./row { Row }
-import ./samples { aired, at, forecast, item, order_of }
+import ./samples { aired, at, forecast, item, morning, order_of }
 
 const day_file = "radio/2027-01-07.json"
 const log_file = "radio/2027-01-07-log.csv"
@@ -96,6 +96,32 @@ test "an overlap that a file gives to a bulletin doesn't hide an overrun" with s
     window = open_day()
     press(window, "", "» OVERRUN 0:20")
     expect not screen(window).contains("0:30")
+  })
+}
+
+test "a past gap has no offer after a restart, and stays in the table and the log" with scenarios {
+  scenarios.run(program.main, autostart: false, () => {
+    write_file("radio/songs.csv", "title,length,fade\nReef,3:20,0\nLagoon,3:00,0\n")
+    write_day("2027-01-07", "6:00", morning())
+    (first, down) = (open_day(), "\x1b[B")
+    press(first, "{down.repeat(3)}\r", "Actual duration of Forecast")
+    first.type_text("3:00\rq")
+    expect first.wait_for_exit(2s) == 0
+    saved = read_file(day_file)
+
+    window = open_day()
+    press(window, "", "GAP 3:20 at 06:15:00")
+    opened = screen(window)
+    expect not opened.contains("Reef") and not opened.contains("Lagoon")
+    expect opened.contains("too late to fill") and opened.contains("2 gaps")
+
+    window.type_text("nf")
+    wait(1s)
+    expect screen(window) == opened and read_file(day_file) == saved
+    expect read_file(log_file) is some(log) and log.contains("06:11:40,,gap,00:03:20")
+
+    press(window, down.repeat(4), "GAP 3:00 at 06:30:00")
+    expect screen(window).contains("Lagoon")
   })
 }
 

@@ -2,7 +2,7 @@ import ./library { Song, title_key }
 import ./model { Sketches, Small, Timed, clock_text, minutes_text, rows_of, timed }
 import ./repeats { Limit, Play }
 import ./row { Row }
-import ./samples { aired, forecast, item, order_of, titles }
+import ./samples { aired, at, forecast, item, morning, order_of, titles }
 
 const up = "\x1b[A"
 const down = "\x1b[B"
@@ -19,6 +19,12 @@ type Desk { app: App, session: ui.Session, music: Music }
 
 fn Desk.new(rows: [Row]) -> Desk {
   Desk { app: App.new(order_of(rows)), session: ui.Session.new((80, 24)), music }
+}
+
+fn Desk.from_six(rows: [Row], songs: [Song]) -> Desk {
+  var order = order_of(rows)
+  order.set_sign_on(at("6:00"))
+  Desk { ..Desk([]), app: App.new(order), music: Music { songs } }
 }
 
 // Types the keys, and returns what's then on the screen, with one space between words.
@@ -263,6 +269,38 @@ test "an actual duration that opens a gap brings an offer, and f fills it" {
   expect desk.press("f").contains("00:10:00 » On time")
   expect titles(desk.app.order.rows) == "Talk Canoe Reef Lagoon Forecast"
   expect desk.press("u") == screen
+}
+
+const morning_songs: List<Song> = [Song("Reef", 200, 0), Song("Lagoon", 180, 0)]
+
+test "a gap has no offer once a row below its bulletin has gone out, until that's taken back" {
+  var desk = Desk.from_six(morning(), morning_songs)
+  screen = desk.press("{down.repeat(4)}\r9:00\r{up.repeat(5)}")
+  expect screen.contains("GAP 3:20 at") and not screen.contains("Reef")
+  expect screen.contains("too late to fill")
+
+  if each(true, false) {
+    _ = desk.press("u")
+  } else {
+    // The duration that was assumed for the forecast has to be cleared too.
+    expect desk.press("{down.repeat(4)}\r{clear}\r{up.repeat(4)}").contains("too late to fill")
+    _ = desk.press("{down.repeat(3)}\r{clear}\r{down}")
+  }
+
+  again = desk.press(up.repeat(4))
+  expect desk.app.cursor == 0 and again.contains("GAP 3:20 at") and again.contains("0:00 Reef")
+}
+
+test "a gap isn't past when only the items above it have gone out" {
+  var desk = Desk.from_six(morning(), morning_songs)
+  expect desk.press("{down}\r11:40\r").contains("0:00 Reef")
+  expect desk.press("f").contains("06:11:40 06:11:40 Reef 3:20 optional\n06:15:00 » On time")
+}
+
+test "what really went out in a past gap can be added by hand" {
+  var desk = Desk.from_six(morning(), morning_songs)
+  screen = desk.press("{down.repeat(3)}\r3:00\r{up}{up}aLagoon\r")
+  expect screen.contains("06:11:40 06:12:00 Lagoon 3:00 normal\n06:14:40 » GAP 0:20")
 }
 
 test "n offers other songs, and comes round again" {
