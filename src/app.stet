@@ -235,6 +235,9 @@ pub fn App.next_bulletin(self) -> Size? {
 pub fn App.advice(self, bulletin: Size, music: Music) -> Advice {
   claim is_sound(result, @order, bulletin, music)
 
+  // **No songs are offered for a gap that's past.**
+  claim if @order.has_gone_out(bulletin) { result is not :play(_) }
+
   // **It says that no songs fit only if none do,** even among those that were passed over.
   claim every set: List<Song> {
     if is_offer(set, @order, bulletin, music) { result is :play(_) }
@@ -263,6 +266,17 @@ spec fn must_stay(row: Row) -> Bool {
   row.role is :bulletin(_) | :item(:essential) or row.actual is not none
 }
 
+// **Each row that has gone out is as it was,** and so is any gap or overrun before it.
+spec fn keeps_the_past(was: Order, now: Order) -> Bool {
+  every i in 0..was.rows.size {
+    if was.has_gone_out(i) {
+      i < now.rows.size
+        and now.rows[i] == was.rows[i]
+        and now.margin_before(i) == was.margin_before(i)
+    }
+  }
+}
+
 pub fn App.accept_cuts(edit self, music: Music) {
   // **`c` removes just the items that were named,** and leaves the overrun that it said it would.
   claim if (old self).next_bulletin() is some(bulletin)
@@ -282,6 +296,8 @@ pub fn App.accept_cuts(edit self, music: Music) {
       last < @order.rows.size and @order.rows[..last + 1] == (old @order.rows)[..last + 1]
     }
   }
+
+  claim keeps_the_past(old @order, @order)
 
   bulletin = @next_bulletin() else return
   :cut(chosen, _) = @advice(bulletin, music) else return
@@ -329,6 +345,8 @@ pub fn App.accept_songs(edit self, music: Music) {
     @order.rows == old @order.rows
   }
 
+  claim keeps_the_past(old @order, @order)
+
   bulletin = @next_bulletin() else return
   :play(songs) = @advice(bulletin, music) else return
   @remember()
@@ -356,6 +374,11 @@ pub fn App.decline_songs(edit self, music: Music) {
   claim if (old self).next_bulletin() is some(bulletin)
       and (old self).advice(bulletin, music) is :play(songs) {
     every song in songs { @declined.has(song.key) }
+  }
+
+  // **`n` changes nothing at a gap that's past.**
+  claim if (old self).next_bulletin() is some(bulletin) and (old @order).has_gone_out(bulletin) {
+    identical(self, old self)
   }
 
   bulletin = @next_bulletin() else return

@@ -67,6 +67,11 @@ pub fn Order.block_start(self, end: Size) -> Size {
   if @rows[..end].find_last_where(row => row.is_bulletin()) is some(above) { above + 1 } else { 0 }
 }
 
+// **A row has gone out once it or any row below it has an actual duration,** entered or assumed.
+pub spec fn Order.has_gone_out(self, index: Int) -> Bool {
+  index >= 0 and any later in index..@rows.size { @rows[later].actual is not none }
+}
+
 // How many rows have gone out, which is all of them down to the last that has an actual duration.
 pub fn Order.aired_count(self) -> Size {
   claim result <= @rows.size and every i in result..@rows.size { @rows[i].actual is none }

@@ -1,7 +1,7 @@
 import ./library { Song, title_key }
 import ./model { Sketches, Small, Timed, clock_text, minutes_text, rows_of, timed }
 import ./repeats { Limit, Play }
-import ./row { Row }
+import ./row { Actual, Row }
 import ./samples { aired, at, forecast, item, morning, order_of, titles }
 
 const up = "\x1b[A"
@@ -481,6 +481,30 @@ test "f and c do just what the panel says, and songs keep to the limit once they
         == before.map(entry => entry.row.title).sorted()
     } else if reply is not :undo {
       expect after == before
+    }
+  }
+}
+
+test "in any day, a past gap is shown as too late and left alone, and every other gets an offer" (
+  sketches: Sketches,
+  aired_index: Small,
+  is_assumed: Bool,
+) {
+  set_time_limit(120s)
+  var rows = rows_of(sketches)
+  if aired_index < rows.size { rows[aired_index].actual = Actual { length: 1, is_assumed } }
+  for index, entry in timed(rows) {
+    if entry.margin <= 0 { continue }
+    var desk = Desk(rows)
+    desk.music = Music { songs: [Song("Drums", 60, 59)] }  // This fits any gap in such a day.
+    desk.app.select(desk.app.lines().find(:junction(index)) else panic("each gap has a line"))
+    screen = desk.press("")
+    is_past = rows[index..].any(row => row.actual is not none)
+    expect screen.contains("╭ {margin_words(entry.margin)} at {clock_text(entry.start)}")
+    expect screen.contains("too late to fill") == is_past
+    expect screen.contains("Drums") != is_past
+    if is_past {
+      expect desk.press("nf") == screen and desk.app.order.rows == rows
     }
   }
 }
