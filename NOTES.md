@@ -11,9 +11,6 @@
 - **When has a row gone out?** Here it's once it or any row below it has an actual duration, entered
   or assumed, since the program doesn't watch the clock. So a duration that's entered ahead of time
   stops all cuts above it, until it and those that it made assumed are cleared.
-- **Should songs be offered for a gap that's past?** Here they are, if the cursor is above it, as it
-  is after a restart. `f` then logs them as planned, and the gap leaves the log. The alternative is
-  to show that gap with no offer.
 - **Should `c` make cuts that the panel has no room to name?** The panel grows to about half the
   screen, which is some 20 titles at 80 by 24. A longer list ends in `…`, and `c` still makes as many
   cuts as the panel counts, which `u` undoes. The alternative is to cut just those that are named.
@@ -29,6 +26,8 @@
 5. The songs that I'm offered, three at most, fill the gap exactly within their allowed fades.
 6. I'm never offered a song that would break the station's limit on repeats.
 7. What I've entered is saved, or I'm told that it isn't. A crash never leaves half a file.
+8. I'm never offered songs for a gap that's past, and that gap stays in the table and the log until I
+   change the rows myself.
 
 ## Other rules
 - Overlaps nearest the bulletin are used first. A bulletin has no overlap of its own, and one that

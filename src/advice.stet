@@ -14,6 +14,8 @@ pub type Advice =
   | cut(cuts: List<Cut>, left: Int)
   | play(List<Song>)
   | no_songs
+  // The bulletin has gone out, so the silence before it has already happened.
+  | past_gap
 
 // Every row counts as a play of its title, so a song that was typed in by hand isn't missed.
 pub fn plays(order: Order) -> List<Play> {
@@ -29,11 +31,12 @@ pub fn plays(order: Order) -> List<Play> {
   })
 }
 
-// **An offer fills the gap with songs from the library, each within the limit on repeats.**
+// **An offer fills a gap that isn't past with songs from the library, each within the limit on
+// repeats.**
 pub spec fn is_offer(songs: [Song], order: Order, bulletin: Int, music: Music) -> Bool {
   gap = order.margin_before(bulletin)
   end = order.rows.get(bulletin)?.fixed_time() else return false
-  gap > 0 and fill.fills(songs, gap) and every song in songs {
+  gap > 0 and not order.has_gone_out(bulletin) and fill.fills(songs, gap) and every song in songs {
     music.songs.has(song)
       and repeats.allows(music.limit, plays(order), music.other_days, song.key, end - gap, end)
   }
@@ -53,7 +56,8 @@ pub spec fn is_sound(advice: Advice, order: Order, bulletin: Int, music: Music) 
       and cuts.are_just_enough(chosen, order, bulletin, -margin)
       and left == max(-margin - cuts.saved_by(chosen), 0)
     :play(songs) => is_offer(songs, order, bulletin, music)
-    :no_songs => margin > 0
+    :no_songs => margin > 0 and not order.has_gone_out(bulletin)
+    :past_gap => margin > 0 and order.has_gone_out(bulletin)
   }
 }
 
@@ -102,6 +106,8 @@ pub fn advise(order: Order, bulletin: Size, music: Music, declined: Set<Text>) -
     chosen = cuts.choose(order, bulletin, overrun)
     return :cut(chosen, max(overrun - chosen.sum(cut => cut.saving), 0))
   }
+
+  if bulletin < order.aired_count() { return :past_gap }
 
   barred = repeats.barred(music.limit, plays(order), music.other_days, slot.ready, slot.start)
   allowed = music.songs.filter(song => not barred.has(song.key) and not declined.has(song.key))

@@ -28,6 +28,7 @@ pub fn show(app: App, music: Music, room: Size) {
     :cut(cuts, left) => show_cuts(app.order, cuts, left)
     :play(songs) => show_songs(songs, margin)
     :no_songs => show_no_songs(music)
+    :past_gap => ui.label("It's too late to fill this gap, since the bulletin has gone out.")
   })
 }
 

@@ -277,6 +277,23 @@ spec fn keeps_the_past(was: Order, now: Order) -> Bool {
   }
 }
 
+proof fn past_is_kept(was: Order, now: Order) {
+  require now.sign_on == was.sign_on
+  require every i in 0..was.rows.size {
+    if was.has_gone_out(i) { i < now.rows.size and now.rows[i] == was.rows[i] }
+  }
+
+  claim keeps_the_past(was, now)
+
+  prove every i in 0..was.rows.size {
+    if was.has_gone_out(i) and was.rows[i].is_bulletin() {
+      now.margin_before(i) == was.margin_before(i)
+    }
+  } by {
+    timing.same_above(was.sign_on, was.rows, now.rows, i, i)
+  }
+}
+
 pub fn App.accept_cuts(edit self, music: Music) {
   // **`c` removes just the items that were named,** and leaves the overrun that it said it would.
   claim if (old self).next_bulletin() is some(bulletin)
@@ -297,7 +314,7 @@ pub fn App.accept_cuts(edit self, music: Music) {
     }
   }
 
-  claim keeps_the_past(old @order, @order)
+  claim keeps_the_past(old @order, @order) by { past_is_kept(old @order, @order) }
 
   bulletin = @next_bulletin() else return
   :cut(chosen, _) = @advice(bulletin, music) else return
@@ -345,7 +362,7 @@ pub fn App.accept_songs(edit self, music: Music) {
     @order.rows == old @order.rows
   }
 
-  claim keeps_the_past(old @order, @order)
+  claim keeps_the_past(old @order, @order) by { past_is_kept(old @order, @order) }
 
   bulletin = @next_bulletin() else return
   :play(songs) = @advice(bulletin, music) else return

@@ -198,6 +198,21 @@ pub proof fn overlaps_never_delay(sign_on: Int, rows: [Row], count: Int) {
   claim end_of(sign_on, rows, count, true) <= end_of(sign_on, rows, count, false)
 }
 
+// Nothing below a bulletin has any bearing on when the rows above it are over.
+pub proof fn same_above(sign_on: Int, rows: [Row], other: [Row], bulletin: Int, count: Int) {
+  require 0 <= count <= bulletin < min(rows.size, other.size), rows[bulletin].is_bulletin()
+  require every i in 0..=bulletin { rows[i] == other[i] }
+  decreases count
+
+  claim end_of(sign_on, rows, count, true) == end_of(sign_on, other, count, true)
+  claim end_of(sign_on, rows, count, false) == end_of(sign_on, other, count, false)
+
+  if count > 0 {
+    same_above(sign_on, rows, other, bulletin, count - 1)
+    prove is_passed(rows, count - 1) == is_passed(other, count - 1)
+  }
+}
+
 // An item with no actual duration has no bearing on whether any other row is passed.
 proof fn passed_without(rows: [Row], fewer: [Row], index: Int, i: Int) {
   require are_items(rows, index, index + 1), rows[index].actual is none
