@@ -161,6 +161,34 @@ test "every nearby day is searched for plays, in any row and however the title w
   })
 }
 
+const hawaii_library = "title,length,fade\nHawaiʻi Calls,3:20,0\n"
+
+test "a song rests after yesterday's play of it with an apostrophe" with scenarios {
+  scenarios.run(program.main, autostart: false, () => {
+    write_file("radio/songs.csv", hawaii_library)
+    write_day("2027-01-06", "23:30", [item("Hawai'i Calls", 200)])
+    write_day("2027-01-07", "0:00", [forecast(200)])
+    window = open_day()
+    press(window, "", "GAP 3:20 at")
+    expect screen(window).contains("No one, two or three")
+  })
+}
+
+test "a title is shown and saved as it was typed, though it's a play of the library's song"
+    with scenarios {
+  title = "HAWAI’I   calls"
+  scenarios.run(program.main, autostart: false, () => {
+    write_file("radio/songs.csv", hawaii_library)
+    write_day("2027-01-07", "6:00", [forecast(at("6:06:40"))])
+    window = open_day()
+    press(window, "a{title}\t3:20\r", "GAP 3:20 at")
+    wait(1s)
+    expect read_file(day_file) is some(saved) and saved.contains(title)
+    expect read_file(log_file) is some(log) and log.contains(title)
+    expect screen(window).contains(title) and screen(window).contains("No one, two or three")
+  })
+}
+
 test "the station's plays a day are counted in the order as it stands, and not as it was saved"
     with scenarios {
   scenarios.run(program.main, autostart: false, () => {

@@ -356,6 +356,37 @@ test "a song from the library needs only its title" {
   expect desk.press("aReefs\r").contains("Write the length as")
 }
 
+const hawaii_calls = Song("Hawaiʻi Calls", 200, 0)
+
+fn hawaii_desk() -> Desk { Desk.from_six([forecast(at("6:06:40"))], [hawaii_calls]) }
+
+test "a song isn't offered after itself, however its ʻokina and spaces were typed" {
+  title = each("Hawai'i Calls", "HAWAI’I   calls")
+  var desk = hawaii_desk()
+  screen = desk.press("a{title}\t3:20\r")
+  expect screen.contains("GAP 3:20 at") and screen.contains("No one, two or three songs fit")
+}
+
+test "a title without the ʻokina, or with another accent, is another song" {
+  title = each("Hawaii Calls", "Hāwaiʻi Calls")
+  var desk = hawaii_desk()
+  screen = desk.press("a{title}\t3:20\r")
+  expect screen.contains("GAP 3:20 at") and screen.contains("may fade 0:00 Hawaiʻi Calls")
+}
+
+test "a title that's typed with an apostrophe finds the song, as the library writes it" {
+  var desk = hawaii_desk()
+  _ = desk.press("ahawai'i calls\r")
+  expect desk.app.order.rows[0] == item("Hawaiʻi Calls", 200)
+}
+
+test "two spellings in the library are one song" {
+  var desk = hawaii_desk()
+  desk.music.songs = library.parse("title,length,fade\nHawaiʻi Calls,3:20,\nHawai'i Calls,3:20,\n")
+  screen = desk.press("")
+  expect screen.contains("GAP 6:40 at") and screen.contains("No one, two or three songs fit")
+}
+
 table Action  | keys: Str {
   cursor_up   | up
   cursor_down | down
