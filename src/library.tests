@@ -1,3 +1,5 @@
+import ./samples { marks }
+
 test "songs are read by the names of their columns" {
   text = "Artist,Title,Length,Fade\r\nChoir,\"Isa Lei, live\",3:25,10\r\nBand, Tōfā ,90,\r\n"
   expect parse(text) == [Song("Isa Lei, live", 205, 10), Song("Tōfā", 90, 0)]
@@ -40,4 +42,21 @@ test "an accent does make another song" { expect title_key("Tōfā") != title_ke
 
 test "case, outer spaces and how a macron was typed don't make another song" {
   expect title_key(" TŌFĀ ") == title_key("to\u{304}fa\u{304}")
+}
+
+test "just the six marks are an ʻokina, just white space is a space, and nothing else changes" {
+  (with_okina, with_space) = (title_key("aʻb"), title_key("a b"))
+  for code in 0..=0xffff {
+    char = Char.of(u32(code)) else continue
+    title = "a{char}b"
+    key = title_key(title)
+    is_mark = marks.has(unicode.nfc("{char}"))  // Unicode has a second code for U+0060.
+    expect (key == with_okina) == is_mark and (key == with_space) == char.is_space()
+    if not is_mark and not char.is_space() { expect key == unicode.name_key(title) }
+  }
+}
+
+test "leaving out, doubling or moving a mark, or leaving out a space, makes another song" {
+  other = each("Hawaii Calls", "Hawai''i Calls", "Hawa'ii Calls", "Hawai' i Calls", "Hawai'iCalls")
+  expect title_key(other) != title_key("Hawaiʻi Calls")
 }

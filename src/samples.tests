@@ -3,6 +3,9 @@ import ./order { Order }
 import ./row { Actual, Importance, Row }
 import ./seconds { ClockTime, Length }
 
+// The marks that are one letter in a title, as README.md lists them.
+pub const marks: List<Text> = ["\u{27}", "\u{60}", "\u{2018}", "\u{2019}", "\u{2bb}", "\u{2bc}"]
+
 pub fn at(time: Str) -> ClockTime { seconds.parse_time(time) else panic("{time} isn't a time") }
 
 pub fn item(

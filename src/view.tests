@@ -2,7 +2,7 @@ import ./library { Song, title_key }
 import ./model { Sketches, Small, Timed, clock_text, minutes_text, rows_of, timed }
 import ./repeats { Limit, Play }
 import ./row { Actual, Row }
-import ./samples { aired, at, forecast, item, morning, order_of, titles }
+import ./samples { aired, at, forecast, item, marks, morning, order_of, titles }
 
 const up = "\x1b[A"
 const down = "\x1b[B"
@@ -385,6 +385,52 @@ test "two spellings in the library are one song" {
   desk.music.songs = library.parse("title,length,fade\nHawaiʻi Calls,3:20,\nHawai'i Calls,3:20,\n")
   screen = desk.press("")
   expect screen.contains("GAP 6:40 at") and screen.contains("No one, two or three songs fit")
+}
+
+type Letter = plain | accented | okina | space
+
+fn Letter.spelled(self, choice: u8) -> Text {
+  ways: List<Text> = match self {
+    :plain => ["k", "K"]
+    :accented => ["ā", "Ā", "a\u{304}"]
+    :okina => marks
+    :space => [" ", "   ", "\u{a0}", "\u{202f}", "\u{2007} \u{3000}"]
+  }
+
+  ways[Int(choice) % ways.size]
+}
+
+// Each has the choice of how the library spells it, and of how the presenter does.
+type Letters = List<(Letter, u8, u8)> where it.size <= 8
+
+test "any two spellings of a title are one song, wherever titles are compared" (letters: Letters) {
+  set_time_limit(120s)
+  listed = "A{letters.map(((letter, choice, _)) => letter.spelled(choice)).join("")}z"
+  typed = "A{letters.map(((letter, _, choice)) => letter.spelled(choice)).join("")}z"
+  (song, twin, one_slot) = (Song(listed, 200, 0), Song(typed, 200, 0), forecast(at("6:03:20")))
+  (two_slots, no_offer) = (forecast(at("6:06:40")), "No one, two or three songs fit")
+
+  var resting = Desk.from_six([two_slots], [song])
+  expect resting.press("a{typed}\t3:20\r").contains(no_offer)
+  expect resting.app.order.rows == [item(typed, 200), two_slots]
+
+  evening = [forecast(at("18:00"))] + List.filled(3, item(typed, 200))
+  var played_out = Desk.from_six([one_slot] + evening, [song])
+  expect played_out.press("").contains(no_offer)
+
+  var next_day = Desk([forecast(200)])
+  next_day.music = Music { songs: [song], other_days: advice.plays(order_of([item(typed, 200)])) }
+  expect next_day.press("").contains(no_offer)
+
+  var by_title = Desk.from_six([], [song, twin])
+  _ = by_title.press("a{typed}\r")
+  expect by_title.app.order.rows == [item(listed, 200)]
+
+  var passed_over = Desk.from_six([one_slot], [song, twin, Song("Reef", 201, 1)])
+  expect not passed_over.press("").contains("Reef") and passed_over.press("n").contains("Reef")
+
+  var listed_twice = Desk.from_six([two_slots], [song, twin])
+  expect listed_twice.press("").contains(no_offer)
 }
 
 table Action  | keys: Str {
