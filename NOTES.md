@@ -14,9 +14,6 @@
 - **Should `c` make cuts that the panel has no room to name?** The panel grows to about half the
   screen, which is some 20 titles at 80 by 24. A longer list ends in `…`, and `c` still makes as many
   cuts as the panel counts, which `u` undoes. The alternative is to cut just those that are named.
-- **Is Hawai'i the same title as Hawaiʻi?** Here it isn't, and nor is a title with an extra space
-  inside it, so a row that's typed that way isn't a play of the library's song. The alternative is to
-  ignore punctuation and spacing, which could take two songs for one.
 
 ## Rules that must always hold
 1. A fixed bulletin starts at its time, whatever I edit and however long anything runs.
@@ -24,7 +21,8 @@
 3. If I start an item by its latest time, I can still make the next bulletin.
 4. I'm never told to cut an essential notice, a bulletin or something that has gone out.
 5. The songs that I'm offered, three at most, fill the gap exactly within their allowed fades.
-6. I'm never offered a song that would break the station's limit on repeats.
+6. I'm never offered a song that would break the station's limit on repeats, whichever marks for the
+   ʻokina or spaces its plays were written with. README.md lists those.
 7. What I've entered is saved, or I'm told that it isn't. A crash never leaves half a file.
 8. I'm never offered songs for a gap that's past, and that gap stays in the table and the log until I
    change the rows myself.
@@ -46,8 +44,9 @@
 - An offer has as few songs as will fit, and they go just before the bulletin, as optional items.
   A gap that no three songs fill exactly gets no offer.
 - A song that was passed over with `n` comes back only when nothing else fits, or after a restart.
-- A song is known by its title, ignoring case but not accents. Any row with that title is a play,
-  aired or planned, earlier or later.
+- Any row with a song's title is a play of it, aired or planned, earlier or later.
+- Library lines whose titles match are one song. Any of them may be offered, but never two together,
+  and adding it by its title alone takes the first.
 - The rest between plays is measured to the nearer end of the gap, and crosses into other days.
 - The limit on repeats applies to an offer as the table stands then. It doesn't stop the presenter
   from adding or moving a song by hand.

@@ -5,7 +5,26 @@ import ./row { Row }
 import ./seconds { Length }
 
 // Rows and songs with the same key are the same song, however they got into the order.
-pub fn title_key(title: Str) -> Text { unicode.name_key(title) }
+pub fn title_key(title: Str) -> Text {
+  // Case is folded first, since that can make a mark: ŉ becomes ʼn.
+  var key = ""
+  for char in unicode.name_key(title).chars {
+    if is_okina(char) {
+      key.push_char('ʻ')
+    } else if not char.is_space() {
+      key.push_char(char)
+    } else if not key.ends_with(" ") {
+      key.push(' ')
+    }
+  }
+
+  key
+}
+
+// The ʻokina itself, and the apostrophes and quotes that are typed for it.
+fn is_okina(char: Char) -> Bool {
+  char is '\u{2bb}' | '\u{27}' | '\u{60}' | '\u{2bc}' | '\u{2018}' | '\u{2019}'
+}
 
 pub type Song {
   pub readonly title: Text,

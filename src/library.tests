@@ -52,7 +52,11 @@ test "just the six marks are an ʻokina, just white space is a space, and nothin
     key = title_key(title)
     is_mark = marks.has(unicode.nfc("{char}"))  // Unicode has a second code for U+0060.
     expect (key == with_okina) == is_mark and (key == with_space) == char.is_space()
-    if not is_mark and not char.is_space() { expect key == unicode.name_key(title) }
+    if char == 'ŉ' {
+      expect key == title_key("aʼNb")  // Its capital begins with one of the marks.
+    } else if not is_mark and not char.is_space() {
+      expect key == unicode.name_key(title)
+    }
   }
 }
 
