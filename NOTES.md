@@ -1,19 +1,7 @@
 # Notes
 
 ## Open questions
-- **What is the station's limit on repeats?** SPEC.md doesn't say, so the station sets it: a rest
-  between two starts of a song, and a number of plays a day. Until it does, they're 3 hours and 3.
-- **Are "up to three songs" a set or three choices?** Here they're a set of one, two or three songs
-  that fill the gap together, and `n` asks for a set with none of those songs. So A with C isn't
-  offered after A with B. The alternative is to pass over just that set.
-- **Is a permitted overlap always used?** Here it's only a permission: that much of a row's end may
-  be faded or talked over, and it's used only to meet a bulletin. A song's fade is its overlap.
-- **When has a row gone out?** Here it's once it or any row below it has an actual duration, entered
-  or assumed, since the program doesn't watch the clock. So a duration that's entered ahead of time
-  stops all cuts above it, until it and those that it made assumed are cleared.
-- **Should `c` make cuts that the panel has no room to name?** The panel grows to about half the
-  screen, which is some 20 titles at 80 by 24. A longer list ends in `…`, and `c` still makes as many
-  cuts as the panel counts, which `u` undoes. The alternative is to cut just those that are named.
+None.
 
 ## Rules that must always hold
 1. A fixed bulletin starts at its time, whatever I edit and however long anything runs.
@@ -28,6 +16,11 @@
    change the rows myself.
 
 ## Other rules
+- A row has gone out once it or any row below it has an actual duration, entered or assumed, since
+  the program doesn't watch the clock. So a duration that's entered ahead of time stops all cuts and
+  offers above it, until it and those that it made assumed are cleared.
+- An overlap is only a permission: that much of a row's end may be faded or talked over, and it's
+  used only to meet a bulletin. A song's fade is its overlap.
 - Overlaps nearest the bulletin are used first. A bulletin has no overlap of its own, and one that
   a day's file gives it is ignored. Nor is an item's used once a later one before the same bulletin
   has an actual duration.
@@ -40,10 +33,15 @@
   timed. They show a `~`, and the log calls them assumed. A blank duration clears that row's alone.
 - Optional items are cut before normal ones, and short before long. If no cuts are enough, all that
   may go are suggested, with the overrun that's left. A cut row leaves the log too.
+- `c` makes every cut that the panel counts, even if there's no room to name them all. The panel
+  grows to about half the screen, which is some 20 titles at 80 by 24, and a longer list ends in `…`.
 - The table is laid out for 80 columns. In a narrower window, its cells may end in `…`.
-- An offer has as few songs as will fit, and they go just before the bulletin, as optional items.
-  A gap that no three songs fill exactly gets no offer.
-- A song that was passed over with `n` comes back only when nothing else fits, or after a restart.
+- An offer is one set of songs that fill the gap together, as few as will fit. They go just before
+  the bulletin, as optional items. A gap that no three songs fill exactly gets no offer.
+- `n` passes over every song in the offer, so A with C isn't offered after A with B. Such a song
+  comes back only when nothing else fits, or after a restart.
+- The station sets the limit on repeats: a rest between two starts of a song, and a number of plays
+  a day. By default they're 180 minutes and 3.
 - Any row with a song's title is a play of it, aired or planned, earlier or later.
 - Library lines whose titles match are one song. Any of them may be offered, but never two together,
   and adding it by its title alone takes the first.

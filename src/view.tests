@@ -637,3 +637,10 @@ test "a list of cuts that's too long for that is counted and marked, and leaves 
   expect screen.contains("Press c to cut 60 items") and screen.contains("Sign-on")
   expect screen.contains("… │\n╰")
 }
+
+test "c makes every cut that the panel counts, including those that it has no room to name" {
+  var desk = Desk(List.filled(60, item("Greetings to the family", 30)) + [forecast(0)])
+  expect desk.press("").contains("Press c to cut 60 items")
+  _ = desk.press("c")
+  expect desk.app.order.rows == [forecast(0)]
+}
