@@ -1,7 +1,10 @@
 # Notes
 
 ## Open questions
-None.
+- If two library lines have one title and different artists, whose is the song? Its row has the first
+  line's artist, so for now the run goes by that one too, whichever line it's about to take.
+- Should the turn also choose between pairs or threes of closing songs? For now they're chosen as an
+  offer is, and the turn only decides between songs of the same length.
 
 ## Rules that must always hold
 1. A fixed bulletin starts at its time, whatever I edit and however long anything runs.
@@ -14,6 +17,11 @@ None.
 7. What I've entered is saved, or I'm told that it isn't. A crash never leaves half a file.
 8. I'm never offered songs for a gap that's past, and that gap stays in the table and the log until I
    change the rows myself.
+9. A plan never breaks the limit on repeats, within one gap or across the gaps of one press.
+10. A plan never causes an overrun or fills a past gap, and every row that was already there keeps its
+    start and its time on air.
+11. If an offer could fill a gap without a song that I passed over, `p` meets that bulletin to the
+    second.
 
 ## Other rules
 - A row has gone out once it or any row below it has an actual duration, entered or assumed, since
@@ -39,17 +47,26 @@ None.
 - An offer is one set of songs that fill the gap together, as few as will fit. They go just before
   the bulletin, as optional items. A gap that no three songs fill exactly gets no offer.
 - `n` passes over every song in the offer, so A with C isn't offered after A with B. Such a song
-  comes back only when nothing else fits, or after a restart.
+  is offered again only when nothing else fits, or after a restart. It isn't planned until a restart.
 - The station sets the limit on repeats: a rest between two starts of a song, and a number of plays
   a day. By default they're 180 minutes and 3.
 - Any row with a song's title is a play of it, aired or planned, earlier or later.
-- Library lines whose titles match are one song. Any of them may be offered, but never two together,
-  and adding it by its title alone takes the first.
+- Library lines whose titles match are one song. Any of them may be offered or planned, but never two
+  for one gap, and adding it by its title alone takes the first. For ties in a plan's turn, each line
+  has its own place in the library's order.
 - The rest between plays is measured to the nearer end of the gap, and crosses into other days.
-- The limit on repeats applies to an offer as the table stands then. It doesn't stop the presenter
-  from adding or moving a song by hand.
-- songs.csv, repeats.json and nearby days are read at the start. A mistake in one of them, or in the
-  day's own file, is reported and stops the program, with nothing overwritten.
+- The limit on repeats applies to an offer or a plan as the table stands then. It doesn't stop the
+  presenter from adding or moving a song by hand.
+- A song's turn is measured from the starts of its plays. A day that's more than seven away doesn't
+  count toward it, even if a long rest reaches that day.
+- The three rows above a planned song are any rows, including talk and bulletins, and may be on the
+  other side of a bulletin. They don't reach into the day before.
+- `P` goes on to the later gaps even if the panel shows a past gap, an overrun or a bulletin that's on
+  time. Those aren't counted as tried, or as still open.
+- Whenever the panel shows a gap that isn't past, it names `p` and `P`.
+- songs.csv, repeats.json and nearby days are read at the start. Those are the seven days on either
+  side, and any more that a song's rest could reach. A mistake in one of them, or in the day's own
+  file, is reported and stops the program, with nothing overwritten.
 - Only one copy can have a station's folder open.
 - A failed save shows NOT SAVED and is retried. If it still fails at the end, the running order is
   printed, and the exit code is 1.
