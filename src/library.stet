@@ -32,14 +32,16 @@ pub type Song {
   pub readonly length: Length,
   // How much of its end may be lost.
   pub readonly fade: Length,
+  // As its line of the library has it, which may be blank. Compare artists through `artists`.
+  pub readonly artist: Text,
 } where fade < length
   // So once a song is in the order, its row counts as a play of it.
   claim @key == title_key(@title)
 
-pub fn Song.new(title: Str, length: Length, fade: Length) -> Song {
+pub fn Song.new(title: Str, length: Length, fade: Length, artist: Str = "") -> Song {
   require fade < length
 
-  Song { title, key: title_key(title), length, fade }
+  Song { title, key: title_key(title), length, fade, artist }
 }
 
 pub fn Song.to_row(self) -> Row {
@@ -47,6 +49,18 @@ pub fn Song.to_row(self) -> Row {
   claim result.longest() == @length and result.shortest() == @length - @fade
 
   Row { title: @title, role: :item(:optional), length: @length, overlap: @fade }
+}
+
+// Maps a title's key to the key of the artist on the first line with that title. A blank artist
+// matches nothing, so it's left out.
+pub fn artists(songs: [Song]) -> Map<Text, Text> {
+  var by_title = Map<Text, Text>()
+  for song in songs {
+    if not by_title.has(song.key) { by_title[song.key] = title_key(song.artist) }
+  }
+
+  by_title.retain((_, artist) => not artist.is_empty())
+  by_title
 }
 
 pub table Problem | message: LogLine {
@@ -65,7 +79,7 @@ BadLine is Shown {
 
 const columns: List<Text> = ["title", "length", "fade"]
 
-// Other columns, such as the artist, are ignored.
+// The column `artist` is optional, and any others are ignored.
 pub fn parse(text: Str) -> List<Song> {
   var reader = csv.named_reader(text, ','), songs = List<Song>()
   reader.rename_columns(name => name.trim().lower_ascii())
@@ -91,5 +105,5 @@ fn read_song(reader: csv.Reader) -> Song {
   length = seconds.parse_length(typed_length) else fail Problem.bad_length
   fade = seconds.parse_overlap(typed_fade) else fail Problem.bad_fade
   if fade >= length { fail Problem.long_fade }
-  Song(unicode.trim(title), length, fade)
+  Song(unicode.trim(title), length, fade, reader.get("artist") else "")
 }

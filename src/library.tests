@@ -2,7 +2,27 @@ import ./samples { marks }
 
 test "songs are read by the names of their columns" {
   text = "Artist,Title,Length,Fade\r\nChoir,\"Isa Lei, live\",3:25,10\r\nBand, Tōfā ,90,\r\n"
-  expect parse(text) == [Song("Isa Lei, live", 205, 10), Song("Tōfā", 90, 0)]
+  expect parse(text) == [Song("Isa Lei, live", 205, 10, "Choir"), Song("Tōfā", 90, 0, "Band")]
+}
+
+test "the artist column is optional, and others are ignored" {
+  expect parse("title,length,fade,album\nReef,200,10,Tides\n") == [Song("Reef", 200, 10, "")]
+}
+
+test "a title has the artist of its first line, unless that's blank" {
+  found = artists([
+    Song("Reef", 200, 0, "Mele"),
+    Song("REEF", 90, 0, "Sina"),
+    Song("Palm", 200, 0, each("", " ", "\u{a0}")),
+    Song("palm", 90, 0, "Sina"),
+  ])
+  expect found == Map.of_pairs([(title_key("Reef"), title_key("Mele"))])
+}
+
+test "artists are compared as titles are" {
+  (other, is_same) = each((" KA'ENA   band", true), ("Kaena Band", false))
+  found = artists([Song("a", 200, 0, "Kaʻena Band"), Song("b", 200, 0, other)])
+  expect (found["a"] == found["b"]) == is_same
 }
 
 test "a mistake is reported with its line" {
