@@ -4,9 +4,16 @@ import ./fill
 import ./library { Song, title_key }
 import ./order { Order }
 import ./repeats { Limit, Play }
+import ./timing { Slot }
 
 // What songs are chosen from, apart from the day's own order.
 pub data Music { songs: List<Song> = [], limit: Limit = Limit {}, other_days: List<Play> = [] }
+
+// The songs that may go in the gap before `slot`, in the library's order.
+pub fn Music.allowed(self, today: [Play], slot: Slot, declined: Set<Text>) -> List<Song> {
+  barred = repeats.barred(@limit, today, @other_days, slot.ready, slot.start)
+  @songs.filter(song => not barred.has(song.key) and not declined.has(song.key))
+}
 
 pub type Advice =
   | on_time
@@ -109,7 +116,6 @@ pub fn advise(order: Order, bulletin: Size, music: Music, declined: Set<Text>) -
 
   if bulletin < order.aired_count() { return :past_gap }
 
-  barred = repeats.barred(music.limit, plays(order), music.other_days, slot.ready, slot.start)
-  allowed = music.songs.filter(song => not barred.has(song.key) and not declined.has(song.key))
+  allowed = music.allowed(plays(order), slot, declined)
   if fill.find(allowed, slot.margin()) is some(songs) { :play(songs) } else { :no_songs }
 }

@@ -367,23 +367,8 @@ pub fn App.accept_songs(edit self, music: Music) {
   bulletin = @next_bulletin() else return
   :play(songs) = @advice(bulletin, music) else return
   @remember()
-  spec (sign_on, rows) = (@order.sign_on, @order.rows)
-  proof timing.overlaps_never_delay(sign_on, rows, bulletin)
-  for offset, song in songs {
-    invariant @order.sign_on == sign_on
-    invariant @order.rows
-      == rows[..bulletin] + songs[..offset].map(added => added.to_row()) + rows[bulletin..]
-    invariant end_of(sign_on, @order.rows, bulletin + offset, false)
-      == end_of(sign_on, rows, bulletin, false) + songs[..offset].sum(added => added.length)
-    invariant end_of(sign_on, @order.rows, bulletin + offset, true)
-      == end_of(sign_on, rows, bulletin, true)
-        + songs[..offset].sum(added => added.length - added.fade)
-
-    index = bulletin + offset
-    spec fewer = @order.rows
-    @order.add_item(index, song.to_row())
-    proof timing.one_item_fewer(sign_on, @order.rows, fewer, index, index + 1)
-  }
+  proof timing.overlaps_never_delay(@order.sign_on, @order.rows, bulletin)
+  @order.add_songs(bulletin, songs)
 }
 
 pub fn App.decline_songs(edit self, music: Music) {

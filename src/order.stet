@@ -1,8 +1,9 @@
 // A day's running order, and the only ways to change it.
 import json { Json }
+import ./library { Song }
 import ./row { Actual, Row }
 import ./seconds { ClockTime, Length }
-import ./timing { Slot }
+import ./timing { Slot, end_of }
 
 pub type Order { pub readonly sign_on: ClockTime, pub readonly rows: List<Row> }
   // **Bulletins are listed in the order of their times,** and no two share one.
@@ -93,6 +94,36 @@ pub fn Order.add_item(edit self, index: Size, take item: Row) {
   claim @rows == (old @rows)[..index] + [old item] + (old @rows)[index..]
 
   @rows.insert(index, item)
+}
+
+// Puts the songs just before a bulletin, as optional items.
+pub fn Order.add_songs(edit self, bulletin: Size, songs: [Song]) {
+  require bulletin < @rows.size, @rows[bulletin].is_bulletin()
+
+  claim fixed_times(@rows) == fixed_times(old @rows)
+  claim @rows
+    == (old @rows)[..bulletin] + songs.map(song => song.to_row()) + (old @rows)[bulletin..]
+  claim end_of(@sign_on, @rows, bulletin + songs.size, false)
+    == end_of(@sign_on, old @rows, bulletin, false) + songs.sum(song => song.length)
+  claim end_of(@sign_on, @rows, bulletin + songs.size, true)
+    == end_of(@sign_on, old @rows, bulletin, true) + songs.sum(song => song.length - song.fade)
+
+  spec (sign_on, rows) = (@sign_on, @rows)
+  for offset, song in songs {
+    invariant @sign_on == sign_on
+    invariant @rows
+      == rows[..bulletin] + songs[..offset].map(added => added.to_row()) + rows[bulletin..]
+    invariant end_of(sign_on, @rows, bulletin + offset, false)
+      == end_of(sign_on, rows, bulletin, false) + songs[..offset].sum(added => added.length)
+    invariant end_of(sign_on, @rows, bulletin + offset, true)
+      == end_of(sign_on, rows, bulletin, true)
+        + songs[..offset].sum(added => added.length - added.fade)
+
+    index = bulletin + offset
+    spec fewer = @rows
+    @add_item(index, song.to_row())
+    proof timing.one_item_fewer(sign_on, @rows, fewer, index, index + 1)
+  }
 }
 
 pub data TimeTaken { time: ClockTime }
