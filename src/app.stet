@@ -4,6 +4,7 @@ import ./cuts { all_spared, saved_by, spared }
 import ./form { Form, Problem, Purpose }
 import ./library { Song }
 import ./order { Order, TimeTaken, fixed_times, unaired }
+import ./planner { Tally }
 import ./row { Row }
 import ./seconds { length_text, time_text }
 import ./timing { are_items, end_of }
@@ -23,7 +24,7 @@ pub type App {
   pub readonly cursor: Size = 0,
   // The dialog that's open.
   pub form: Form? = none,
-  // Why the last key did nothing.
+  // Why the last key did nothing, or what it planned.
   pub hint: Text = "",
   // The state is copied for each key, so earlier versions are shared.
   history: List<Frozen<Version>> = [],
@@ -394,4 +395,37 @@ pub fn App.decline_songs(edit self, music: Music) {
     @declined_this_round = Set()
     @explain("Nothing fits without a song you passed over, so here's the first offer again.")
   }
+}
+
+// The cursor stays where it is, as it does after `f`.
+pub fn App.plan(edit self, music: Music) {
+  bulletin = @next_bulletin() else return @explain("No songs added: no bulletin follows.")
+  before = @version()
+  tally = planner.plan(edit @order, bulletin, bulletin + 1, music, @declined)
+  if tally.songs_added > 0 { @history.push(before) }
+  @explain(@plan_report(tally, bulletin, music))
+}
+
+// This has to fit in 80 columns.
+fn App.plan_report(self, tally: Tally, bulletin: Size, music: Music) -> Text {
+  if tally.gaps_tried == 0 { return "No songs added: {@why_not_tried(bulletin)}." }
+  open = "{tally.gaps_open.with_noun("gap", "gaps")} still open"
+  if tally.songs_added == 0 {
+    return "No songs added, {open}: {@why_no_songs(tally, music)}."
+  }
+
+  "{tally.songs_added.with_noun("song", "songs")} added, {open}."
+}
+
+fn App.why_not_tried(self, bulletin: Size) -> Str {
+  margin = @order.slots()[bulletin].margin()
+  if margin > 0 { return "this gap is past" }
+  if margin < 0 { "this is an overrun, not a gap" } else { "this bulletin is on time" }
+}
+
+fn App.why_no_songs(self, tally: Tally, music: Music) -> Str {
+  if music.songs.is_empty() { return "there are none in songs.csv" }
+  if tally.had_songs { return "no song that may be used is short enough" }
+  if @declined.is_empty() { return "the limit on repeats rules out every song" }
+  "n and the limit on repeats leave no song"
 }

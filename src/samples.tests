@@ -45,3 +45,15 @@ pub fn order_of(rows: [Row]) -> Order {
 }
 
 pub fn titles(rows: [Row]) -> Text { rows.map(row => row.title).join(" ") }
+
+// Only Star has a fade.
+pub const seven_songs = """
+  title,length,fade
+  Reef,4:00,
+  Lagoon,5:00,
+  Palm,6:00,
+  Tide,3:00,
+  Canoe,3:30,
+  Star,2:45,0:20
+  Moon,2:30,
+  """

@@ -2,7 +2,7 @@ import ./library { Song, title_key }
 import ./model { Sketches, Small, Timed, clock_text, minutes_text, rows_of, timed }
 import ./repeats { Limit, Play }
 import ./row { Actual, Row }
-import ./samples { aired, at, forecast, item, marks, morning, order_of, titles }
+import ./samples { aired, at, forecast, item, marks, morning, order_of, seven_songs, titles }
 
 const up = "\x1b[A"
 const down = "\x1b[B"
@@ -445,6 +445,7 @@ table Action  | keys: Str {
   cut         | "c"
   fill        | "f"
   decline     | "n"
+  plan_gap    | "p"
   undo        | "u"
 }
 
@@ -643,4 +644,88 @@ test "c makes every cut that the panel counts, including those that it has no ro
   expect desk.press("").contains("Press c to cut 60 items")
   _ = desk.press("c")
   expect desk.app.order.rows == [forecast(0)]
+}
+
+fn forecasts(times: [Str]) -> List<Row> { times.map(time => forecast(at(time), 180)) }
+
+fn Desk.to_plan(rows: [Row]) -> Desk {
+  Desk.from_six(rows, library.parse(seven_songs) catch e { panic("{e}") })
+}
+
+fn Desk.titles(self) -> Text { titles(@app.order.rows) }
+
+test "p plans a run that meets the bulletin, as optional items" {
+  var desk = Desk.to_plan(forecasts(["6:20:30"]))
+  screen = desk.press("p")
+  expect desk.titles() == "Reef Lagoon Palm Tide Moon Forecast"
+  expect screen.contains("Moon 2:30 optional\n06:20:30 » On time")
+  expect screen.ends_with("\n5 songs added, 0 gaps still open.")
+}
+
+test "p drops a song from the run so that another can close it, and fades only that one" {
+  var desk = Desk.to_plan(forecasts(["6:20:35"]))
+  screen = desk.press("p")
+  expect desk.titles() == "Reef Lagoon Palm Tide Star Forecast"
+  expect screen.contains("06:18:00 06:18:10 Star 2:45 0:10/0:20 optional\n06:20:35 » On time")
+}
+
+test "p keeps an artist's songs apart" {
+  var desk = Desk.to_plan(forecasts(["6:21:30"]))
+  artists = ["artist", "Mele", "MELE", "Sina", "", "", "", ""]
+  lines = List.filled_by(artists.size, i => "{seven_songs.lines()[i]},{artists[i]}")
+  desk.music.songs = library.parse(lines.join("\n"))
+  _ = desk.press("p")
+  expect desk.titles() == "Reef Palm Tide Canoe Lagoon Forecast"
+}
+
+test "p adds the whole run if nothing closes it, and a press that adds nothing isn't undone" {
+  var desk = Desk.to_plan(forecasts(["6:40"]))
+  before = desk.press("")
+  screen = desk.press("p")
+  expect desk.titles() == "Reef Lagoon Palm Tide Canoe Star Moon Forecast"
+  expect screen.contains("» GAP 13:15") and screen.ends_with("\n7 songs added, 1 gap still open.")
+  expect desk.press("p")
+    .ends_with("\nNo songs added, 1 gap still open: the limit on repeats rules out every song.")
+  expect desk.press("u") == before and desk.press("u").contains("nothing to undo")
+}
+
+test "p leaves out a song that's typed in below the bulletin" {
+  var desk = Desk.to_plan(forecasts(["6:17:30"]) + [item("reef", 240)])
+  _ = desk.press("p")
+  expect desk.titles() == "Lagoon Palm Tide Canoe Forecast reef"
+}
+
+test "p leaves out a song that was passed over for another gap" {
+  var desk = Desk.to_plan(forecasts(["6:04", "6:21"]))
+  expect desk.press("").contains("0:00 Reef")
+  _ = desk.press("n{down}{down}p")
+  expect desk.titles() == "Forecast Lagoon Palm Tide Forecast"
+}
+
+test "p leaves the cursor where f does" {
+  (rows, keys) = ([item("Talk", 60)] + forecasts(["6:05"]), down.repeat(each(0..3)))
+  var planned = Desk.to_plan(rows), filled = Desk.to_plan(rows)
+  _ = (planned.press("{keys}p"), filled.press("{keys}f"))
+  expect planned.titles() == "Talk Reef Forecast" and planned.app.order == filled.app.order
+  expect planned.app.cursor == filled.app.cursor
+}
+
+test "if p adds nothing, it says why, and there's nothing to undo" {
+  (rows, reason): (List<Row>, Text) = each(
+    ([], ": no bulletin follows"),
+    (forecasts(["6:00", "6:30"]), ": this bulletin is on time"),
+    (forecasts(["5:59", "6:30"]), ": this is an overrun, not a gap"),
+    ([aired(forecast(at("6:15")), 180)], ": this gap is past"),
+    (forecasts(["6:02:24"]), ", 1 gap still open: no song that may be used is short enough"),
+  )
+  var desk = Desk.to_plan(rows)
+  expect desk.press("p").ends_with("\nNo songs added{reason}.") and desk.app.order.rows == rows
+  expect desk.press("u").contains("nothing to undo")
+}
+
+test "p says so if the library is empty, or its songs were passed over" {
+  var desk = Desk.from_six(forecasts(["6:04"]), [])
+  expect desk.press("p").ends_with("there are none in songs.csv.")
+  desk.music.songs = [Song("Reef", 240, 0)]
+  expect desk.press("np").ends_with("n and the limit on repeats leave no song.")
 }
