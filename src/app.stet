@@ -397,18 +397,26 @@ pub fn App.decline_songs(edit self, music: Music) {
   }
 }
 
+// Which gaps to plan: the one that the panel shows, or that and every later one.
+pub type Reach = this_gap | rest_of_day
+
 // The cursor stays where it is, as it does after `f`.
-pub fn App.plan(edit self, music: Music) {
+pub fn App.plan(edit self, reach: Reach, music: Music) {
   bulletin = @next_bulletin() else return @explain("No songs added: no bulletin follows.")
+  end = match reach {
+    :this_gap => bulletin + 1
+    :rest_of_day => @order.rows.size
+  }
+
   before = @version()
-  tally = planner.plan(edit @order, bulletin, bulletin + 1, music, @declined)
+  tally = planner.plan(edit @order, bulletin, end, music, @declined)
   if tally.songs_added > 0 { @history.push(before) }
-  @explain(@plan_report(tally, bulletin, music))
+  @explain(@plan_report(tally, reach, bulletin, music))
 }
 
 // This has to fit in 80 columns.
-fn App.plan_report(self, tally: Tally, bulletin: Size, music: Music) -> Text {
-  if tally.gaps_tried == 0 { return "No songs added: {@why_not_tried(bulletin)}." }
+fn App.plan_report(self, tally: Tally, reach: Reach, bulletin: Size, music: Music) -> Text {
+  if tally.gaps_tried == 0 { return "No songs added: {@why_not_tried(reach, bulletin)}." }
   open = "{tally.gaps_open.with_noun("gap", "gaps")} still open"
   if tally.songs_added == 0 {
     return "No songs added, {open}: {@why_no_songs(tally, music)}."
@@ -417,7 +425,11 @@ fn App.plan_report(self, tally: Tally, bulletin: Size, music: Music) -> Text {
   "{tally.songs_added.with_noun("song", "songs")} added, {open}."
 }
 
-fn App.why_not_tried(self, bulletin: Size) -> Str {
+fn App.why_not_tried(self, reach: Reach, bulletin: Size) -> Str {
+  if reach is :rest_of_day {
+    return "from here on, each bulletin is on time, overrun or past"
+  }
+
   margin = @order.slots()[bulletin].margin()
   if margin > 0 { return "this gap is past" }
   if margin < 0 { "this is an overrun, not a gap" } else { "this bulletin is on time" }

@@ -1,3 +1,4 @@
+import ./air_log
 import ./library { Song, title_key }
 import ./model { Sketches, Small, Timed, clock_text, minutes_text, rows_of, timed }
 import ./repeats { Limit, Play }
@@ -446,6 +447,7 @@ table Action  | keys: Str {
   fill        | "f"
   decline     | "n"
   plan_gap    | "p"
+  plan_day    | "P"
   undo        | "u"
 }
 
@@ -728,4 +730,45 @@ test "p says so if the library is empty, or its songs were passed over" {
   expect desk.press("p").ends_with("there are none in songs.csv.")
   desk.music.songs = [Song("Reef", 240, 0)]
   expect desk.press("np").ends_with("n and the limit on repeats leave no song.")
+}
+
+test "P plans each gap in order, counting the songs before it, and one u takes it all back" {
+  var desk = Desk.to_plan(forecasts(["6:15", "6:29:45", "6:45"]))
+  desk.music.limit = each(Limit {}, Limit { rest_minutes: 0, plays_per_day: 1 })
+  before = desk.press("")
+  screen = desk.press("P")
+  expect desk.titles() == "Reef Lagoon Palm Forecast Tide Canoe Star Moon Forecast Forecast"
+  expect screen.contains("06:15:00 » On time") and screen.contains("06:29:45 » On time")
+  expect screen.contains("» GAP 12:15") and screen.ends_with("\n7 songs added, 1 gap still open.")
+  expect desk.press("u") == before
+}
+
+test "P leaves alone the gaps above the one that the panel shows" {
+  var desk = Desk.to_plan(forecasts(["6:04", "6:12", "6:19"]))
+  expect desk.press("{down}{down}P").ends_with("\n2 songs added, 0 gaps still open.")
+  expect desk.titles() == "Forecast Lagoon Forecast Reef Forecast"
+}
+
+test "P goes on past a past gap and an overrun, which stay in the table and the log" {
+  rows = forecasts(["6:15", "6:33", "6:40"])
+  var desk = Desk.to_plan([aired(rows[0], 180), rows[1], item("Talk", 300), rows[2]])
+  expect desk.press("p").ends_with("\nNo songs added: this gap is past.")
+  screen = desk.press("P")
+  expect desk.titles() == "Forecast Reef Lagoon Palm Forecast Talk Forecast"
+  expect screen.contains("» GAP 15:00") and screen.contains("» OVERRUN 1:00")
+  expect screen.ends_with("\n3 songs added, 0 gaps still open.")
+  log = air_log.to_csv(desk.app.order)
+  expect log.contains("06:00:00,,gap,00:15:00") and log.contains("06:40:00,,overrun,00:01:00")
+}
+
+test "if P finds no gap to try, it says so, and there's nothing to undo" {
+  var desk = Desk.to_plan(forecasts(["6:00", "6:02"]))
+  expect desk.press("P").ends_with("each bulletin is on time, overrun or past.")
+  expect desk.press("u").contains("nothing to undo")
+}
+
+test "p and P are only letters while a form is open" {
+  var desk = Desk.to_plan(forecasts(["6:30"]))
+  _ = desk.press("aPop\t60\r")
+  expect desk.titles() == "Pop Forecast"
 }
