@@ -7,7 +7,14 @@ import ./repeats { Limit, Play }
 import ./timing { Slot }
 
 // What songs are chosen from, apart from the day's own order.
-pub data Music { songs: List<Song> = [], limit: Limit = Limit {}, other_days: List<Play> = [] }
+pub data Music {
+  songs: List<Song> = [],
+  limit: Limit = Limit {},
+  // The plays of the other days that a song's rest could reach.
+  other_days: List<Play> = [],
+  // The plays of the other days that count toward a song's turn, however long the rest is.
+  turn_days: List<Play> = [],
+}
 
 // The songs that may go in the gap before `slot`, in the library's order.
 pub fn Music.allowed(self, today: [Play], slot: Slot, declined: Set<Text>) -> List<Song> {

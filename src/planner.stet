@@ -29,7 +29,7 @@ pub fn plan(edit order: Order, first: Size, end: Size, music: Music, declined: S
 
     today = plays(order)
     var allowed = music.allowed(today, slot, declined)
-    turn.sort(edit allowed, today, slot.ready, slot.start)
+    turn.sort(edit allowed, today, music.turn_days, slot.ready, slot.start)
     songs = playlist.choose(allowed, slot.margin(), today[..bulletin], artists)
     order.add_songs(bulletin, songs)
 

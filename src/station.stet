@@ -12,6 +12,7 @@ import ./library { Song }
 import ./order { Order }
 import ./repeats { Limit, Play }
 import ./seconds
+import ./turn
 
 const first_sign_on = 6 * seconds.hour
 
@@ -52,7 +53,19 @@ pub fn open_order(folder: Path, date: Date) -> Order {
 
 pub fn read_music(folder: Path, date: Date) -> Music {
   limit = read_limit(folder)
-  Music { songs: read_songs(folder), limit, other_days: nearby_plays(folder, date, limit) }
+  var music = Music { songs: read_songs(folder), limit }
+
+  // A day's clock runs for two days.
+  rest_days = limit.rest().ceil_div(seconds.day) + 2
+  for other in saved_dates(folder) {
+    days = time.days_between(date, other)
+    if days == 0 or days.abs() > max(rest_days, turn.days) { continue }
+    plays = read_plays(folder, other, days)
+    if days.abs() <= rest_days { music.other_days.extend(plays) }
+    if days.abs() <= turn.days { music.turn_days.extend(plays) }
+  }
+
+  music
 }
 
 fn read_songs(folder: Path) -> List<Song> {
@@ -68,21 +81,10 @@ fn read_limit(folder: Path) -> Limit {
   json.decode_strict<Limit>(text) catch e { fail BadFile { name, reason: "{e}" } }
 }
 
-// Returns the plays of the days before and after this one that a song's rest could reach.
-fn nearby_plays(folder: Path, date: Date, limit: Limit) -> List<Play> {
-  // A day's clock runs for two days.
-  reach = limit.rest().ceil_div(seconds.day) + 2
-  var plays = List<Play>()
-  for other in saved_dates(folder) {
-    days = time.days_between(date, other)
-    if days == 0 or days.abs() > reach { continue }
-    nearby = read_order(folder, other) else continue
-    for play in advice.plays(nearby) {
-      plays.push(Play { key: play.key, time: play.time + days * seconds.day })
-    }
-  }
-
-  plays
+// Returns the plays of a date that's `days` after the open one, by the open one's clock.
+fn read_plays(folder: Path, date: Date, days: Int) -> List<Play> {
+  order = read_order(folder, date) else return []
+  advice.plays(order).map(play => Play { key: play.key, time: play.time + days * seconds.day })
 }
 
 pub fn save(folder: Path, date: Date, order: Order) {

@@ -6,7 +6,7 @@ import server/scenarios {
 }
 import ./main as program
 import ./row { Row }
-import ./samples { aired, at, forecast, item, morning, order_of }
+import ./samples { aired, at, forecast, item, morning, order_of, seven_songs, titles }
 
 const day_file = "radio/2027-01-07.json"
 const log_file = "radio/2027-01-07-log.csv"
@@ -203,12 +203,54 @@ test "the station's plays a day are counted in the order as it stands, and not a
   })
 }
 
-test "a mistake in a file that the offers depend on is reported" with scenarios {
+// Presses p and quits, and returns the titles that were saved.
+fn planned_titles() -> Text {
+  window = open_day()
+  press(window, "p", "songs added")
+  window.type_text("q")
+  expect window.wait_for_exit(2s) == 0
+  saved = read_file(day_file) else panic("the day wasn't saved")
+  titles((json.decode_saved<Order>(saved) catch e { panic("{e}") }).rows)
+}
+
+test "a song's turn counts the seven days on either side, and not the eighth" with scenarios {
+  (reef, lagoon, palm) =
+    each(("2027-01-06", "2026-12-31", "2026-12-30"), ("2027-01-08", "2027-01-14", "2027-01-15"))
+  scenarios.run(program.main, autostart: false, () => {
+    write_file("radio/songs.csv", seven_songs)
+    write_day(reef, "6:00", [item("Reef", 240)])
+    write_day(lagoon, "6:00", [item("Lagoon", 300)])
+    write_day(palm, "6:00", [item("Palm", 360)])
+    write_day("2027-01-07", "6:00", [forecast(at("6:26:45"), 180)])
+    expect planned_titles() == "Palm Tide Canoe Star Moon Lagoon Reef Forecast"
+  })
+}
+
+test "a long rest reaches the eighth day, but a song's turn still doesn't" with scenarios {
+  scenarios.run(program.main, autostart: false, () => {
+    write_file("radio/songs.csv", seven_songs)
+    write_file("radio/repeats.json", `{"rest_minutes": 11520}`)
+    write_day("2026-12-30", "6:00", [item("Reef", 240), item("Lagoon", 300)])
+    write_day("2027-01-07", "6:00", [forecast(at("6:10"), 180)])
+    expect planned_titles() == "Reef Palm Forecast"
+  })
+}
+
+test "a mistake in a day that neither a rest nor a turn reaches is ignored" with scenarios {
+  scenarios.run(program.main, autostart: false, () => {
+    for date in ["2026-12-30", "2027-01-15"] { write_file("radio/{date}.json", "damaged") }
+    write_day("2027-01-07", "6:00", [])
+    press(open_day(), "", "Sign-on")
+  })
+}
+
+test "a mistake in a file that offers or plans depend on is reported" with scenarios {
   (name, contents) = each(
     ("songs.csv", "title,length,fade\nReef,long,0\n"),
     ("repeats.json", `{"rest_minute": 600}`),
     ("repeats.json", `{"plays_per_day": 0}`),
     ("2027-01-06.json", "damaged"),
+    ("2027-01-14.json", "damaged"),
   )
   scenarios.run(program.main, autostart: false, () => {
     write_file("radio/{name}", contents)

@@ -5,14 +5,16 @@ import ./repeats { Play }
 // How many days on either side of the open one count toward a song's turn.
 pub const days = 7
 
-// Puts the songs in turn for the gap from `from` to `to`. Those with none of `plays` come first,
-// and then those whose nearest play is furthest away. Ties keep their order.
-pub fn sort(edit songs: List<Song>, plays: [Play], from: Int, to: Int) {
+// Puts the songs in turn for the gap from `from` to `to`. Those with no play come first, and then
+// those whose nearest play is furthest away. Ties keep their order.
+pub fn sort(edit songs: List<Song>, today: [Play], other_days: [Play], from: Int, to: Int) {
   var nearest = Map<Text, Int>()
-  for play in plays {
-    distance = min((play.time - from).abs(), (play.time - to).abs())
-    edit least = nearest.get_or_insert(play.key, distance)
-    least = min(least, distance)
+  for plays in [today, other_days] {
+    for play in plays {
+      distance = min((play.time - from).abs(), (play.time - to).abs())
+      edit least = nearest.get_or_insert(play.key, distance)
+      least = min(least, distance)
+    }
   }
 
   songs.sort_by_int(song => -(nearest.get(song.key) else Int.max_value()))

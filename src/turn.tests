@@ -1,7 +1,8 @@
-// The gap is from 1,000 to 2,000.
+// The gap is from 1,000 to 2,000. A play counts the same whichever day it's listed under.
 fn in_turn(plays: [(Str, Int)]) -> Text {
   var songs = ["a", "b", "c"].map(title => Song(title, 200, 0))
-  sort(edit songs, plays.map(((key, time)) => Play { key, time }), 1000, 2000)
+  all = plays.map(((key, time)) => Play { key, time })
+  sort(edit songs, all[..all.size / 2], all[all.size / 2..], 1000, 2000)
   songs.map(song => song.title).join(" ")
 }
 
