@@ -27,7 +27,10 @@ pub fn show(app: App, music: Music, room: Size) {
       ui.label("It's too late to cut these, since a later row has an actual duration.")
     :cut(cuts, left) => show_cuts(app.order, cuts, left)
     :play(songs) => show_songs(songs, margin)
-    :no_songs => show_no_songs(music)
+    :no_songs => {
+      show_no_songs(music)
+      ui.label("Press p to plan it with any number of songs, or P to plan later gaps too.")
+    }
     :past_gap => ui.label("It's too late to fill this gap, since the bulletin has gone out.")
   })
 }
@@ -55,7 +58,13 @@ fn show_cuts(order: Order, cuts: [Cut], left: Int) {
 fn show_songs(songs: [Song], gap: Int) {
   faded = songs.sum(song => song.length) - gap
   how = if faded == 0 { "with no fade" } else { "fading {length_text(faded)}" }
-  ui.label("Press f to fill it, {how}, or n for other songs:")
+
+  // Three songs leave no line for the keys that plan, and a hint may be on the bottom line.
+  ui.row(gap: 1, () => {
+    ui.label("Press f to fill it, {how}, or n for other songs:", width: :fit)
+    ui.label("p plan gap  P day", style: ui.theme().muted, align: :right, width: :fill)
+  })
+
   for song in songs {
     ui.label("  {length_text(song.length)}  may fade {length_text(song.fade)}  {song.title}")
   }

@@ -582,7 +582,7 @@ test "in any day, a past gap is shown as too late and left alone, and every othe
     is_past = rows[index..].any(row => row.actual is not none)
     expect screen.contains("╭ {margin_words(entry.margin)} at {clock_text(entry.start)}")
     expect screen.contains("too late to fill") == is_past
-    expect screen.contains("Drums") != is_past
+    expect screen.contains("Drums") != is_past and screen.contains("p plan") != is_past
     if is_past {
       expect desk.press("nf") == screen and desk.app.order.rows == rows
     }
@@ -771,4 +771,25 @@ test "p and P are only letters while a form is open" {
   var desk = Desk.to_plan(forecasts(["6:30"]))
   _ = desk.press("aPop\t60\r")
   expect desk.titles() == "Pop Forecast"
+}
+
+test "at any gap that isn't past, the screen names p and P, even beside a hint or a form" {
+  (songs, time, advice): (List<Song>, Size, Text) = each(
+    (music.songs, 200, "Press f to fill it, with no fade, or n for other songs:"),
+    (music.songs, 540, "3:25 may fade 0:20 Lagoon"),
+    ([Song("Tape", 40_000, 39_000)], 2000, "fading 10:33:20, or n for other songs:"),
+    (music.songs, 3000, "Add an item or change a length."),
+    ([], 200, "There are no songs to offer."),
+  )
+  var desk = Desk([Row { ..forecast(time), title: "Forecast ".repeat(10) }])
+  desk.music = Music { songs, limit: Limit { rest_minutes: 10_080, plays_per_day: 1000 } }
+  screen = desk.press(each("", "u", "a"))
+  expect screen.contains(advice)
+  expect screen.contains(
+    if screen.contains("Press f") {
+      "p plan gap P day"
+    } else {
+      "Press p to plan it with any number of songs, or P to plan later gaps too."
+    }
+  )
 }
