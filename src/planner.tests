@@ -1,0 +1,206 @@
+// Compares `plan` with a plain model that's written from README.md. The model has to stay free of
+// the code that it checks, so it has its own types, and its titles and artists differ only in case.
+import ./advice { advise }
+import ./library { Song, title_key }
+import ./model { Sketches, Small, Timed, rows_of, timed }
+import ./repeats { Limit, Play }
+import ./row { Row }
+import ./samples { order_of }
+
+data Listing { title: Text, artist: Text, length: Int, fade: Int }
+
+fn Listing.row(self) -> Row {
+  Row { title: @title, role: :item(:optional), length: @length, overlap: @fade }
+}
+
+data Station {
+  library: List<Listing>,
+  // Each is a title and a start.
+  yesterday: List<(Text, Int)>,
+  passed_over: List<Text>,
+  rest: Int,
+  plays_per_day: Int,
+}
+
+fn is_same(a: Str, b: Str) -> Bool { a.equals_no_case_ascii(b) }
+
+fn Station.artist(self, title: Str) -> Text {
+  @library.first_where(line => is_same(line.title, title))?.artist else ""
+}
+
+fn starts_of(day: [Timed], title: Str) -> List<Int> {
+  day.filter(entry => is_same(entry.row.title, title)).map(entry => entry.start)
+}
+
+// How far each play of a title is from the gap, which is below zero for one that's inside it.
+fn Station.distances(self, day: [Timed], title: Str, from: Int, to: Int) -> List<Int> {
+  earlier = @yesterday.filter(play => is_same(play.0, title)).map(play => play.1)
+  (starts_of(day, title) + earlier).map(start => max(from - start, start - to))
+}
+
+fn Station.in_turn(self, day: [Timed], from: Int, to: Int) -> List<Listing> {
+  usable = @library.filter(line => {
+    not @passed_over.any(title => is_same(title, line.title))
+      and starts_of(day, line.title).size < @plays_per_day
+      and @distances(day, line.title, from, to).all(distance => distance >= @rest)
+  })
+
+  usable.sorted_by(line => {
+    nearest = @distances(day, line.title, from, to).min()
+    (nearest is not none, -(nearest else 0))
+  })
+}
+
+fn without(lines: [Listing], used: [Listing]) -> List<Listing> {
+  lines.filter(line => not used.any(other => is_same(other.title, line.title)))
+}
+
+fn Station.run(self, lines: [Listing], above: [Row], gap: Int) -> List<Listing> {
+  var run = List<Listing>()
+  loop {
+    fitting = without(lines, run).filter(line => run.sum(song => song.length) + line.length <= gap)
+    rows = above + run.map(song => song.row())
+    fresh = fitting.filter(line => {
+      artist = @artist(line.title)
+      artist.is_blank() or not rows.last_items(3).any(row => is_same(@artist(row.title), artist))
+    })
+
+    choices = fresh + fitting
+    run.push(choices.first() else return run)
+  }
+}
+
+// Returns every smallest set of songs that fills `rest`, in turn.
+fn closings(lines: [Listing], rest: Int) -> List<List<Listing>> {
+  var sets: List<List<Listing>> = [[]]
+  for _ in 0..3 {
+    sets = sets.flat_map(set => without(lines, set).map(line => set + [line]))
+    filling =
+      sets.filter(set => 0 <= set.sum(song => song.length) - rest <= set.sum(song => song.fade))
+    if not filling.is_empty() { return filling }
+  }
+
+  []
+}
+
+// Returns each right plan for a gap. There are several only if it takes two or three closing songs.
+fn Station.plans(self, rows: [Row], bulletin: Size) -> List<List<Listing>> {
+  day = timed(rows)
+  (gap, end) = (day[bulletin].margin, day[bulletin].start)
+  lines = @in_turn(day, end - gap, end)
+  run = @run(lines, rows[..bulletin], gap)
+  if run.sum(song => song.length) == gap { return [run] }
+  for dropped in 0..=run.size {
+    kept = run[..run.size - dropped]
+    sets = closings(without(lines, kept), gap - kept.sum(song => song.length))
+    first = sets.first() else continue
+    return if first.size == 1 { [kept + first] } else { sets.map(set => kept + set) }
+  }
+
+  [run]
+}
+
+data Drawn {
+  // Each is a title's number, an artist's, the time that the song needs, and its fade.
+  songs: List<(Small, Small, Small, Small)>,
+  // Each is a title's number, and how long before midnight it was played.
+  yesterday: List<(Small, Small)>,
+  passed_over: Small?,
+  has_rest: Bool,
+  plays_per_day: Small,
+} where songs.size <= 9 and yesterday.size <= 4
+
+// Most songs have the title of a row of the day, in another case.
+fn Drawn.station(self) -> Station {
+  Station {
+    library: List.filled_by(@songs.size, index => {
+      (title, artist, kept, fade) = @songs[index]
+      Listing {
+        title: "ROW{index + title}",
+        artist: ["Mele", "MELE", "Sina", ""][artist % 4],
+        length: 2 + kept + fade / 4,
+        fade: fade / 4,
+      }
+    }),
+    yesterday: @yesterday.map(((title, ago)) => ("row{title}", -12 * ago)),
+    passed_over: if @passed_over is some(title) { ["row{title}"] } else { [] },
+    rest: if @has_rest { 60 } else { 0 },
+    plays_per_day: 1 + @plays_per_day % 3,
+  }
+}
+
+fn Station.music(self) -> Music {
+  plays = @yesterday.map(((title, time)) => Play { key: title_key(title), time })
+  Music {
+    songs: @library.map(line => Song(line.title, line.length, line.fade, line.artist)),
+    limit: Limit { rest_minutes: u32(@rest / 60), plays_per_day: @plays_per_day },
+    other_days: plays,
+    turn_days: plays,
+  }
+}
+
+fn Station.declined(self) -> Set<Text> { Set.of(@passed_over.map(title => title_key(title))) }
+
+// The day ends with three gaps, so that songs can come round again.
+fn day_of(sketches: [model.Sketch], last: Small) -> List<Row> {
+  rows_of(sketches + [:bulletin(6, 1, 0), :bulletin(9, 9, 0), :bulletin(last, 1, 0)])
+}
+
+test "every gap gets a plan that the plain model allows, and is counted" (
+  sketches: Sketches,
+  last: Small,
+  drawn: Drawn,
+) {
+  set_time_limit(120s)
+  (before, station) = (day_of(sketches, last), drawn.station())
+  var order = order_of(before)
+  tally = plan(edit order, 0, before.size, station.music(), station.declined())
+
+  var rows = copy before, tried = 0, open = 0
+  for index, entry in timed(before) {
+    if entry.margin <= 0 or before[index..].any(row => row.actual is not none) { continue }
+    bulletin = index + rows.size - before.size
+    added = order.rows[bulletin..order.rows.find(entry.row) else panic("the bulletin has gone")]
+    expect station.plans(rows, bulletin)
+      .map(songs => songs.map(song => song.row()))
+      .has(added.list())
+    rows = rows[..bulletin] + added + rows[bulletin..]
+    tried += 1
+    if timed(rows)[bulletin + added.size].margin > 0 { open += 1 }
+  }
+
+  expect order.rows == rows
+  expect (tally.songs_added, tally.gaps_tried, tally.gaps_open)
+    == (rows.size - before.size, tried, open)
+}
+
+test "a planned day keeps to the limit, moves no row, and meets a bulletin that an offer could" (
+  sketches: Sketches,
+  last: Small,
+  drawn: Drawn,
+) {
+  set_time_limit(120s)
+  (rows, station) = (day_of(sketches, last), drawn.station())
+  (unplanned, music, declined) = (order_of(rows), station.music(), station.declined())
+  var order = copy unplanned
+  _ = plan(edit order, 0, rows.size, music, declined)
+
+  after = timed(order.rows)
+  for song in after.filter(entry => not rows.has(entry.row)) {
+    expect starts_of(after, song.row.title).size <= station.plays_per_day
+    distances = station.distances(after, song.row.title, song.start, song.start)
+    expect distances.count(distance => distance < station.rest) <= 1  // That one is its own.
+  }
+
+  for index, was in timed(rows) {
+    now = after.first_where(entry => entry.row == was.row) else panic("a row has gone")
+    expect (now.start, now.on_air) == (was.start, was.on_air)
+    expect now.margin == was.margin or 0 <= now.margin < was.margin
+
+    if advise(unplanned, index, music, declined) is :play(_) {
+      var one_gap = copy unplanned
+      added = plan(edit one_gap, index, index + 1, music, declined).songs_added
+      expect timed(one_gap.rows)[index + added].margin == 0
+    }
+  }
+}
