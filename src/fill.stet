@@ -6,7 +6,7 @@ part proofs/fill
 
 import ./library { Song }
 
-const max_songs = 3
+pub const max_songs = 3
 
 // **The songs fill the gap:** in full they leave no silence, and with their fades they don't
 // overrun.

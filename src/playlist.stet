@@ -12,11 +12,14 @@ pub fn choose(songs: [Song], gap: Size, above: [Play], artists: Map<Text, Text>)
   run = take_run(songs, gap, above, artists)
   if run.sum(song => song.length) == gap { return run }
 
+  longest = songs.map(song => song.length).max() else 0
   for count in reverse 0..(run.size + 1) {
     kept = run[..count]
+    rest = gap - kept.sum(song => song.length)
+    if rest > fill.max_songs * longest { break }  // Dropping more would only leave more to fill.
     used = Set.of(kept.map(song => song.key))
     unused = songs.filter(song => not used.has(song.key))
-    if close(unused, gap - kept.sum(song => song.length)) is some(closing) { return kept + closing }
+    if close(unused, rest) is some(closing) { return kept + closing }
   }
 
   run
