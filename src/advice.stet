@@ -1,7 +1,7 @@
 // What to do about the gap or the overrun before a bulletin.
 import ./cuts { Cut }
 import ./fill
-import ./library { Song, title_key }
+import ./library { Artists, Song, title_key }
 import ./order { Order }
 import ./repeats { Limit, Play }
 import ./timing { Slot }
@@ -9,6 +9,7 @@ import ./timing { Slot }
 // What songs are chosen from, apart from the day's own order.
 pub data Music {
   songs: List<Song> = [],
+  artists: Artists = Map(),
   limit: Limit = Limit {},
   // The plays of the other days that a song's rest could reach.
   other_days: List<Play> = [],

@@ -32,16 +32,14 @@ pub type Song {
   pub readonly length: Length,
   // How much of its end may be lost.
   pub readonly fade: Length,
-  // As its line of the library has it, which may be blank. Compare artists through `artists`.
-  pub readonly artist: Text,
 } where fade < length
   // So once a song is in the order, its row counts as a play of it.
   claim @key == title_key(@title)
 
-pub fn Song.new(title: Str, length: Length, fade: Length, artist: Str = "") -> Song {
+pub fn Song.new(title: Str, length: Length, fade: Length) -> Song {
   require fade < length
 
-  Song { title, key: title_key(title), length, fade, artist }
+  Song { title, key: title_key(title), length, fade }
 }
 
 pub fn Song.to_row(self) -> Row {
@@ -52,16 +50,11 @@ pub fn Song.to_row(self) -> Row {
 }
 
 // Maps a title's key to the key of the artist on the first line with that title. A blank artist
-// matches nothing, so it's left out.
-pub fn artists(songs: [Song]) -> Map<Text, Text> {
-  var by_title = Map<Text, Text>()
-  for song in songs {
-    if not by_title.has(song.key) { by_title[song.key] = title_key(song.artist) }
-  }
+// matches nothing, so it's left out. This isn't a field of Song, since songs are copied at every
+// key.
+pub type Artists = Map<Text, Text>
 
-  by_title.retain((_, artist) => not artist.is_empty())
-  by_title
-}
+pub data Library { songs: List<Song>, artists: Artists }
 
 pub table Problem | message: LogLine {
   no_columns      | "the first line has to name the columns title, length and fade"
@@ -80,8 +73,8 @@ BadLine is Shown {
 const columns: List<Text> = ["title", "length", "fade"]
 
 // The column `artist` is optional, and any others are ignored.
-pub fn parse(text: Str) -> List<Song> {
-  var reader = csv.named_reader(text, ','), songs = List<Song>()
+pub fn parse(text: Str) -> Library {
+  var reader = csv.named_reader(text, ','), songs = List<Song>(), artists = Map<Text, Text>()
   reader.rename_columns(name => name.trim().lower_ascii())
   if not reader.names.is_empty() and not columns.all(name => reader.names.has(name)) {
     fail BadLine { line: reader.line, problem: :no_columns }
@@ -89,10 +82,12 @@ pub fn parse(text: Str) -> List<Song> {
 
   while reader.next() {
     song = read_song(reader) catch problem { fail BadLine { line: reader.line, problem } }
+    if not artists.has(song.key) { artists[song.key] = title_key(reader.get("artist") else "") }
     songs.push(song)
   }
 
-  songs
+  artists.retain((_, artist) => not artist.is_empty())
+  Library { songs, artists }
 }
 
 fn read_song(reader: csv.Reader) -> Song {
@@ -105,5 +100,5 @@ fn read_song(reader: csv.Reader) -> Song {
   length = seconds.parse_length(typed_length) else fail Problem.bad_length
   fade = seconds.parse_overlap(typed_fade) else fail Problem.bad_fade
   if fade >= length { fail Problem.long_fade }
-  Song(unicode.trim(title), length, fade, reader.get("artist") else "")
+  Song(unicode.trim(title), length, fade)
 }

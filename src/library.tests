@@ -2,26 +2,27 @@ import ./samples { marks }
 
 test "songs are read by the names of their columns" {
   text = "Artist,Title,Length,Fade\r\nChoir,\"Isa Lei, live\",3:25,10\r\nBand, Tōfā ,90,\r\n"
-  expect parse(text) == [Song("Isa Lei, live", 205, 10, "Choir"), Song("Tōfā", 90, 0, "Band")]
+  expect parse(text).songs == [Song("Isa Lei, live", 205, 10), Song("Tōfā", 90, 0)]
+  expect parse(text).artists.values() == ["choir", "band"]
 }
 
 test "the artist column is optional, and others are ignored" {
-  expect parse("title,length,fade,album\nReef,200,10,Tides\n") == [Song("Reef", 200, 10, "")]
+  expect parse("title,length,fade,album\nReef,200,10,Tides\n")
+    == Library { songs: [Song("Reef", 200, 10)], artists: Map() }
+}
+
+fn artists_of(lines: [Text]) -> Artists {
+  parse("title,artist,length,fade\n" + lines.map(line => "{line},200,0\n").join("")).artists
 }
 
 test "a title has the artist of its first line, unless that's blank" {
-  found = artists([
-    Song("Reef", 200, 0, "Mele"),
-    Song("REEF", 90, 0, "Sina"),
-    Song("Palm", 200, 0, each("", " ", "\u{a0}")),
-    Song("palm", 90, 0, "Sina"),
-  ])
+  found = artists_of(["Reef,Mele", "REEF,Sina", "Palm,{each("", " ", "\u{a0}")}", "palm,Sina"])
   expect found == Map.of_pairs([(title_key("Reef"), title_key("Mele"))])
 }
 
 test "artists are compared as titles are" {
   (other, is_same) = each((" KA'ENA   band", true), ("Kaena Band", false))
-  found = artists([Song("a", 200, 0, "Kaʻena Band"), Song("b", 200, 0, other)])
+  found = artists_of(["a,Kaʻena Band", "b,{other}"])
   expect (found["a"] == found["b"]) == is_same
 }
 
@@ -50,13 +51,13 @@ test "a header is refused just when it lacks a column, however many songs follow
   count = each(0..3)
   text = columns.join(",") + "\n" + "Reef,200,10\n".repeat(count)
   if columns == ["title", "length", "fade"] {
-    expect parse(text).size == count
+    expect parse(text).songs.size == count
   } else {
     expect parse(text) fails BadLine { line: 1, problem: :no_columns }
   }
 }
 
-test "an empty file is an empty library" { expect parse(each("", "\n")).is_empty() }
+test "an empty file is an empty library" { expect parse(each("", "\n")).songs.is_empty() }
 
 test "an accent does make another song" { expect title_key("Tōfā") != title_key("Tofa") }
 

@@ -1,6 +1,5 @@
 // Plans the music for gaps in the running order.
 import ./advice { Music, plays }
-import ./library
 import ./order { Order }
 import ./playlist
 import ./turn
@@ -19,7 +18,6 @@ pub data Tally {
 pub fn plan(edit order: Order, first: Size, end: Size, music: Music, declined: Set<Text>) -> Tally {
   require end <= order.rows.size
 
-  artists = library.artists(music.songs)
   var tally = Tally {}
   for index in max(first, order.aired_count())..end {
     bulletin = index + tally.songs_added
@@ -30,7 +28,7 @@ pub fn plan(edit order: Order, first: Size, end: Size, music: Music, declined: S
     today = plays(order)
     var allowed = music.allowed(today, slot, declined)
     turn.sort(edit allowed, today, music.turn_days, slot.ready, slot.start)
-    songs = playlist.choose(allowed, slot.margin(), today[..bulletin], artists)
+    songs = playlist.choose(allowed, slot.margin(), today[..bulletin], music.artists)
     order.add_songs(bulletin, songs)
 
     tally.songs_added += songs.size

@@ -1,7 +1,7 @@
 // Compares `plan` with a plain model that's written from README.md. The model has to stay free of
 // the code that it checks, so it has its own types, and its titles and artists differ only in case.
 import ./advice { advise }
-import ./library { Song, title_key }
+import ./library { Library, title_key }
 import ./model { Sketches, Small, Timed, rows_of, timed }
 import ./repeats { Limit, Play }
 import ./row { Row }
@@ -131,8 +131,11 @@ fn Drawn.station(self) -> Station {
 
 fn Station.music(self) -> Music {
   plays = @yesterday.map(((title, time)) => Play { key: title_key(title), time })
+  lines = @library.map(line => "{line.title},{line.artist},{line.length},{line.fade}\n")
+  Library { songs, artists } = library.parse("title,artist,length,fade\n" + lines.join(""))
   Music {
-    songs: @library.map(line => Song(line.title, line.length, line.fade, line.artist)),
+    songs,
+    artists,
     limit: Limit { rest_minutes: u32(@rest / 60), plays_per_day: @plays_per_day },
     other_days: plays,
     turn_days: plays,

@@ -1,14 +1,14 @@
 // Chooses any number of songs for one gap: a run that's played in full, and up to three to close
 // it.
 import ./fill
-import ./library { Song }
+import ./library { Artists, Song }
 import ./repeats { Play }
 
 // A song's artist has to differ from those of this many rows above it, if any song's can.
 const rows_apart = 3
 
-// `songs` are in turn, `above` has the rows above the gap, and `artists` is `library.artists`.
-pub fn choose(songs: [Song], gap: Size, above: [Play], artists: Map<Text, Text>) -> List<Song> {
+// `songs` are in turn, and `above` has the rows above the gap.
+pub fn choose(songs: [Song], gap: Size, above: [Play], artists: Artists) -> List<Song> {
   run = take_run(songs, gap, above, artists)
   if run.sum(song => song.length) == gap { return run }
 
@@ -26,7 +26,7 @@ pub fn choose(songs: [Song], gap: Size, above: [Play], artists: Map<Text, Text>)
 }
 
 // Keeps taking the first unused song that fits in full, until none does.
-fn take_run(songs: [Song], gap: Size, above: [Play], artists: Map<Text, Text>) -> List<Song> {
+fn take_run(songs: [Song], gap: Size, above: [Play], artists: Artists) -> List<Song> {
   var run = List<Song>(), used = Set<Text>(), left: Int = gap
   var keys = above.last_items(rows_apart).map(play => play.key)
   loop {
@@ -40,13 +40,7 @@ fn take_run(songs: [Song], gap: Size, above: [Play], artists: Map<Text, Text>) -
 }
 
 // Finds the first unused song that fits and isn't by a recent artist, or else the first that fits.
-fn next_song(
-  songs: [Song],
-  left: Int,
-  used: Set<Text>,
-  recent: [Text],
-  artists: Map<Text, Text>,
-) -> Size? {
+fn next_song(songs: [Song], left: Int, used: Set<Text>, recent: [Text], artists: Artists) -> Size? {
   var first: Size? = none
   for index, song in songs {
     if song.length > left or used.has(song.key) { continue }

@@ -8,7 +8,7 @@ import json
 import time { Date }
 import ./advice { Music }
 import ./air_log
-import ./library { Song }
+import ./library { Library }
 import ./order { Order }
 import ./repeats { Limit, Play }
 import ./seconds
@@ -53,7 +53,8 @@ pub fn open_order(folder: Path, date: Date) -> Order {
 
 pub fn read_music(folder: Path, date: Date) -> Music {
   limit = read_limit(folder)
-  var music = Music { songs: read_songs(folder), limit }
+  Library { songs, artists } = read_library(folder)
+  var music = Music { songs, artists, limit }
 
   // A day's clock runs for two days.
   rest_days = limit.rest().ceil_div(seconds.day) + 2
@@ -68,9 +69,9 @@ pub fn read_music(folder: Path, date: Date) -> Music {
   music
 }
 
-fn read_songs(folder: Path) -> List<Song> {
+fn read_library(folder: Path) -> Library {
   name = "songs.csv"
-  text = read_if_there(folder, name) else return []
+  text = read_if_there(folder, name) else ""
   library.parse(text) catch e { fail BadFile { name, reason: "{e}" } }
 }
 

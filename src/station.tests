@@ -226,6 +226,14 @@ test "a song's turn counts the seven days on either side, and not the eighth" wi
   })
 }
 
+test "a plan goes by the artists in songs.csv" with scenarios {
+  scenarios.run(program.main, autostart: false, () => {
+    write_file("radio/songs.csv", "title,Artist,length,fade\nA,Mele,60,\nB,Mele,60,\nC,Sina,60,\n")
+    write_day("2027-01-07", "6:00", [forecast(at("6:03"))])
+    expect planned_titles() == "A C B Forecast"
+  })
+}
+
 test "a long rest reaches the eighth day, but a song's turn still doesn't" with scenarios {
   scenarios.run(program.main, autostart: false, () => {
     write_file("radio/songs.csv", seven_songs)

@@ -383,7 +383,8 @@ test "a title that's typed with an apostrophe finds the song, as the library wri
 
 test "two spellings in the library are one song" {
   var desk = hawaii_desk()
-  desk.music.songs = library.parse("title,length,fade\nHawaiʻi Calls,3:20,\nHawai'i Calls,3:20,\n")
+  desk.music.songs =
+    library.parse("title,length,fade\nHawaiʻi Calls,3:20,\nHawai'i Calls,3:20,\n").songs
   screen = desk.press("")
   expect screen.contains("GAP 6:40 at") and screen.contains("No one, two or three songs fit")
 }
@@ -651,7 +652,7 @@ test "c makes every cut that the panel counts, including those that it has no ro
 fn forecasts(times: [Str]) -> List<Row> { times.map(time => forecast(at(time), 180)) }
 
 fn Desk.to_plan(rows: [Row]) -> Desk {
-  Desk.from_six(rows, library.parse(seven_songs) catch e { panic("{e}") })
+  Desk.from_six(rows, library.parse(seven_songs).songs catch e { panic("{e}") })
 }
 
 fn Desk.titles(self) -> Text { titles(@app.order.rows) }
@@ -675,7 +676,7 @@ test "p keeps an artist's songs apart" {
   var desk = Desk.to_plan(forecasts(["6:21:30"]))
   artists = ["artist", "Mele", "MELE", "Sina", "", "", "", ""]
   lines = List.filled_by(artists.size, i => "{seven_songs.lines()[i]},{artists[i]}")
-  desk.music.songs = library.parse(lines.join("\n"))
+  desk.music.artists = library.parse(lines.join("\n")).artists
   _ = desk.press("p")
   expect desk.titles() == "Reef Palm Tide Canoe Lagoon Forecast"
 }
