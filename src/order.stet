@@ -47,6 +47,13 @@ pub spec fn Order.margin_before(self, index: Int) -> Int {
   timing.true_margin(@sign_on, @rows, index, time)
 }
 
+// When the rows above `index` are over. So row i is on the air until `over_at(i + 1)`.
+pub spec fn Order.over_at(self, index: Int) -> Int { timing.ready_at(@sign_on, @rows, index) }
+
+pub spec fn Order.start_of(self, index: Int) -> Int {
+  if @rows.get(index)?.role is some(:bulletin(time)) { time } else { @over_at(index) }
+}
+
 pub fn Order.slots(self) -> List<Slot> {
   // Every claim on `time_rows` holds for these slots.
   claim result == timing.time_rows(@sign_on, @rows)
@@ -54,6 +61,10 @@ pub fn Order.slots(self) -> List<Slot> {
   // **The margin that the screen and the log are given is exact,** and only a bulletin has one.
   claim result.size == @rows.size
   claim every i in 0..@rows.size { result[i].margin() == @margin_before(i) }
+
+  claim every i in 0..@rows.size {
+    result[i].start == @start_of(i) and result[i].end() == @over_at(i + 1)
+  }
 
   timing.time_rows(@sign_on, @rows)
 }

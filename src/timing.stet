@@ -2,6 +2,8 @@
 //
 // The backward pass finds how late each row could start if every overlap from there on were used.
 // The forward pass plays each row in full, unless that would make the next one later than that.
+part proofs/timing
+
 import ./row { Row }
 import ./seconds { ClockTime, Length }
 
@@ -70,6 +72,11 @@ pub fn time_rows(sign_on: ClockTime, rows: [Row]) -> List<Slot> {
     }
   }
 
+  claim every i in 0..rows.size {
+    result[i].ready == ready_at(sign_on, rows, i)
+      and result[i].start + result[i].air_time == ready_at(sign_on, rows, i + 1)
+  }
+
   shortest = shortest_times(rows)
   latest = latest_starts(rows, shortest)
   var slots = List<Slot>(), ready: Int = sign_on
@@ -90,6 +97,12 @@ pub fn time_rows(sign_on: ClockTime, rows: [Row]) -> List<Slot> {
       if latest[i] is some(time) and are_items(rows, above, i) {
         slots[above].latest is some(own) and (slots[above].start <= own) == (ready <= time)
       }
+    }
+
+    invariant ready == ready_at(sign_on, rows, i)
+    invariant every above in 0..i {
+      slots[above].ready == ready_at(sign_on, rows, above)
+        and slots[above].start + slots[above].air_time == ready_at(sign_on, rows, above + 1)
     }
 
     start: Int = row.fixed_time() else ready
@@ -192,6 +205,12 @@ pub spec fn true_margin(sign_on: Int, rows: [Row], bulletin: Int, time: Int) -> 
   in_full = end_of(sign_on, rows, bulletin, false)
   overlapped = end_of(sign_on, rows, bulletin, true)
   if in_full < time { time - in_full } else if overlapped > time { time - overlapped } else { 0 }
+}
+
+// When the first `count` rows are over, with just the overlaps that the next bulletin needs.
+pub spec fn ready_at(sign_on: Int, rows: [Row], count: Int) -> Int {
+  latest = last_chance(rows, count) else return end_of(sign_on, rows, count, false)
+  latest - true_margin(sign_on, rows, count, latest)
 }
 
 pub proof fn overlaps_never_delay(sign_on: Int, rows: [Row], count: Int) {

@@ -1,0 +1,148 @@
+// Why items that are put in a gap change the timing of no other row. Those above have no need of
+// their overlaps, before or after, and those below are timed from the bulletin.
+part of timing
+
+// `more` is `rows` with `count` items that have yet to go out, just before the bulletin.
+pub spec fn has_more_items(rows: [Row], more: [Row], bulletin: Int, count: Int) -> Bool {
+  0 <= bulletin < rows.size
+    and count >= 0
+    and more.size == rows.size + count
+    and rows[bulletin].is_bulletin()
+    and (every i in 0..bulletin { more[i] == rows[i] })
+    and (every i in bulletin..(bulletin + count) {
+      more[i].role is :item(_) and more[i].actual is none
+    })
+    and every i in bulletin..rows.size { more[i + count] == rows[i] }
+}
+
+proof fn none_is_passed(rows: [Row], more: [Row], bulletin: Int, count: Int, i: Int) {
+  require has_more_items(rows, more, bulletin, count), bulletin - 1 <= i < bulletin + count
+  decreases bulletin + count - i
+
+  claim not is_passed(more, i)
+
+  prove more[bulletin + count] == rows[bulletin]
+
+  if i + 1 < bulletin + count { none_is_passed(rows, more, bulletin, count, i + 1) }
+}
+
+proof fn passed_above(rows: [Row], more: [Row], bulletin: Int, count: Int, i: Int) {
+  require has_more_items(rows, more, bulletin, count), 0 <= i < bulletin
+  decreases bulletin - i
+
+  claim is_passed(more, i) == is_passed(rows, i)
+
+  if i + 1 < bulletin {
+    passed_above(rows, more, bulletin, count, i + 1)
+  } else {
+    none_is_passed(rows, more, bulletin, count, i)
+  }
+}
+
+proof fn ends_above(sign_on: Int, rows: [Row], more: [Row], bulletin: Int, count: Int, i: Int) {
+  require has_more_items(rows, more, bulletin, count), 0 <= i <= bulletin
+  decreases i
+
+  claim end_of(sign_on, more, i, true) == end_of(sign_on, rows, i, true)
+  claim end_of(sign_on, more, i, false) == end_of(sign_on, rows, i, false)
+
+  if i > 0 {
+    ends_above(sign_on, rows, more, bulletin, count, i - 1)
+    passed_above(rows, more, bulletin, count, i - 1)
+  }
+}
+
+proof fn chance_in_items(sign_on: Int, rows: [Row], i: Int, bulletin: Int, time: Int) {
+  require are_items(rows, i, bulletin), bulletin < rows.size
+  require rows[bulletin].role is :bulletin(fixed) and fixed == time
+  decreases bulletin - i
+
+  claim last_chance(rows, i) is some(latest)
+    and latest == time - end_of(sign_on, rows, bulletin, true) + end_of(sign_on, rows, i, true)
+
+  if i < bulletin { chance_in_items(sign_on, rows, i + 1, bulletin, time) }
+}
+
+// Whether the rows above row i can be played in full.
+spec fn has_room(sign_on: Int, rows: [Row], i: Int) -> Bool {
+  last_chance(rows, i) is some(latest) and latest >= end_of(sign_on, rows, i, false)
+}
+
+proof fn chance_above(sign_on: Int, rows: [Row], more: [Row], bulletin: Int, count: Int, i: Int) {
+  require has_more_items(rows, more, bulletin, count), 0 <= i <= bulletin
+  require has_room(sign_on, rows, bulletin), has_room(sign_on, more, bulletin)
+  decreases bulletin - i
+
+  claim last_chance(more, i) == last_chance(rows, i)
+    or (has_room(sign_on, rows, i) and has_room(sign_on, more, i))
+
+  if i < bulletin {
+    chance_above(sign_on, rows, more, bulletin, count, i + 1)
+    passed_above(rows, more, bulletin, count, i)
+  }
+}
+
+proof fn chance_below(rows: [Row], more: [Row], bulletin: Int, count: Int, i: Int) {
+  require has_more_items(rows, more, bulletin, count), bulletin <= i <= rows.size
+  decreases rows.size - i
+
+  claim is_passed(more, i + count) == is_passed(rows, i)
+  claim last_chance(more, i + count) == last_chance(rows, i)
+
+  if i < rows.size {
+    chance_below(rows, more, bulletin, count, i + 1)
+    prove more[i + count] == rows[i]
+    prove if i + 1 < rows.size { more[i + 1 + count] == rows[i + 1] }
+  }
+}
+
+proof fn ends_below(sign_on: Int, rows: [Row], more: [Row], bulletin: Int, count: Int, i: Int) {
+  require has_more_items(rows, more, bulletin, count), bulletin < i <= rows.size
+  decreases i
+
+  claim end_of(sign_on, more, i + count, true) == end_of(sign_on, rows, i, true)
+  claim end_of(sign_on, more, i + count, false) == end_of(sign_on, rows, i, false)
+
+  prove more[i - 1 + count] == rows[i - 1]
+
+  chance_below(rows, more, bulletin, count, i - 1)
+  if i > bulletin + 1 { ends_below(sign_on, rows, more, bulletin, count, i - 1) }
+}
+
+// The last `require` says that the items fit the gap if their own overlaps are used.
+pub proof fn others_are_kept(
+  sign_on: Int,
+  rows: [Row],
+  more: [Row],
+  bulletin: Int,
+  count: Int,
+  time: Int,
+) {
+  require has_more_items(rows, more, bulletin, count)
+  require rows[bulletin].role is :bulletin(fixed) and fixed == time
+  require end_of(sign_on, rows, bulletin, false) <= time
+  require end_of(sign_on, more, bulletin + count, true) - end_of(sign_on, rows, bulletin, true)
+    <= time - end_of(sign_on, rows, bulletin, false)
+
+  claim every i in 0..=bulletin { ready_at(sign_on, more, i) == ready_at(sign_on, rows, i) }
+  claim every i in (bulletin + 1)..=rows.size {
+    ready_at(sign_on, more, i + count) == ready_at(sign_on, rows, i)
+  }
+
+  prove more[bulletin + count] == rows[bulletin]
+
+  chance_in_items(sign_on, more, bulletin, bulletin + count, time)
+  ends_above(sign_on, rows, more, bulletin, count, bulletin)
+  prove every i in 0..=bulletin { ready_at(sign_on, more, i) == ready_at(sign_on, rows, i) } by {
+    ends_above(sign_on, rows, more, bulletin, count, i)
+    chance_above(sign_on, rows, more, bulletin, count, i)
+    overlaps_never_delay(sign_on, rows, i)
+  }
+
+  prove every i in (bulletin + 1)..=rows.size {
+    ready_at(sign_on, more, i + count) == ready_at(sign_on, rows, i)
+  } by {
+    ends_below(sign_on, rows, more, bulletin, count, i)
+    chance_below(rows, more, bulletin, count, i)
+  }
+}
