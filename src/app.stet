@@ -1,10 +1,11 @@
 // The state of the interface, and what the presenter can do to it. It knows nothing of the screen.
-import ./advice { Advice, Music, advise, avoids, is_offer, is_sound }
+import ./advice { Advice, Music, advise, avoids, is_offer, is_sound, plays }
 import ./cuts { all_spared, saved_by, spared }
 import ./form { Form, Problem, Purpose }
 import ./library { Song }
 import ./order { Order, TimeTaken, fixed_times, unaired }
 import ./planner { Tally }
+import ./repeats { adds_no_repeat }
 import ./row { Row }
 import ./seconds { length_text, time_text }
 import ./timing { are_items, end_of }
@@ -402,6 +403,22 @@ pub type Reach = this_gap | rest_of_day
 
 // The cursor stays where it is, as it does after `f`.
 pub fn App.plan(edit self, reach: Reach, music: Music) {
+  // **A plan only adds songs, within the limit on repeats,** and moves nothing that was there.
+  claim planner.adds_only_songs(old @order, @order, music, old @declined)
+  claim adds_no_repeat(music.limit, plays(old @order), plays(@order), music.other_days)
+  claim planner.keeps_rows(old @order, @order) by { planner.all_kept(old @order) }
+  claim keeps_the_past(old @order, @order) by { past_is_kept(old @order, @order) }
+
+  // **If an offer could fill the gap without a song that was passed over, `p` meets the bulletin.**
+  claim if reach is :this_gap and (old self).next_bulletin() is some(bulletin) {
+    every set: List<Song> {
+      if is_offer(set, old @order, bulletin, music) and avoids(set, old @declined) {
+        moved = bulletin + @order.rows.size - old @order.rows.size
+        @order.rows.get(moved) == (old @order.rows)[bulletin] and @order.margin_before(moved) == 0
+      }
+    }
+  }
+
   bulletin = @next_bulletin() else return @explain("No songs added: no bulletin follows.")
   end = match reach {
     :this_gap => bulletin + 1

@@ -1,9 +1,8 @@
 // Compares `plan` with a plain model that's written from README.md. The model has to stay free of
 // the code that it checks, so it has its own types, and its titles and artists differ only in case.
 import ./advice { advise }
-import ./library { Library, title_key }
+import ./library { Library }
 import ./model { Sketches, Small, Timed, rows_of, timed }
-import ./repeats { Limit, Play }
 import ./row { Row }
 import ./samples { order_of }
 

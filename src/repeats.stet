@@ -37,6 +37,24 @@ pub spec fn allows(
   }
 }
 
+pub spec fn is_too_close(limit: Limit, a: Play, b: Play) -> Bool {
+  a.key == b.key and -limit.rest() < a.time - b.time < limit.rest()
+}
+
+// Whether one of today's plays keeps to the limit. The one play that may be too close is itself.
+pub spec fn is_within(limit: Limit, today: [Play], other_days: [Play], play: Play) -> Bool {
+  today.count(other => other.key == play.key) <= limit.plays_per_day
+    and today.count(other => is_too_close(limit, other, play)) <= 1
+    and every other in other_days { not is_too_close(limit, other, play) }
+}
+
+// **Each play that's new keeps to the limit,** among all the others, old and new.
+pub spec fn adds_no_repeat(limit: Limit, was: [Play], now: [Play], other_days: [Play]) -> Bool {
+  every play in now {
+    now.count_of(play) <= was.count_of(play) or is_within(limit, now, other_days, play)
+  }
+}
+
 // Returns the keys of the songs that mustn't be offered for the gap from `from` to `to`.
 pub fn barred(limit: Limit, today: [Play], other_days: [Play], from: Int, to: Int) -> Set<Text> {
   claim every key: Text {

@@ -8,6 +8,8 @@ pub const days = 7
 // Puts the songs in turn for the gap from `from` to `to`. Those with no play come first, and then
 // those whose nearest play is furthest away. Ties keep their order.
 pub fn sort(edit songs: List<Song>, today: [Play], other_days: [Play], from: Int, to: Int) {
+  claim is_permutation(songs, old songs)
+
   var nearest = Map<Text, Int>()
   for plays in [today, other_days] {
     for play in plays {

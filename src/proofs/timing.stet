@@ -124,6 +124,11 @@ pub proof fn others_are_kept(
   require end_of(sign_on, more, bulletin + count, true) - end_of(sign_on, rows, bulletin, true)
     <= time - end_of(sign_on, rows, bulletin, false)
 
+  // The new items all start inside the gap.
+  claim every i in bulletin..(bulletin + count) {
+    end_of(sign_on, rows, bulletin, false) <= ready_at(sign_on, more, i) <= time
+  }
+
   claim every i in 0..=bulletin { ready_at(sign_on, more, i) == ready_at(sign_on, rows, i) }
   claim every i in (bulletin + 1)..=rows.size {
     ready_at(sign_on, more, i + count) == ready_at(sign_on, rows, i)
@@ -133,6 +138,15 @@ pub proof fn others_are_kept(
 
   chance_in_items(sign_on, more, bulletin, bulletin + count, time)
   ends_above(sign_on, rows, more, bulletin, count, bulletin)
+  overlaps_never_delay(sign_on, rows, bulletin)
+  prove every i in bulletin..(bulletin + count) {
+    end_of(sign_on, rows, bulletin, false) <= ready_at(sign_on, more, i) <= time
+  } by {
+    chance_in_items(sign_on, more, i, bulletin + count, time)
+    ends_grow(sign_on, more, bulletin, i)
+    ends_grow(sign_on, more, i, bulletin + count)
+  }
+
   prove every i in 0..=bulletin { ready_at(sign_on, more, i) == ready_at(sign_on, rows, i) } by {
     ends_above(sign_on, rows, more, bulletin, count, i)
     chance_above(sign_on, rows, more, bulletin, count, i)
@@ -145,4 +159,14 @@ pub proof fn others_are_kept(
     ends_below(sign_on, rows, more, bulletin, count, i)
     chance_below(rows, more, bulletin, count, i)
   }
+}
+
+proof fn ends_grow(sign_on: Int, rows: [Row], first: Int, end: Int) {
+  require are_items(rows, first, end)
+  decreases end - first
+
+  claim end_of(sign_on, rows, first, true) <= end_of(sign_on, rows, end, true)
+  claim end_of(sign_on, rows, first, false) <= end_of(sign_on, rows, end, false)
+
+  if first < end { ends_grow(sign_on, rows, first, end - 1) }
 }
