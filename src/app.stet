@@ -406,7 +406,7 @@ pub fn App.plan(edit self, reach: Reach, music: Music) {
   // **A plan only adds songs, within the limit on repeats,** and moves nothing that was there.
   claim planner.adds_only_songs(old @order, @order, music, old @declined)
   claim adds_no_repeat(music.limit, plays(old @order), plays(@order), music.other_days)
-  claim planner.keeps_rows(old @order, @order) by { planner.all_kept(old @order) }
+  claim planner.keeps_rows(old @order, @order)
   claim keeps_the_past(old @order, @order) by { past_is_kept(old @order, @order) }
 
   // **If an offer could fill the gap without a song that was passed over, `p` meets the bulletin.**

@@ -121,9 +121,10 @@ pub fn Order.add_songs(edit self, bulletin: Size, songs: [Song]) {
 
   spec (sign_on, rows) = (@sign_on, @rows)
   for offset, song in songs {
-    invariant @sign_on == sign_on
     invariant @rows
       == rows[..bulletin] + songs[..offset].map(added => added.to_row()) + rows[bulletin..]
+
+    // Each song adds its length to the time in full, and that less its fade to the shortest time.
     invariant end_of(sign_on, @rows, bulletin + offset, false)
       == end_of(sign_on, rows, bulletin, false) + songs[..offset].sum(added => added.length)
     invariant end_of(sign_on, @rows, bulletin + offset, true)

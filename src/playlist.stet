@@ -72,7 +72,7 @@ fn take_run(songs: [Song], gap: Size, above: [Play], artists: Artists) -> List<S
   var keys = above.last_items(rows_apart).map(play => play.key)
   loop {
     invariant 0 <= left and left == gap - run.sum(song => song.length)
-    invariant are_different(run)
+    invariant are_different(run)  // `used` has the key of each song so far.
     invariant every song in run { songs.has(song) and used.has(song.key) }
 
     recent = keys.last_items(rows_apart).filter_map(key => artists.get(key))

@@ -90,16 +90,11 @@ pub fn time_rows(sign_on: ClockTime, rows: [Row]) -> List<Slot> {
     }
 
     invariant every above in 0..i {
-      if is_passed(rows, above) { slots[above].air_time == rows[above].longest() }
-    }
-
-    invariant every above in 0..i {
       if latest[i] is some(time) and are_items(rows, above, i) {
         slots[above].latest is some(own) and (slots[above].start <= own) == (ready <= time)
       }
     }
 
-    invariant ready == ready_at(sign_on, rows, i)
     invariant every above in 0..i {
       slots[above].ready == ready_at(sign_on, rows, above)
         and slots[above].start + slots[above].air_time == ready_at(sign_on, rows, above + 1)

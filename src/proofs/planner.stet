@@ -19,12 +19,6 @@ spec fn start_in_gap(was: Order, now: Order, bulletin: Int, count: Int) -> Bool 
   }
 }
 
-proof fn margin_is_when_over(order: Order, i: Int) {
-  require 0 <= i < order.rows.size
-
-  claim order.margin_before(i) == order.start_of(i) - order.over_at(i)
-}
-
 proof fn fills_gap(was: Order, now: Order, bulletin: Int, songs: [Song]) {
   require was.margin_before(bulletin) > 0, playlist.fits(songs, was.margin_before(bulletin))
   require now.sign_on == was.sign_on
@@ -43,40 +37,16 @@ proof fn fills_gap(was: Order, now: Order, bulletin: Int, songs: [Song]) {
   timing.overlaps_never_delay(was.sign_on, was.rows, bulletin)
   timing.others_are_kept(was.sign_on, was.rows, now.rows, bulletin, count, was.start_of(bulletin))
   prove now.rows[bulletin + count] == was.rows[bulletin]
-  prove songs.sum(song => song.length) >= 0
   prove now.margin_before(bulletin + count)
     == max(was.margin_before(bulletin) - songs.sum(song => song.length), 0)
-  prove every i in 0..bulletin { is_kept(was, i, now, i) } by {
-    margin_is_when_over(was, i)
-    margin_is_when_over(now, i)
-  }
-
-  prove every i in bulletin..was.rows.size { is_kept(was, i, now, i + count) } by {
-    margin_is_when_over(was, i)
-    margin_is_when_over(now, i + count)
-    prove now.rows[i + count] == was.rows[i]
-    prove now.over_at(i + 1 + count) == was.over_at(i + 1)
-  }
 }
 
-pub proof fn all_kept(order: Order) {
-  claim keeps_rows(order, order)
-
-  prove every i in 0..order.rows.size { is_kept(order, i, order, i) }
-}
+proof fn all_kept(order: Order) { claim keeps_rows(order, order) }
 
 proof fn still_kept(first: Order, was: Order, now: Order, bulletin: Int, count: Int) {
   require keeps_rows(first, was), is_filled(was, now, bulletin, count)
 
   claim keeps_rows(first, now)
-
-  prove every i in 0..first.rows.size {
-    every j in 0..was.rows.size {
-      if is_kept(first, i, was, j) {
-        is_kept(first, i, now, if j < bulletin { j } else { j + count })
-      }
-    }
-  }
 }
 
 spec fn are_plays_of(today: [Play], order: Order) -> Bool {
@@ -143,9 +113,7 @@ proof fn stays_within(
   if added.has(play) {
     prove every other in today + other_days { not repeats.is_too_close(limit, other, play) }
     prove every other in today { not repeats.is_too_close(limit, other, play) }
-    prove every other in other_days { not repeats.is_too_close(limit, other, play) }
   } else if today.has(play) {
-    prove (today + other_days).has(play)
     prove every other in added { not repeats.is_too_close(limit, other, play) }
   }
 }
@@ -178,23 +146,15 @@ proof fn still_no_repeat(
   spec start = end - was.margin_before(bulletin)
   spec added = later[bulletin..bulletin + songs.size]
   prove every i in 0..bulletin { later[i] == today[i] } by { prove is_kept(was, i, now, i) }
-  prove every i in bulletin..today.size { later[i + songs.size] == today[i] } by {
-    prove is_kept(was, i, now, i + songs.size)
-  }
 
-  prove later[..bulletin] == today[..bulletin]
-  prove later[bulletin + songs.size..] == today[bulletin..]
-  prove later == today[..bulletin] + added + today[bulletin..]
   prove every i in 0..songs.size {
     added[i].key == songs[i].key and start <= added[i].time <= end
   }
 
-  prove may_add(music.limit, today, music.other_days, added, start, end)
   prove every play in later {
     later.count_of(play) <= first.count_of(play)
       or repeats.is_within(music.limit, later, music.other_days, play)
   } by {
     stays_within(music.limit, today, later, music.other_days, added, bulletin, start, end, play)
-    prove added.has(play) or today.has(play)
   }
 }

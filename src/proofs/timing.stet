@@ -15,28 +15,13 @@ pub spec fn has_more_items(rows: [Row], more: [Row], bulletin: Int, count: Int) 
     and every i in bulletin..rows.size { more[i + count] == rows[i] }
 }
 
-proof fn none_is_passed(rows: [Row], more: [Row], bulletin: Int, count: Int, i: Int) {
-  require has_more_items(rows, more, bulletin, count), bulletin - 1 <= i < bulletin + count
-  decreases bulletin + count - i
-
-  claim not is_passed(more, i)
-
-  prove more[bulletin + count] == rows[bulletin]
-
-  if i + 1 < bulletin + count { none_is_passed(rows, more, bulletin, count, i + 1) }
-}
-
 proof fn passed_above(rows: [Row], more: [Row], bulletin: Int, count: Int, i: Int) {
   require has_more_items(rows, more, bulletin, count), 0 <= i < bulletin
   decreases bulletin - i
 
   claim is_passed(more, i) == is_passed(rows, i)
 
-  if i + 1 < bulletin {
-    passed_above(rows, more, bulletin, count, i + 1)
-  } else {
-    none_is_passed(rows, more, bulletin, count, i)
-  }
+  if i + 1 < bulletin { passed_above(rows, more, bulletin, count, i + 1) }
 }
 
 proof fn ends_above(sign_on: Int, rows: [Row], more: [Row], bulletin: Int, count: Int, i: Int) {
@@ -89,11 +74,7 @@ proof fn chance_below(rows: [Row], more: [Row], bulletin: Int, count: Int, i: In
   claim is_passed(more, i + count) == is_passed(rows, i)
   claim last_chance(more, i + count) == last_chance(rows, i)
 
-  if i < rows.size {
-    chance_below(rows, more, bulletin, count, i + 1)
-    prove more[i + count] == rows[i]
-    prove if i + 1 < rows.size { more[i + 1 + count] == rows[i + 1] }
-  }
+  if i < rows.size { chance_below(rows, more, bulletin, count, i + 1) }
 }
 
 proof fn ends_below(sign_on: Int, rows: [Row], more: [Row], bulletin: Int, count: Int, i: Int) {
@@ -102,8 +83,6 @@ proof fn ends_below(sign_on: Int, rows: [Row], more: [Row], bulletin: Int, count
 
   claim end_of(sign_on, more, i + count, true) == end_of(sign_on, rows, i, true)
   claim end_of(sign_on, more, i + count, false) == end_of(sign_on, rows, i, false)
-
-  prove more[i - 1 + count] == rows[i - 1]
 
   chance_below(rows, more, bulletin, count, i - 1)
   if i > bulletin + 1 { ends_below(sign_on, rows, more, bulletin, count, i - 1) }
@@ -134,8 +113,6 @@ pub proof fn others_are_kept(
     ready_at(sign_on, more, i + count) == ready_at(sign_on, rows, i)
   }
 
-  prove more[bulletin + count] == rows[bulletin]
-
   chance_in_items(sign_on, more, bulletin, bulletin + count, time)
   ends_above(sign_on, rows, more, bulletin, count, bulletin)
   overlaps_never_delay(sign_on, rows, bulletin)
@@ -143,14 +120,11 @@ pub proof fn others_are_kept(
     end_of(sign_on, rows, bulletin, false) <= ready_at(sign_on, more, i) <= time
   } by {
     chance_in_items(sign_on, more, i, bulletin + count, time)
-    ends_grow(sign_on, more, bulletin, i)
     ends_grow(sign_on, more, i, bulletin + count)
   }
 
   prove every i in 0..=bulletin { ready_at(sign_on, more, i) == ready_at(sign_on, rows, i) } by {
-    ends_above(sign_on, rows, more, bulletin, count, i)
     chance_above(sign_on, rows, more, bulletin, count, i)
-    overlaps_never_delay(sign_on, rows, i)
   }
 
   prove every i in (bulletin + 1)..=rows.size {
