@@ -454,14 +454,38 @@ table Action  | keys: Str {
 
 type Actions = List<Action> where it.size <= 25
 
+// Counts the pairs of a song's plays that start less than three hours apart.
+fn close_plays(order: Order) -> Int {
+  slots = order.slots()
+  var pairs = 0
+  for j, row in order.rows {
+    if not music.songs.any(song => song.title == row.title) { continue }
+    for i in 0..j {
+      is_close = (slots[i].start - slots[j].start).abs() < 10_800
+      if order.rows[i].title == row.title and is_close { pairs += 1 }
+    }
+  }
+
+  pairs
+}
+
+test "a song may be planned again once a later sign-on has moved its play a full rest away" {
+  var desk = Desk([forecast(200), forecast(520)])
+  desk.music.songs = [Song("Reef", 200, 0)]
+  expect desk.press("fP").contains("the limit on repeats rules out every song")
+  screen = desk.press("e{clear}7:00\rP")
+  expect screen.contains("07:00:00 00:00:00 Reef") and screen.contains("00:05:20 00:05:20 Reef")
+}
+
 test "through any session, bulletins and essentials stay, and an offer meets its bulletin" (
   actions: Actions,
 ) {
   set_time_limit(120s)
   var desk =
     Desk([item("Funeral", 90, 0, :essential), item("Talk", 160, 9), forecast(600), forecast(920)])
-  var screen = desk.press("")
+  var screen = desk.press(""), was_spread_out = false
   for action in actions {
+    close_before = close_plays(desk.app.order)
     is_filling = action is :fill and screen.contains("Press f")
     screen = desk.press(action.keys)
     if is_filling { expect screen.contains("met to the second") }
@@ -469,7 +493,14 @@ test "through any session, bulletins and essentials stay, and an offer meets its
     rows = desk.app.order.rows
     expect rows.filter_map(row => row.fixed_time()) == [600, 920]
     expect titles(rows).contains("Funeral")
-    expect music.songs.all(song => rows.count(row => row.title == song.title) <= 1)
+
+    // The whole day is shorter than a song's rest, until `run_long` makes the sign-on 7:00.
+    if desk.app.order.sign_on == at("7:00") { was_spread_out = true }
+    if not was_spread_out {
+      expect music.songs.all(song => rows.count(row => row.title == song.title) <= 1)
+    } else if action is :fill | :plan_gap | :plan_day {
+      expect close_plays(desk.app.order) == close_before
+    }
   }
 }
 
