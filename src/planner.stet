@@ -67,6 +67,7 @@ pub fn plan(edit order: Order, first: Size, end: Size, music: Music, declined: S
   }
 
   spec was = order
+  spec at_first = plays(order)
   aired = order.aired_count()
   proof all_kept(order)
   var tally = Tally {}
@@ -76,7 +77,7 @@ pub fn plan(edit order: Order, first: Size, end: Size, music: Music, declined: S
     invariant every i in 0..aired { order.rows[i] == was.rows[i] }
     invariant keeps_rows(was, order)
     invariant adds_only_songs(was, order, music, declined)
-    invariant adds_no_repeat(music.limit, plays(was), plays(order), music.other_days)
+    invariant adds_no_repeat(music.limit, at_first, plays(order), music.other_days)
     invariant if index == first { order == was }
     invariant every set: List<Song> {
       if index == first + 1 and is_offer(set, was, first, music) and avoids(set, declined) {
@@ -93,10 +94,11 @@ pub fn plan(edit order: Order, first: Size, end: Size, music: Music, declined: S
     (songs, had_songs) = choose_songs(order, bulletin, music, declined)
     spec before = order
     order.add_songs(bulletin, songs)
-    spec (at_first, today, later) = (plays(was), plays(before), plays(order))
+    spec (today, later) = (plays(before), plays(order))
     proof fills_gap(before, order, bulletin, songs)
     proof still_kept(was, before, order, bulletin, songs.size)
     proof still_no_repeat(at_first, before, order, bulletin, songs, music, today, later)
+    prove adds_no_repeat(music.limit, at_first, plays(order), music.other_days)
 
     tally.songs_added += songs.size
     tally.gaps_tried += 1
