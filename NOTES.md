@@ -1,10 +1,11 @@
 # Notes
 
 ## Open questions
-- If two library lines have one title and different artists, whose is the song? Its row has the first
-  line's artist, so for now the run goes by that one too, whichever line it's about to take.
-- Should the turn also choose between pairs or threes of closing songs? For now they're chosen as an
-  offer is, and the turn only decides between songs of the same length.
+- Should a song that's marked essential ever be swapped? The ticket doesn't rule it out, but rule 4
+  does, so for now it's skipped, as one that has gone out is.
+- A swap delays the rows between the new song and the bulletin. Should it be refused if that brings
+  one of those songs within a rest of its own later play? For now only the new song is held to the
+  limit on repeats, just as nothing is checked when an actual duration moves those rows.
 
 ## Rules that must always hold
 1. A fixed bulletin starts at its time, whatever I edit and however long anything runs.
@@ -22,6 +23,8 @@
     start and its time on air.
 11. If an offer could fill a gap without a song that I passed over, `p` meets that bulletin to the
     second.
+12. After a swap, that bulletin is met to the second.
+13. `s` makes just the swap that the panel named, and no other row is added, removed or edited.
 
 ## Other rules
 - A row has gone out once it or any row below it has an actual duration, entered or assumed, since
@@ -46,17 +49,23 @@
 - The table is laid out for 80 columns. In a narrower window, its cells may end in `…`.
 - An offer is one set of songs that fill the gap together, as few as will fit. They go just before
   the bulletin, as optional items. A gap that no three songs fill exactly gets no offer.
+- A swap is offered only for a gap that isn't past and gets no offer, even of songs that were passed
+  over. It cuts the nearest song above the bulletin that another can replace, going by the row's own
+  length and not the library's. It takes the place of the panel's words that no songs fit.
 - `n` passes over every song in the offer, so A with C isn't offered after A with B. Such a song
-  is offered again only when nothing else fits, or after a restart. It isn't planned until a restart.
+  is offered again only when nothing else fits, or after a restart. It isn't planned or swapped in
+  until a restart.
 - The station sets the limit on repeats: a rest between two starts of a song, and a number of plays
   a day. By default they're 180 minutes and 3.
 - Any row with a song's title is a play of it, aired or planned, earlier or later.
 - Library lines whose titles match are one song. Any of them may be offered or planned, but never two
   for one gap, and adding it by its title alone takes the first. For ties in a plan's turn, each line
-  has its own place in the library's order.
+  has its own place in the library's order. The song has the artist of its first line.
+- A plan's two or three closing songs are chosen as an offer is, and the turn only decides between
+  songs of the same length.
 - The rest between plays is measured to the nearer end of the gap, and crosses into other days.
-- The limit on repeats applies to an offer or a plan as the table stands then. It doesn't stop the
-  presenter from adding or moving a song by hand.
+- The limit on repeats applies to an offer, a plan or a swap as the table stands then. It doesn't
+  stop the presenter from adding or moving a song by hand.
 - A song's turn is measured from the starts of its plays. A day that's more than seven away doesn't
   count toward it, even if a long rest reaches that day.
 - The three rows above a planned song are any rows, including talk and bulletins, and may be on the
