@@ -57,3 +57,5 @@ pub const seven_songs = """
   Star,2:45,0:20
   Moon,2:30,
   """
+
+pub const eight_songs: Text = "{seven_songs}\nShell,2:50,0:15"
