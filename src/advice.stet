@@ -4,6 +4,7 @@ import ./fill
 import ./library { Artists, Song, title_key }
 import ./order { Order }
 import ./repeats { Limit, Play }
+import ./swaps { Swap }
 import ./timing { Slot }
 
 // What songs are chosen from, apart from the day's own order.
@@ -28,6 +29,8 @@ pub type Advice =
   // `left` is how much of the overrun the cuts would leave.
   | cut(cuts: List<Cut>, left: Int)
   | play(List<Song>)
+  // No songs fit the gap, but a longer one in place of another would close it.
+  | swap(Swap)
   | no_songs
   // The bulletin has gone out, so the silence before it has already happened.
   | past_gap
@@ -71,7 +74,7 @@ pub spec fn is_sound(advice: Advice, order: Order, bulletin: Int, music: Music) 
       and cuts.are_just_enough(chosen, order, bulletin, -margin)
       and left == max(-margin - cuts.saved_by(chosen), 0)
     :play(songs) => is_offer(songs, order, bulletin, music)
-    :no_songs => margin > 0 and not order.has_gone_out(bulletin)
+    :swap(_) | :no_songs => margin > 0 and not order.has_gone_out(bulletin)
     :past_gap => margin > 0 and order.has_gone_out(bulletin)
   }
 }

@@ -7,10 +7,13 @@ import ./cuts { Cut }
 import ./library { Song }
 import ./order { Order }
 import ./seconds { length_text, time_text }
+import ./swaps { Swap }
 import ./timetable { margin_style, margin_text }
 
 // An offer takes a line for each song, and one more.
 const usual_lines = 4
+
+const plan_keys = "Press p to plan it with any number of songs, or P to plan later gaps too."
 
 // `room` is how many lines it may take, if it needs more than usual.
 pub fn show(app: App, music: Music, room: Size) {
@@ -27,9 +30,13 @@ pub fn show(app: App, music: Music, room: Size) {
       ui.label("It's too late to cut these, since a later row has an actual duration.")
     :cut(cuts, left) => show_cuts(app.order, cuts, left)
     :play(songs) => show_songs(songs, margin)
+    :swap(offered) => {
+      show_swap(app.order, offered)
+      ui.label(plan_keys)
+    }
     :no_songs => {
       show_no_songs(music)
-      ui.label("Press p to plan it with any number of songs, or P to plan later gaps too.")
+      ui.label(plan_keys)
     }
     :past_gap => ui.label("It's too late to fill this gap, since the bulletin has gone out.")
   })
@@ -68,6 +75,11 @@ fn show_songs(songs: [Song], gap: Int) {
   for song in songs {
     ui.label("  {length_text(song.length)}  may fade {length_text(song.fade)}  {song.title}")
   }
+}
+
+fn show_swap(order: Order, offered: Swap) {
+  (cut, song) = (order.rows[offered.index], offered.song)
+  ui.text("Press s to cut {cut.title} and play {song.title} ({length_text(song.length)}) instead.")
 }
 
 fn show_no_songs(music: Music) {

@@ -8,6 +8,7 @@ import ./planner { Tally }
 import ./repeats { adds_no_repeat }
 import ./row { Row }
 import ./seconds { length_text, time_text }
+import ./swaps
 import ./timing { are_items, end_of }
 
 // A line of the table. Each names a row of the order by its index.
@@ -233,7 +234,7 @@ pub fn App.next_bulletin(self) -> Size? {
   from + (try @order.rows[from..].find_where(row => row.is_bulletin()))
 }
 
-// What the screen shows, and what `c` and `f` act on.
+// What the screen shows, and what `c`, `f` and `s` act on.
 pub fn App.advice(self, bulletin: Size, music: Music) -> Advice {
   claim is_sound(result, @order, bulletin, music)
 
@@ -252,6 +253,15 @@ pub fn App.advice(self, bulletin: Size, music: Music) -> Advice {
     }
   }
 
+  plain = @advice_without_swap(bulletin, music)
+  if plain is :no_songs and swaps.find(@order, bulletin, music, @declined) is some(found) {
+    return :swap(found)
+  }
+
+  plain
+}
+
+fn App.advice_without_swap(self, bulletin: Size, music: Music) -> Advice {
   preferred = advise(@order, bulletin, music, @declined)
   if preferred is not :no_songs or @declined.is_empty() { return preferred }
   next = advise(@order, bulletin, music, @declined_this_round)
@@ -396,6 +406,14 @@ pub fn App.decline_songs(edit self, music: Music) {
     @declined_this_round = Set()
     @explain("Nothing fits without a song you passed over, so here's the first offer again.")
   }
+}
+
+pub fn App.accept_swap(edit self, music: Music) {
+  no_swap = "Nothing changed: no swap is on offer."
+  bulletin = @next_bulletin() else return @explain(no_swap)
+  :swap(offered) = @advice(bulletin, music) else return @explain(no_swap)
+  @remember()
+  @order.replace(offered.index, offered.song.to_row())
 }
 
 // Which gaps to plan: the one that the panel shows, or that and every later one.

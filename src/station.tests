@@ -6,7 +6,7 @@ import server/scenarios {
 }
 import ./main as program
 import ./row { Row }
-import ./samples { aired, at, forecast, item, morning, order_of, seven_songs, titles }
+import ./samples { aired, at, eight_songs, forecast, item, morning, order_of, seven_songs, titles }
 
 const day_file = "radio/2027-01-07.json"
 const log_file = "radio/2027-01-07-log.csv"
@@ -241,6 +241,23 @@ test "a long rest reaches the eighth day, but a song's turn still doesn't" with 
     write_day("2026-12-30", "6:00", [item("Reef", 240), item("Lagoon", 300)])
     write_day("2027-01-07", "6:00", [forecast(at("6:10"), 180)])
     expect planned_titles() == "Reef Palm Forecast"
+  })
+}
+
+test "s puts in the first song in turn, and the log has it in place of the old one" with scenarios {
+  (yesterday, song, fade) = each(("Talk", "Star", "0:08/0:20"), ("Star", "Shell", "0:13/0:15"))
+  scenarios.run(program.main, autostart: false, () => {
+    write_file("radio/songs.csv", eight_songs)
+    write_day("2027-01-06", "6:00", [item(yesterday, 165)])
+    songs: List<Row> = [item("Reef", 240, 0, :optional), item("Moon", 150, 0, :optional)]
+    write_day("2027-01-07", "6:00", songs + [forecast(at("6:06:37"), 180)])
+    window = open_day()
+    press(window, "", "cut Moon and play {song}")
+    press(window, "s", fade)
+    wait(1s)
+    log = read_file(log_file) else panic("there's no log")
+    expect log.contains("06:04:00,{song},optional") and not log.contains("Moon")
+    expect not log.contains("gap")
   })
 }
 

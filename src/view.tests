@@ -3,7 +3,9 @@ import ./library { Song, title_key }
 import ./model { Sketches, Small, Timed, clock_text, minutes_text, rows_of, timed }
 import ./repeats { Limit, Play }
 import ./row { Actual, Row }
-import ./samples { aired, at, forecast, item, marks, morning, order_of, seven_songs, titles }
+import ./samples {
+  aired, at, eight_songs, forecast, item, marks, morning, order_of, seven_songs, titles,
+}
 
 const up = "\x1b[A"
 const down = "\x1b[B"
@@ -824,4 +826,110 @@ test "at any gap that isn't past, the screen names p and P, even beside a hint o
       "Press p to plan it with any number of songs, or P to plan later gaps too."
     }
   )
+}
+
+// Each title is an optional row from the library, but for Talk. The forecast is at `time`.
+fn Desk.to_swap(listed: Str, time: Str) -> Desk {
+  songs = library.parse(eight_songs).songs catch e { panic("{e}") }
+  known = songs.map(song => song.to_row()) + [item("Talk", 270)] + forecasts([time])
+  rows = listed.words()
+    .map(title => known.first_where(row => row.title == title) else panic("no {title}"))
+  Desk.from_six(rows, songs)
+}
+
+const plan_keys = "Press p to plan it with any number of songs, or P to plan later gaps too."
+
+test "where no songs fit, a swap is offered, s makes it, and one u takes it back" {
+  var desk = Desk.to_swap("Reef Moon Forecast", "6:06:37")
+  cursor = each(0..4)
+  before = desk.press(down.repeat(cursor))
+  expect before.contains("GAP 0:07 at") and before.contains(plan_keys)
+  expect before.contains("Press s to cut Moon and play Star (2:45) instead.")
+  expect desk.press("s")
+    .contains("06:04:00 06:04:12 Star 2:45 0:08/0:20 optional\n06:06:37 » On time")
+  expect desk.titles() == "Reef Star Forecast" and desk.app.cursor == cursor
+  log = air_log.to_csv(desk.app.order)
+  expect log.contains("Star") and not log.contains("Moon")
+  expect desk.press("u") == before and desk.press("u").contains("nothing to undo")
+}
+
+test "a swap goes up past a song that nothing can replace, and a row that isn't a song" {
+  var desk = Desk.to_swap("Tide Talk Palm Forecast", "6:14")
+  expect desk.press("").contains("GAP 0:30 at")
+  expect desk.press("s").contains("""
+    06:00:00 06:00:00 Canoe 3:30 optional
+    06:03:30 06:03:30 Talk 4:30 normal
+    06:08:00 06:08:00 Palm 6:00 optional
+    06:14:00 » On time
+    """)
+  expect desk.titles() == "Canoe Talk Palm Forecast"
+}
+
+test "the song nearest the bulletin is the one that's swapped" {
+  var desk = Desk.to_swap("Tide Lagoon Forecast", "6:09")
+  expect desk.press("").contains("GAP 1:00 at") and desk.press("s").contains("» On time")
+  expect desk.titles() == "Tide Palm Forecast"
+}
+
+test "with no swap on offer, s changes nothing and says so, and there's nothing to undo" {
+  (listed, time, advice) = each(
+    ("Reef Moon Forecast Star Shell", "6:06:37", "No one, two or three songs fit"),
+    ("Canoe Forecast", "6:06", "2:30 may fade 0:00 Moon"),
+    ("Canoe Forecast", "6:03", "OVERRUN 0:30 at"),
+    ("Moon Forecast", "6:02:30", "met to the second"),
+    ("Moon", "6:00", "No bulletin follows"),
+  )
+  var desk = Desk.to_swap(listed, time)
+  (screen, order) = (desk.press(""), desk.app.order)
+  expect screen.contains(advice) and not screen.contains("Press s")
+  expect desk.press("s").ends_with("\nNothing changed: no swap is on offer.")
+  expect desk.app.order == order and desk.press("u").contains("nothing to undo")
+}
+
+test "a gap that's past gets no swap" {
+  var desk = Desk.to_swap("Reef Moon Forecast", "6:06:37")
+  screen = desk.press("{down.repeat(4)}\r3:00\r{up.repeat(4)}s")
+  expect screen.contains("too late to fill") and desk.titles() == "Reef Moon Forecast"
+}
+
+test "after a swap, an overlap nearer the bulletin is used before the new song's fade" {
+  var desk = Desk.to_swap("Moon Forecast", "6:03:37")
+  expect desk.press("{down}aChat\t60\t5\rs")
+    .contains("Star 2:45 0:03/0:20 optional\n06:02:42 06:02:42 Chat 1:00 0:05/0:05 normal")
+}
+
+test "a song that n passed over isn't swapped in, even once the offers have come round again" {
+  var desk = Desk.to_swap("Reef Moon Forecast", "6:06:37")
+  expect desk.press("bNews\t6:12:02\t60\r{up}").contains("0:20 Star")
+  expect desk.press("n").contains("first offer again")
+  expect desk.press(up.repeat(5)).contains("cut Moon and play Shell (2:50)")
+}
+
+test "there's no swap while a song that was passed over can be offered" {
+  var desk = Desk.to_swap("Canoe Forecast", "6:06")
+  expect desk.press("nns").contains("Press f") and desk.titles() == "Canoe Forecast"
+}
+
+test "f, n and c do nothing at a swap, and s is only a letter while a form is open" {
+  var desk = Desk.to_swap("Reef Moon Forecast", "6:06:37")
+  before = desk.press("")
+  expect desk.press(each("f", "n", "c", "as{escape}")) == before
+}
+
+fn long_swap(words: Size) -> Text {
+  (cut, played) = ("{"Moon ".repeat(words)}set", "{"Star ".repeat(words)}rise")
+  var desk = Desk([item(cut, 150), forecast(157)])
+  desk.music.songs = [Song(cut, 150, 0), Song(played, 165, 20)]
+  desk.press("")
+}
+
+test "a swap names two long titles in full, and the panel keeps its height" {
+  screen = long_swap(each(0, 5, 16))
+  expect screen.replace(" │\n│", "").contains("rise (2:45) instead. {plan_keys}")
+  expect screen.lines().find_where(line => line.contains("GAP 0:07 at")) == 17
+}
+
+test "a swap whose titles are too long for the panel still names p and P" {
+  screen = long_swap(200)
+  expect screen.contains("Press s to cut Moon") and screen.contains(plan_keys)
 }
