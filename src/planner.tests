@@ -1,10 +1,13 @@
-// Compares `plan` with a plain model that's written from README.md. The model has to stay free of
+// Compares plans and swaps with a plain model that's written from README.md. It has to stay free of
 // the code that it checks, so it has its own types, and its titles and artists differ only in case.
+import random
 import ./advice { advise }
+import ./app { App }
 import ./library { Library }
 import ./model { Sketches, Small, Timed, rows_of, timed }
-import ./row { Row }
+import ./row { Importance, Row }
 import ./samples { order_of }
+import ./swaps
 
 data Listing { title: Text, artist: Text, length: Int, fade: Int }
 
@@ -205,4 +208,95 @@ test "a planned day keeps to the limit, moves no row, and meets a bulletin that 
       expect timed(one_gap.rows)[index + added].margin == 0
     }
   }
+}
+
+// Returns the row to cut, and the one to put in its place.
+fn Station.swap_for(self, rows: [Row], bulletin: Size) -> (Size, Row)? {
+  day = timed(rows)
+  (gap, end) = (day[bulletin].margin, day[bulletin].start)
+  for_offer = Station { ..self, passed_over: [] }.in_turn(day, end - gap, end)
+  if gap <= 0 or not closings(for_offer, gap).is_empty() { return none }
+  for index, row in reverse rows[..bulletin] {
+    if row.role is :bulletin(_) { break }
+    if row.role is :item(:essential) or rows[index..].any(later => later.actual is not none) {
+      continue
+    }
+
+    if not @library.any(line => is_same(line.title, row.title)) { continue }
+    for line in @in_turn(day, day[index].start, end) {
+      spare = line.length - row.length - gap
+      if not is_same(line.title, row.title) and 0 <= spare <= line.fade {
+        return (index, line.row())
+      }
+    }
+  }
+
+  none
+}
+
+// Most rows are songs and most gaps are small, since a generated day seldom has a swap.
+fn day_of_songs(seed: u64) -> (List<Row>, Station) {
+  var rng = random.new(seed), sketches = List<model.Sketch>()
+  for _ in 0..9 {
+    sketches.push(match rng.below(16) {
+      0 => :aired(rng.below(10), rng.below(3), rng.below(10))
+      1..=4 => :bulletin(rng.below(10), 1, 0)
+      else => :item(rng.below(10), rng.below(3), Importance.all[rng.below(3)])
+    })
+  }
+
+  drawn = Drawn {
+    songs: List.filled_by(9, _ => (rng.below(10), rng.below(10), 4 + rng.below(6), rng.below(10))),
+    yesterday: List.filled_by(4, _ => (rng.below(10), rng.below(10))),
+    passed_over: rng.below(10),
+    has_rest: rng.below(2) == 0,
+    plays_per_day: rng.below(10),
+  }
+
+  (rows_of(sketches + [:bulletin(rng.below(10), 1, 0)]), drawn.station())
+}
+
+// Presses `s` at a bulletin, and returns whether that made a swap.
+fn check_swap(rows: [Row], bulletin: Size, station: Station) -> Bool {
+  (order, music) = (order_of(rows), station.music())
+  var state = App.new(order)
+  state.select(state.lines().find(:junction(bulletin)) else panic("each bulletin has a line"))
+
+  // A new App has passed over no song, so `find` is compared separately for those.
+  expected = Station { ..station, passed_over: [] }.swap_for(rows, bulletin)
+  expect (state.advice(bulletin, music) is :swap(_)) == (expected is not none)
+  state.accept_swap(music)
+  (index, song) = expected else {
+    expect state.order == order
+    return false
+  }
+
+  expect state.order.rows == rows[..index] + [song] + rows[index + 1..]
+  found = swaps.find(order, bulletin, music, station.declined())
+  expect found.map(offered => (offered.index, offered.song.to_row()))
+    == station.swap_for(rows, bulletin)
+
+  (was, now) = (timed(rows), timed(state.order.rows))
+  expect now[bulletin].margin == 0 and now[bulletin + 1..] == was[bulletin + 1..]
+  for i in 0..=index {
+    expect (now[i].start, now[i].margin) == (was[i].start, was[i].margin)
+  }
+
+  expect starts_of(now, song.title).size <= station.plays_per_day
+  distances = station.distances(now, song.title, now[index].start, now[index].start)
+  expect distances.count(distance => distance < station.rest) <= 1  // That one is its own.
+  true
+}
+
+test "a swap is the plain model's, meets the bulletin, keeps to the limit and edits no other row" {
+  set_time_limit(120s)
+  var made = 0
+  for seed in 0..3000 {
+    (rows, station) = day_of_songs(u64(seed))
+    for index, row in rows {
+      if row.role is :bulletin(_) and check_swap(rows, index, station) { made += 1 }
+    }
+  }
+
+  expect made >= 100  // Otherwise these days would show little.
 }

@@ -449,6 +449,7 @@ table Action  | keys: Str {
   cut         | "c"
   fill        | "f"
   decline     | "n"
+  swap        | "s"
   plan_gap    | "p"
   plan_day    | "P"
   undo        | "u"
