@@ -10,16 +10,35 @@ pub data Swap { index: Size, song: Song }
 
 // Finds the swap nearest the bulletin. `declined` has the keys of songs that were passed over.
 pub fn find(order: Order, bulletin: Size, music: Music, declined: Set<Text>) -> Swap? {
-  require bulletin < order.rows.size
+  proved require order.margin_before(bulletin) > 0, not order.has_gone_out(bulletin)
 
   (gap, today) = (order.slots()[bulletin], plays(order))
-  for index in reverse max(order.block_start(bulletin), order.aired_count())..bulletin {
+  first = max(order.block_start(bulletin), order.aired_count())
+  song_keys = keys_in_library(today[first..bulletin], music.songs)
+
+  // This runs at every key, so it reuses what it has ruled out. An earlier start can only bar more
+  // songs, so a song that's barred for one row, or a time that none can fill, stays so further up.
+  var barred = Set<Text>(), unfillable = Set<Int>()
+  for index in reverse first..bulletin {
     (row, play) = (order.rows[index], today[index])
-    if row.role is :item(:essential) or not music.songs.any(song => song.key == play.key) {
+    time = row.length + gap.margin()
+    if row.role is :item(:essential) or not song_keys.has(play.key) or unfillable.has(time) {
       continue
     }
 
-    var songs = replacements(play, row.length + gap.margin(), gap.start, today, music, declined)
+    var songs = music.songs.filter(song => {
+      song.length - song.fade <= time <= song.length
+        and not barred.has(song.key)
+        and not declined.has(song.key)
+    })
+
+    if songs.is_empty() {
+      unfillable.add(time)
+      continue
+    }
+
+    barred = repeats.barred(music.limit, today, music.other_days, play.time, gap.start)
+    songs.retain(song => song.key != play.key and not barred.has(song.key))
     if songs.is_empty() { continue }
     turn.sort(edit songs, today, music.turn_days, play.time, gap.start)
     return Swap { index, song: songs[0] }
@@ -28,20 +47,8 @@ pub fn find(order: Order, bulletin: Size, music: Music, declined: Set<Text>) -> 
   none
 }
 
-// The other songs that can run for `time`, and that a plan could use from `cut` until `end`.
-fn replacements(
-  cut: Play,
-  time: Int,
-  end: Int,
-  today: [Play],
-  music: Music,
-  declined: Set<Text>,
-) -> List<Song> {
-  barred = repeats.barred(music.limit, today, music.other_days, cut.time, end)
-  music.songs.filter(song => {
-    song.length - song.fade <= time <= song.length
-      and song.key != cut.key
-      and not barred.has(song.key)
-      and not declined.has(song.key)
-  })
+// Returns the keys of those plays that are songs. A set of the whole library would be slow to make.
+fn keys_in_library(among: [Play], songs: [Song]) -> Set<Text> {
+  keys = Set.of(among.map(play => play.key))
+  Set.of(songs.filter(song => keys.has(song.key)).map(song => song.key))
 }
