@@ -74,7 +74,8 @@ pub spec fn is_sound(advice: Advice, order: Order, bulletin: Int, music: Music) 
       and cuts.are_just_enough(chosen, order, bulletin, -margin)
       and left == max(-margin - cuts.saved_by(chosen), 0)
     :play(songs) => is_offer(songs, order, bulletin, music)
-    :swap(_) | :no_songs => margin > 0 and not order.has_gone_out(bulletin)
+    :swap(offered) => swaps.is_swap(offered.index, offered.song, order, bulletin, music)
+    :no_songs => margin > 0 and not order.has_gone_out(bulletin)
     :past_gap => margin > 0 and order.has_gone_out(bulletin)
   }
 }
@@ -108,6 +109,7 @@ pub fn advise(order: Order, bulletin: Size, music: Music, declined: Set<Text>) -
   }
 
   claim is_sound(result, order, bulletin, music)
+  claim result is not :swap(_)  // That's a last resort, which `App.advice` adds.
   claim if result is :play(songs) { avoids(songs, declined) }
 
   // **If an offer could be made, one is,** with as few songs as will do.

@@ -8,7 +8,7 @@ import ./planner { Tally }
 import ./repeats { adds_no_repeat }
 import ./row { Row }
 import ./seconds { length_text, time_text }
-import ./swaps
+import ./swaps { is_swap }
 import ./timing { are_items, end_of }
 
 // A line of the table. Each names a row of the order by its index.
@@ -239,7 +239,7 @@ pub fn App.advice(self, bulletin: Size, music: Music) -> Advice {
   claim is_sound(result, @order, bulletin, music)
 
   // **No songs are offered for a gap that's past.**
-  claim if @order.has_gone_out(bulletin) { result is not :play(_) }
+  claim if @order.has_gone_out(bulletin) { result is not :play(_) | :swap(_) }
 
   // **It says that no songs fit only if none do,** even among those that were passed over.
   claim every set: List<Song> {
@@ -250,6 +250,24 @@ pub fn App.advice(self, bulletin: Size, music: Music) -> Advice {
   claim every set: List<Song> {
     if is_offer(set, @order, bulletin, music) and avoids(set, @declined) {
       result is :play(songs) and avoids(songs, @declined) and songs.size <= set.size
+    }
+  }
+
+  // **A swap never cuts an essential item or one that has gone out,** or plays a song that was
+  // passed over.
+  claim if result is :swap(offered) {
+    offered.index < bulletin
+      and not must_stay(@order.rows[offered.index])
+      and not @order.has_gone_out(offered.index)
+      and not @declined.has(offered.song.key)
+  }
+
+  // **If no songs fit and there's a swap, the one nearest the bulletin is offered.**
+  claim every index in 0..bulletin {
+    every song in music.songs {
+      if is_swap(index, song, @order, bulletin, music) and not @declined.has(song.key) {
+        result is :play(_) or (result is :swap(offered) and offered.index >= index)
+      }
     }
   }
 
@@ -409,11 +427,24 @@ pub fn App.decline_songs(edit self, music: Music) {
 }
 
 pub fn App.accept_swap(edit self, music: Music) {
+  // **`s` changes just the row on offer, and its bulletin is then met to the second.**
+  claim if (old self).next_bulletin() is some(bulletin)
+      and (old self).advice(bulletin, music) is :swap(offered) {
+    @order.rows == (old @order.rows).with_item_at(offered.index, offered.song.to_row())
+      and @order.margin_before(bulletin) == 0
+  } else {
+    @order.rows == old @order.rows
+  }
+
+  claim keeps_the_past(old @order, @order) by { past_is_kept(old @order, @order) }
+
   no_swap = "Nothing changed: no swap is on offer."
   bulletin = @next_bulletin() else return @explain(no_swap)
   :swap(offered) = @advice(bulletin, music) else return @explain(no_swap)
   @remember()
+  spec rows = @order.rows
   @order.replace(offered.index, offered.song.to_row())
+  proof timing.one_item_replaced(@order.sign_on, rows, @order.rows, offered.index, bulletin)
 }
 
 // Which gaps to plan: the one that the panel shows, or that and every later one.

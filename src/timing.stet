@@ -256,3 +256,22 @@ pub proof fn one_item_fewer(sign_on: Int, rows: [Row], fewer: [Row], index: Int,
     one_item_fewer(sign_on, rows, fewer, index, end - 1)
   }
 }
+
+// With another item in place of one above `end`, they're over later by the difference in length,
+// and all of the new item's overlap can be used.
+pub proof fn one_item_replaced(sign_on: Int, rows: [Row], now: [Row], index: Int, end: Int) {
+  require index < end, are_items(rows, index, end), are_items(now, index, end)
+  require now == rows.with_item_at(index, now[index]), not is_passed(now, index)
+
+  claim end_of(sign_on, now, end, false)
+    == end_of(sign_on, rows, end, false) - rows[index].longest() + now[index].longest()
+  claim end_of(sign_on, now, end, true)
+    <= end_of(sign_on, rows, end, false) - rows[index].longest() + now[index].shortest()
+
+  if end == index + 1 {
+    prove end_of(sign_on, now, index, false) == end_of(sign_on, rows, index, false)
+    overlaps_never_delay(sign_on, now, index)
+  } else {
+    one_item_replaced(sign_on, rows, now, index, end - 1)
+  }
+}
