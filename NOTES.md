@@ -46,6 +46,7 @@
   may go are suggested, with the overrun that's left. A cut row leaves the log too.
 - `c` makes every cut that the panel counts, even if there's no room to name them all. The panel
   grows to about half the screen, which is some 20 titles at 80 by 24, and a longer list ends in `…`.
+  A swap's titles wrap in the same way.
 - The table is laid out for 80 columns. In a narrower window, its cells may end in `…`.
 - An offer is one set of songs that fill the gap together, as few as will fit. They go just before
   the bulletin, as optional items. A gap that no three songs fill exactly gets no offer.
