@@ -829,14 +829,19 @@ test "at any gap that isn't past, the screen names p and P, even beside a hint o
   )
 }
 
-// Each title is an optional row from the library, but for Talk. The forecast is at `time`.
-fn Desk.to_swap(listed: Str, time: Str) -> Desk {
+const notice = item("Notice", 90, 10, :essential)
+
+// Each title is an optional row from the library, but for Talk and Notice. The forecast is at
+// `time`.
+fn Desk.listing(listed: Str, time: Str, talk: Row = item("Talk", 120)) -> Desk {
   songs = library.parse(eight_songs).songs catch e { panic("{e}") }
-  known = songs.map(song => song.to_row()) + [item("Talk", 270)] + forecasts([time])
+  known = songs.map(song => song.to_row()) + [talk, notice] + forecasts([time])
   rows = listed.words()
     .map(title => known.first_where(row => row.title == title) else panic("no {title}"))
   Desk.from_six(rows, songs)
 }
+
+fn Desk.to_swap(listed: Str, time: Str) -> Desk { Desk.listing(listed, time, item("Talk", 270)) }
 
 const plan_keys = "Press p to plan it with any number of songs, or P to plan later gaps too."
 
@@ -933,4 +938,39 @@ test "a swap names two long titles in full, and the panel keeps its height" {
 test "a swap whose titles are too long for the panel still names p and P" {
   screen = long_swap(200)
   expect screen.contains("Press s to cut Moon") and screen.contains(plan_keys)
+}
+
+test "the song that's on air isn't swapped, though a later one is" {
+  var desk = Desk.listing("Talk Moon Palm Forecast", "6:10:30")
+  screen = desk.press("{down}\r1:53\r")
+  expect screen.contains("GAP 0:07 at") and not screen.contains("Press s")
+  expect desk.press("s").ends_with("\nNothing changed: no swap is on offer.")
+  expect desk.titles() == "Talk Moon Palm Forecast"
+
+  var later = Desk.listing("Talk Palm Moon Forecast", "6:10:30")
+  expect later.press("{down}\r1:53\r").contains("Press s to cut Moon and play Star")
+}
+
+test "the song that's on air isn't cut, though a later one is" {
+  var desk = Desk.listing("Talk Moon Tide Forecast", "6:07:30")
+  screen = desk.press("{down}\r3:00\r")
+  expect screen.contains("OVERRUN 1:00 at") and screen.contains("│ Tide (saves 3:00) │")
+  expect desk.press("c").contains("» GAP 2:00") and desk.titles() == "Talk Moon Forecast"
+
+  var alone = Desk.listing("Talk Moon Forecast", "6:04:30")
+  expect alone.press("{down}\r3:00\rc").contains("Nothing here may be cut")
+  expect alone.titles() == "Talk Moon Forecast"
+}
+
+test "the item on air can still be faded, changed by hand and followed by songs" {
+  var desk = Desk.listing("Talk Star Forecast", "6:04:45")
+  expect desk.press("{down}\r2:05\r").contains("Star 2:45 0:05/0:20 optional\n06:04:45 » On time")
+  (keys, expected): (Text, Text) = each(
+    ("e!\r", "Talk Star! Forecast"),
+    ("]", "Talk Forecast Star"),
+    ("d", "Talk Forecast"),
+    ("e\t{clear}10\t{clear}\rf", "Talk Star Moon Forecast"),
+  )
+  _ = desk.press(keys)
+  expect desk.titles() == expected
 }
