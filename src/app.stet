@@ -262,6 +262,13 @@ pub fn App.advice(self, bulletin: Size, music: Music) -> Advice {
       and not @declined.has(offered.song.key)
   }
 
+  // **The item that's on air is never suggested for a cut or a swap.**
+  claim if result is :cut(named, _) {
+    every cut in named { not @order.is_on_air(cut.index) }
+  }
+
+  claim if result is :swap(offered) { not @order.is_on_air(offered.index) }
+
   // **If no songs fit and there's a swap, the one nearest the bulletin is offered.**
   claim every index in 0..bulletin {
     every song in music.songs {

@@ -84,6 +84,14 @@ pub spec fn Order.has_gone_out(self, index: Int) -> Bool {
   index >= 0 and any later in index..@rows.size { @rows[later].actual is not none }
 }
 
+// **An item is on air if it's directly below the last row that has an actual duration.**
+pub spec fn Order.is_on_air(self, index: Int) -> Bool {
+  0 < index < @rows.size
+    and @rows[index].role is :item(_)
+    and @rows[index - 1].actual is not none
+    and not @has_gone_out(index)
+}
+
 // How many rows have gone out, which is all of them down to the last that has an actual duration.
 pub fn Order.aired_count(self) -> Size {
   claim result <= @rows.size and every i in result..@rows.size { @rows[i].actual is none }

@@ -222,6 +222,7 @@ fn Station.swap_for(self, rows: [Row], bulletin: Size) -> (Size, Row)? {
       continue
     }
 
+    if index > 0 and rows[index - 1].actual is not none { continue }  // It's on air.
     if not @library.any(line => is_same(line.title, row.title)) { continue }
     for line in @in_turn(day, day[index].start, end) {
       spare = line.length - row.length - gap
