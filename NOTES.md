@@ -11,7 +11,8 @@
 1. A fixed bulletin starts at its time, whatever I edit and however long anything runs.
 2. Every gap and overrun is shown, and is right to the second.
 3. If I start an item by its latest time, I can still make the next bulletin.
-4. I'm never told to cut an essential notice, a bulletin or something that has gone out.
+4. I'm never told to cut or swap an essential notice, a bulletin, the item that's on air or something
+   that has gone out.
 5. The songs that I'm offered, three at most, fill the gap exactly within their allowed fades.
 6. I'm never offered a song that would break the station's limit on repeats, whichever marks for the
    ʻokina or spaces its plays were written with. README.md lists those.

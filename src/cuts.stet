@@ -7,12 +7,13 @@ import ./timing
 // An overrun is what's left with every overlap used, so a cut saves only the row's shortest time.
 pub data Cut { index: Size, importance: Importance, saving: Length }
 
-// **An essential item is never cut,** and nor is a bulletin or a row that has gone out. Rows go out
-// in order, so one has if it or any row below it has an actual duration.
+// **An essential item is never cut,** and nor is a bulletin, the item on air or a row that has gone
+// out. Rows go out in order, so one has if it or any row below it has an actual duration.
 pub spec fn may_be_cut(order: Order, index: Int) -> Bool {
   0 <= index < order.rows.size
     and order.rows[index].role is :item(:optional | :normal)
     and every later in index..order.rows.size { order.rows[later].actual is none }
+    and not order.is_on_air(index)
 }
 
 // Whether cutting this row is allowed, and would shorten the run of items before the bulletin.
@@ -103,7 +104,7 @@ fn possible_cuts(order: Order, bulletin: Size) -> List<Cut> {
   }
 
   var cuts = List<Cut>()
-  for index in max(order.block_start(bulletin), order.aired_count())..bulletin {
+  for index in order.first_to_come(bulletin)..bulletin {
     row = order.rows[index]
     :item(importance) = row.role else panic("a block has only items")
     if importance is not :essential and row.shortest() > 0 {

@@ -30,6 +30,17 @@ test "however great the overrun, essentials, aired rows and other blocks are lef
   expect titles(cut_rows(rows, 5000)) == "song"
 }
 
+test "only an item that's directly below the last duration is on air" {
+  talk = aired(item("talk", 50), 50)
+  (above, expected): (List<Row>, Text) = each(
+    ([], "a b"),
+    ([talk], "b"),
+    ([aired(forecast(0), 120)], "b"),
+    ([talk, forecast(50)], "a b"),
+  )
+  expect titles(cut_rows(above + [item("a", 50), item("b", 50)], 5000)) == expected
+}
+
 test "the cuts cover the overrun if any could, and none is needless" (
   items: List<(u8, Importance)>,
   overrun: u8,

@@ -100,6 +100,20 @@ pub fn Order.aired_count(self) -> Size {
   if @rows.find_last_where(row => row.actual is not none) is some(last) { last + 1 } else { 0 }
 }
 
+// Returns the first of the items just above `end` that have yet to begin, or `end` if there's none.
+pub fn Order.first_to_come(self, end: Size) -> Size {
+  require end <= @rows.size
+
+  claim result <= end and every i in 0..end {
+    (i >= result)
+      == (timing.are_items(@rows, i, end) and not @has_gone_out(i) and not @is_on_air(i))
+  }
+
+  aired = @aired_count()
+  begun = if aired == 0 { 0 } else { aired + 1 }
+  max(@block_start(end), min(begun, end))
+}
+
 pub fn Order.set_sign_on(edit self, time: ClockTime) {
   claim @sign_on == time and @rows == old @rows
 

@@ -42,7 +42,7 @@ pub fn find(order: Order, bulletin: Size, music: Music, declined: Set<Text>) -> 
   }
 
   (gap, today) = (order.slots()[bulletin], plays(order))
-  first = max(order.block_start(bulletin), order.aired_count())
+  first = order.first_to_come(bulletin)
   song_keys = keys_in_library(today[first..bulletin], music.songs)
 
   // This runs at every key, so it reuses what it has ruled out. An earlier start can only bar more

@@ -38,11 +38,12 @@ test "an essential song is skipped for one above it" {
     == if importance is :essential { "Palm for Lagoon" } else { "Canoe for Moon" }
 }
 
-test "a song that has gone out isn't cut, though one after it may be" {
+test "a song that has gone out or is on air isn't cut, though one after it may be" {
   talk = aired(item("Talk", 60), 53)
   expect offered([aired(moon, 150)], 7, eight()) == "none"
   expect offered([moon, talk], 7, eight()) == "none"
-  expect offered([talk, moon], 7, eight()) == "Star for Moon"
+  expect offered([talk, moon], 7, eight()) == "none"
+  expect offered([talk, item("Chat", 60), moon], 7, eight()) == "Star for Moon"
 }
 
 test "the search stops at the bulletin before, even if that has a song's title" {
