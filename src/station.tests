@@ -203,14 +203,18 @@ test "the station's plays a day are counted in the order as it stands, and not a
   })
 }
 
+fn quit_and_read_rows(window: HostProcess) -> List<Row> {
+  window.type_text("q")
+  expect window.wait_for_exit(2s) == 0
+  saved = read_file(day_file) else panic("the day wasn't saved")
+  (json.decode_saved<Order>(saved) catch e { panic("{e}") }).rows
+}
+
 // Presses p and quits, and returns the titles that were saved.
 fn planned_titles() -> Text {
   window = open_day()
   press(window, "p", "songs added")
-  window.type_text("q")
-  expect window.wait_for_exit(2s) == 0
-  saved = read_file(day_file) else panic("the day wasn't saved")
-  titles((json.decode_saved<Order>(saved) catch e { panic("{e}") }).rows)
+  titles(quit_and_read_rows(window))
 }
 
 test "a song's turn counts the seven days on either side, and not the eighth" with scenarios {
@@ -302,5 +306,21 @@ test "if the disk and then the power fail during a save, the order is whole and 
     wait(1s)
     log = read_file(log_file) else panic("there's no log")
     expect log.contains("Welcome") and log.contains("1:07") == screen(reopened).contains("1:07")
+  })
+}
+
+test "Alt with a letter isn't Esc and that letter, in a form or out of one" with scenarios {
+  scenarios.run(program.main, autostart: false, () => {
+    rows = [item("Notice", 90, 10, :essential), forecast(at("6:05:30"), 180)]
+    write_file("radio/songs.csv", eight_songs)
+    write_day("2027-01-07", "6:00", rows)
+    (window, down, alt) = (open_day(), "\x1b[B", "\x1b")
+    press(window, "{down}e{alt}d", "Edit the item")
+    window.type_text("\x1b")
+    wait(1s)
+    expect not screen(window).contains("Edit the item")
+
+    press(window, "{alt}d{alt}qaBirthday{alt}f\t1:00\r", "GAP 3:00")
+    expect quit_and_read_rows(window) == [rows[0], item("Birthday", 60), rows[1]]
   })
 }
