@@ -324,3 +324,37 @@ test "Alt with a letter isn't Esc and that letter, in a form or out of one" with
     expect quit_and_read_rows(window) == [rows[0], item("Birthday", 60), rows[1]]
   })
 }
+
+test "Alt with any character opens and closes no form, changes no row and doesn't quit"
+    with scenarios {
+  set_time_limit(120s)
+
+  // The forecast's time brings an offer, a swap or cuts, and the keys may open a form.
+  (time, keys, shown) = each(
+    ("6:06:30", "", "Press f"),
+    ("6:02:37", "", "Press s"),
+    ("6:01", "", "Press c"),
+    ("6:06:30", "e", "Edit the item"),
+    ("6:06:30", "aChat\t60\t\t", "New item"),
+    ("6:06:30", "bNews\t7:00\t60", "New fixed bulletin"),
+    ("6:06:30", "\r60", "Actual duration"),
+  )
+  scenarios.run(program.main, autostart: false, () => {
+    rows = [item("Moon", 150), forecast(at(time))]
+    write_file("radio/songs.csv", eight_songs)
+    write_day("2027-01-07", "6:00", [item("Mistake", 5)] + rows)
+    window = open_day()
+    press(window, "\x1b[Bd{keys}", shown)  // Now there's something to undo.
+    before = screen(window)
+    ascii = List.filled_by(128, code => Char(u8(code))).filter(char => char != '\x1b')
+    for char in ascii + ['ā', 'ʻ'] {
+      window.type_text("\x1b{char}")
+      wait(100ms)
+      expect if keys.is_empty() { screen(window) == before } else { screen(window).contains(shown) }
+    }
+
+    window.type_text("\x1b")
+    wait(100ms)
+    expect quit_and_read_rows(window) == rows
+  })
+}
