@@ -26,6 +26,7 @@
     second.
 12. After a swap, that bulletin is met to the second.
 13. `s` makes just the swap that the panel named, and no other row is added, removed or edited.
+14. Alt with a character never changes the running order.
 
 ## Other rules
 - A row has gone out once it or any row below it has an actual duration, entered or assumed, since

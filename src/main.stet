@@ -79,15 +79,11 @@ fn run(folder: Path, date: Date) -> ui.Ending {
   saved: Order? = if station.is_log_stale(folder, date, order) { none } else { order }
   var state = State { app: App.new(order), saved }
   (ending, received) = terminal.full_screen(time_to_stop, screen => with ScreenIo = screen.io() {
-    ui.run(
-      edit state,
-      ui.Options { uses_alt: false },
-      (edit draft, edit provider) => with ui.View = edit provider {
-        view.heading(date, draft.app.order, draft.save_problem)
-        view.show(edit draft.app, music)
-        autosave(edit draft, folder, date)
-      },
-    )
+    ui.run(edit state, (edit draft, edit provider) => with ui.View = edit provider {
+      view.heading(date, draft.app.order, draft.save_problem)
+      view.show(edit draft.app, music)
+      autosave(edit draft, folder, date)
+    })
   }) catch e {
     fail Failure { message: "can't use the terminal: {e}" }
   }

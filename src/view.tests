@@ -32,7 +32,7 @@ fn Desk.from_six(rows: [Row], songs: [Song]) -> Desk {
 
 // Types the keys, and returns what's then on the screen, with one space between words.
 fn Desk.press(edit self, keys: Str) -> Text {
-  @session.send_keys(keys, uses_alt: false)
+  @session.send_keys(keys)
   frame = @session.render((edit provider) => with ui.View = edit provider {
     heading(Date.parse("2027-01-07") else panic("that's a date"), @app.order, none)
     show(edit @app, @music)
