@@ -1,3 +1,5 @@
+import random
+
 fn found(songs: [Song], gap: Size) -> Text {
   (find(songs, gap) else []).map(song => song.title).join(" ")
 }
@@ -49,4 +51,39 @@ test "it finds the fewest songs whenever any set fits" (drawn: FewSongs, pick: u
   songs = drawn.map(((title, kept, fade)) => Song("{title}", 1 + kept + fade / 3, fade / 3))
   gap = Int(pick) % 32
   expect find(songs, gap).map(set => Int(set.size)) == fewest_by_trying_all(songs, gap)
+}
+
+// Tries every split of the gap into `count` running times, the most even first, and for each time
+// tries the songs in order.
+fn first_by_trying_all(songs: [Song], gap: Int, count: Int) -> List<Song>? {
+  least = if count == 1 { gap } else { 1 }
+  for share in reverse least..(gap / count + 1) {
+    for song in songs {
+      if not (song.length - song.fade <= share <= song.length) { continue }
+      if count == 1 { return [song] }
+      others = songs.filter(other => other.title != song.title)
+      if first_by_trying_all(others, gap - share, count - 1) is some(rest) { return [song] + rest }
+    }
+  }
+
+  none
+}
+
+test "it finds the same songs, in the same order, as trying every second would" {
+  set_time_limit(120s)
+  for seed in 0..300 {
+    var rng = random.new(u64(seed))
+    songs = List.filled_by(1 + rng.below(9), _ => {
+      fade = rng.below([1, 3, 15][rng.below(3)])
+      Song("{rng.below(7)}", 1 + rng.below(12) + fade, fade)
+    })
+
+    by_length = songs.sorted_by(song => song.length)
+    for gap in 0..60 {
+      expect find(songs, gap)
+        == (first_by_trying_all(by_length, gap, 1)
+          else first_by_trying_all(by_length, gap, 2)
+          else first_by_trying_all(by_length, gap, 3))
+    }
+  }
 }

@@ -5,6 +5,7 @@ import fcntl
 import json
 import os
 import pty
+import random
 import signal
 import struct
 import subprocess
@@ -67,3 +68,16 @@ def type_and_plan(folder, library, sign_on, gap):
 
 type_and_plan("sample", SAMPLE + [(6 * HOUR, 6 * HOUR - 60)], 23 * HOUR, 7 * HOUR)
 type_and_plan("larger", SONGS + [(8 * HOUR, 8 * HOUR - 60)], 23 * HOUR, 9 * HOUR)
+
+# The search takes longest where nothing fits. So these gaps are a little too short for a long track,
+# or too long for any three tracks, as far as the day's clock allows.
+draw = random.Random(1)
+for count in [1, 2, 3, 30, 3000]:
+    for hours in [3, 15, 24]:
+        lengths = [draw.randint(hours * HOUR * 3 // 4, hours * HOUR) for _ in range(count)]
+        for name, kept, gap in [
+            ("short", hours * HOUR // 2, hours * HOUR // 2 - 1),
+            ("long", 1, min(sum(sorted(lengths)[-3:]) + HOUR, 48 * HOUR - 1)),
+        ]:
+            tracks = [(length, length - kept - draw.randrange(600)) for length in lengths]
+            type_and_plan(f"{count}-tracks-{hours}-hours-{name}-gap", SONGS + tracks, 0, gap)
