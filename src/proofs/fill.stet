@@ -5,8 +5,8 @@ part of fill
 
 spec fn runs_for(song: Song, time: Int) -> Bool { song.length - song.fade <= time <= song.length }
 
-spec fn listed(shelf: Shelf, time: Int) -> [Size] {
-  if 0 <= time < shelf.by_time.size { shelf.by_time[time] } else { [] }
+spec fn can_run(songs: [Song], index: Int, time: Int) -> Bool {
+  0 <= index < songs.size and runs_for(songs[index], time)
 }
 
 spec fn key_at(songs: [Song], index: Int) -> [u8] {
@@ -24,20 +24,44 @@ spec fn stands_for(songs: [Song], indexes: [Size], song: Song) -> Bool {
   indexes.size >= 3 or any index in indexes { key_at(songs, index) == song.key.bytes }
 }
 
-// Whether the song at `index` has been dealt with for each of its running times below `end`.
-spec fn is_shelved(songs: [Song], by_time: [List<Size>], index: Int, end: Int) -> Bool {
-  every time in 0..by_time.size {
-    if time < end and can_run(songs, index, time) { stands_for(songs, by_time[time], songs[index]) }
+spec fn is_sound(songs: [Song], span: Span) -> Bool {
+  span.from <= span.to and are_different(songs, span.indexes) and every index in span.indexes {
+    can_run(songs, index, span.from) and can_run(songs, index, span.to)
   }
 }
 
-spec fn is_stocked(shelf: Shelf, gap: Int) -> Bool {
-  (every indexes in shelf.by_time { are_different(shelf.songs, indexes) })
-    and every song in shelf.songs {
-      every time in 0..=gap {
-        if runs_for(song, time) { stands_for(shelf.songs, listed(shelf, time), song) }
+// Whether the spans go down in order, and are all later than `above`.
+spec fn are_falling(songs: [Song], spans: [Span], above: Int) -> Bool {
+  (every span in spans {
+    is_sound(songs, span) and not span.indexes.is_empty() and span.from > above
+  })
+    and every j in 0..spans.size {
+      every i in 0..j { spans[i].from > spans[j].to }
+    }
+}
+
+spec fn are_long_enough(songs: [Song], indexes: [Size], time: Int) -> Bool {
+  every index in indexes { index < songs.size and songs[index].length >= time }
+}
+
+// Whether just the first `count` spans begin by this time.
+spec fn have_begun(spans: [Span], count: Int, time: Int) -> Bool {
+  every i in 0..spans.size { (i < count) == (spans[i].from <= time) }
+}
+
+spec fn holds(songs: [Song], span: Span, song: Song, time: Int) -> Bool {
+  span.from <= time <= span.to and stands_for(songs, span.indexes, song)
+}
+
+// Whether every song has been dealt with, for each of its running times that's later than `above`.
+spec fn is_stocked(songs: [Song], spans: [Span], above: Int) -> Bool {
+  every song in songs {
+    every time in (above + 1)..=song.length {
+      if runs_for(song, time) {
+        any span in spans { holds(songs, span, song, time) }
       }
     }
+  }
 }
 
 spec fn clash(songs: [Song], a: Int, b: Int, taken: Str?) -> Bool {
@@ -45,71 +69,118 @@ spec fn clash(songs: [Song], a: Int, b: Int, taken: Str?) -> Bool {
     or (taken is some(key) and (key.bytes == key_at(songs, a) or key.bytes == key_at(songs, b)))
 }
 
-spec fn has_no_two(shelf: Shelf, gap: Int, taken: Str?) -> Bool {
-  every share in 1..(gap / 2 + 1) {
-    every a in listed(shelf, share) {
-      every b in listed(shelf, gap - share) { clash(shelf.songs, a, b, taken) }
+spec fn is_pair(songs: [Song], pair: Pair, taken: Str?) -> Bool {
+  (some(a), some(b)) = (songs.get(pair.shorter), songs.get(pair.longer)) else return false
+  a.length - a.fade + b.length - b.fade <= pair.time <= a.length + b.length
+    and not clash(songs, pair.shorter, pair.longer, taken)
+}
+
+spec fn all_clash(songs: [Song], first: Span, second: Span, taken: Str?) -> Bool {
+  every a in first.indexes {
+    every b in second.indexes { clash(songs, a, b, taken) }
+  }
+}
+
+spec fn make_no_pair(songs: [Song], a: Span, b: Span, least: Int, most: Int, taken: Str?) -> Bool {
+  a.to + b.to < least or a.from + b.from > most or all_clash(songs, a, b, taken)
+}
+
+spec fn has_no_two(shelf: Shelf, least: Int, most: Int, taken: Str?) -> Bool {
+  every j in 0..shelf.spans.size {
+    every i in 0..=j {
+      make_no_pair(shelf.songs, shelf.spans[i], shelf.spans[j], least, most, taken)
     }
   }
+}
+
+// Whether no two songs fill what's left when the song at `first` runs for a time in `span`.
+spec fn leads_nowhere(shelf: Shelf, gap: Int, span: Span, first: Int) -> Bool {
+  song = shelf.songs.get(first) else return false
+  has_no_two(shelf, gap - min(span.to, gap / 3), gap - span.from, song.key)
 }
 
 spec fn has_no_three(shelf: Shelf, gap: Int) -> Bool {
-  every share in 1..(gap / 3 + 1) {
-    every a in listed(shelf, share) {
-      0 <= a < shelf.songs.size and has_no_two(shelf, gap - share, shelf.songs[a].key)
-    }
+  every span in shelf.spans {
+    span.from > gap / 3 or every first in span.indexes { leads_nowhere(shelf, gap, span, first) }
   }
 }
 
-// The first song that's listed for this time, and has neither key.
-spec fn stand_in(shelf: Shelf, time: Int, one: [u8], other: [u8]) -> Size {
-  listed(shelf, time).first_where(index => {
+// The position of the span that deals with this song for this time.
+spec fn span_of(shelf: Shelf, song: Song, time: Int) -> Int {
+  shelf.spans.find_where(span => holds(shelf.songs, span, song, time)) else 0
+}
+
+// The first song in the span at `at` that has neither key.
+spec fn stand_in(shelf: Shelf, at: Int, one: [u8], other: [u8]) -> Size {
+  span = shelf.spans.get(at) else return 0
+  span.indexes.first_where(index => {
     key_at(shelf.songs, index) != one and key_at(shelf.songs, index) != other
   }) else 0
 }
 
-proof fn has_stand_in(shelf: Shelf, gap: Int, song: Song, time: Int, one: [u8], other: [u8]) {
-  require is_stocked(shelf, gap), shelf.songs.has(song), runs_for(song, time), time <= gap
+proof fn has_stand_in(shelf: Shelf, song: Song, time: Int, one: [u8], other: [u8]) {
+  require is_stocked(shelf.songs, shelf.spans, 0), shelf.songs.has(song), runs_for(song, time)
   require song.key.bytes != one, song.key.bytes != other
 
-  claim listed(shelf, time).has(stand_in(shelf, time, one, other))
-  claim key_at(shelf.songs, stand_in(shelf, time, one, other)) != one
-  claim key_at(shelf.songs, stand_in(shelf, time, one, other)) != other
+  spec at = span_of(shelf, song, time)
+  claim 0 <= at < shelf.spans.size and shelf.spans[at].from <= time <= shelf.spans[at].to
+  claim shelf.spans[at].indexes.has(stand_in(shelf, at, one, other))
+  claim key_at(shelf.songs, stand_in(shelf, at, one, other)) != one
+  claim key_at(shelf.songs, stand_in(shelf, at, one, other)) != other
 }
 
-// `a` runs for `share`, and `b` for what that leaves of `rest`.
-proof fn finds_two(shelf: Shelf, gap: Int, rest: Int, a: Song, b: Song, share: Int, taken: Str?) {
-  require is_stocked(shelf, gap), shelf.songs.has(a), shelf.songs.has(b), rest <= gap
-  require runs_for(a, share), runs_for(b, rest - share)
+// `a` runs for `for_a`, and `b` for `for_b`.
+proof fn finds_two(
+  shelf: Shelf,
+  least: Int,
+  most: Int,
+  a: Song,
+  b: Song,
+  for_a: Int,
+  for_b: Int,
+  taken: Str?,
+) {
+  require is_stocked(shelf.songs, shelf.spans, 0), shelf.songs.has(a), shelf.songs.has(b)
+  require runs_for(a, for_a), runs_for(b, for_b), least <= for_a + for_b <= most
   require a.key != b.key, taken != a.key, taken != b.key
 
-  claim not has_no_two(shelf, rest, taken)
+  claim not has_no_two(shelf, least, most, taken)
 
+  spec (i, j) = (span_of(shelf, a, for_a), span_of(shelf, b, for_b))
   spec not_for_a = if taken is some(key) { key.bytes } else { b.key.bytes }
-  has_stand_in(shelf, gap, a, share, b.key.bytes, not_for_a)
-  spec first = stand_in(shelf, share, b.key.bytes, not_for_a)
+  has_stand_in(shelf, a, for_a, b.key.bytes, not_for_a)
+  spec first = stand_in(shelf, i, b.key.bytes, not_for_a)
   spec not_for_b = if taken is some(key) { key.bytes } else { key_at(shelf.songs, first) }
-  has_stand_in(shelf, gap, b, rest - share, key_at(shelf.songs, first), not_for_b)
+  has_stand_in(shelf, b, for_b, key_at(shelf.songs, first), not_for_b)
+  prove not make_no_pair(shelf.songs, shelf.spans[i], shelf.spans[j], least, most, taken)
+  prove not make_no_pair(shelf.songs, shelf.spans[j], shelf.spans[i], least, most, taken)
 }
 
 // `a` runs for `least`, which is at most a third of the gap, `b` for `share`, and `c` for the rest.
 proof fn finds_three(shelf: Shelf, gap: Int, a: Song, b: Song, c: Song, least: Int, share: Int) {
-  require is_stocked(shelf, gap), shelf.songs.has(a), shelf.songs.has(b), shelf.songs.has(c)
+  require is_stocked(shelf.songs, shelf.spans, 0)
+  require shelf.songs.has(a), shelf.songs.has(b), shelf.songs.has(c)
   require runs_for(a, least), runs_for(b, share), runs_for(c, gap - least - share), least * 3 <= gap
   require a.key != b.key, a.key != c.key, b.key != c.key
 
   claim not has_no_three(shelf, gap)
 
-  has_stand_in(shelf, gap, a, least, b.key.bytes, c.key.bytes)
-  spec first = stand_in(shelf, least, b.key.bytes, c.key.bytes)
-  finds_two(shelf, gap, gap - least, b, c, share, shelf.songs[first].key)
+  has_stand_in(shelf, a, least, b.key.bytes, c.key.bytes)
+  spec at = span_of(shelf, a, least)
+  spec first = stand_in(shelf, at, b.key.bytes, c.key.bytes)
+  spec (from, to) = (shelf.spans[at].from, min(shelf.spans[at].to, gap / 3))
+  finds_two(shelf, gap - to, gap - from, b, c, share, gap - least - share, shelf.songs[first].key)
 }
 
 proof fn finds_set(shelf: Shelf, gap: Int, set: [Song]) {
-  require is_stocked(shelf, gap), fills(set, gap), every song in set { shelf.songs.has(song) }
+  require is_stocked(shelf.songs, shelf.spans, 0)
+  require fills(set, gap), every song in set { shelf.songs.has(song) }
 
-  claim if set.size == 1 { listed(shelf, gap).size > 0 }
-  claim if set.size == 2 { not has_no_two(shelf, gap, none) }
+  claim if set.size == 1 {
+    any span in shelf.spans { span.from <= gap <= span.to }
+  }
+
+  claim if set.size == 2 { not has_no_two(shelf, gap, gap, none) }
   claim if set.size == 3 { not has_no_three(shelf, gap) }
 
   // Each song in turn runs for as long as it can, leaving the least that the rest need.
@@ -120,7 +191,8 @@ proof fn finds_set(shelf: Shelf, gap: Int, set: [Song]) {
   } else if set.size == 2 {
     spec b = set[1]
     prove set == [a, b]
-    finds_two(shelf, gap, gap, a, b, min(a.length, gap - (b.length - b.fade)), none)
+    spec for_a = min(a.length, gap - (b.length - b.fade))
+    finds_two(shelf, gap, gap, a, b, for_a, gap - for_a, none)
   } else {
     spec b = set[1]
     spec c = set[2]
