@@ -17,6 +17,24 @@ fn may_lose(rows: [Row], index: Size) -> Int {
   rows[index].overlap
 }
 
+// Returns how much each row loses for the sake of one bulletin. The overlaps of the optional and
+// normal items go first, and then those of the essential ones, each from the bulletin upward.
+fn fades_to_meet(rows: [Row], bulletin: Size, time: Int) -> List<Int> {
+  var end = 0, items = List<Size>()
+  for index, row in rows[..bulletin] {
+    if row.role is :bulletin(start) { (end, items) = (start, []) } else { items.insert(0, index) }
+    end += in_full(row)
+  }
+
+  var fades = List.filled(bulletin, 0), excess = max(end - time, 0)
+  for index in items.sorted_by(i => rows[i].role is :item(:essential)) {
+    fades[index] = min(excess, may_lose(rows, index))
+    excess -= fades[index]
+  }
+
+  fades
+}
+
 // Times a day that signs on at midnight.
 pub fn timed(rows: [Row]) -> List<Timed> {
   var day = List<Timed>(), clock = 0
@@ -27,13 +45,11 @@ pub fn timed(rows: [Row]) -> List<Timed> {
       continue
     }
 
-    // A row is faded only by what the overlaps below it can't make up.
     var latest: Int? = none, on_air = in_full(row), needed = 0
-    fade = may_lose(rows, index)
     for offset, later in rows[index..] {
       if later.role is :bulletin(time) {
         latest = time - needed
-        on_air -= (clock + needed + fade - time).clamp(0, fade)
+        on_air -= fades_to_meet(rows, index + offset, time)[index]
         break
       }
 

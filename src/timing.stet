@@ -52,6 +52,18 @@ pub fn time_rows(sign_on: ClockTime, rows: [Row]) -> List<Slot> {
     }
   }
 
+  // **An essential item loses nothing while another kind of item before the same bulletin could.**
+  claim every i in 0..rows.size {
+    every other in 0..rows.size {
+      if rows[i].role is :item(:essential)
+          and rows[other].role is :item(:optional | :normal)
+          and are_items(rows, min(i, other), max(i, other))
+          and result[i].air_time < rows[i].longest() {
+        result[other].air_time == shortest_at(rows, other)
+      }
+    }
+  }
+
   // **The latest start is the last second from which the next bulletin can be met.**
   claim every i in 0..rows.size { result[i].latest == last_chance(rows, i) }
 
