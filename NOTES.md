@@ -27,6 +27,8 @@
 12. After a swap, that bulletin is met to the second.
 13. `s` makes just the swap that the panel named, and no other row is added, removed or edited.
 14. Alt with a character never changes the running order.
+15. An essential item loses none of its time while an optional or normal item before the same bulletin
+    has overlap left that could still be used.
 
 ## Other rules
 - A row has gone out once it or any row below it has an actual duration, entered or assumed, since
@@ -34,9 +36,8 @@
   offers above it, until it and those that it made assumed are cleared.
 - An overlap is only a permission: that much of a row's end may be faded or talked over, and it's
   used only to meet a bulletin. A song's fade is its overlap.
-- Overlaps nearest the bulletin are used first. A bulletin has no overlap of its own, and one that
-  a day's file gives it is ignored. Nor is an item's used once a later one before the same bulletin
-  has an actual duration.
+- A bulletin has no overlap of its own, and one that a day's file gives it is ignored. Nor is an
+  item's used once a later one before the same bulletin has an actual duration.
 - Rows that overrun are timed on past the bulletin, and those below it are timed from its own start.
 - A bulletin's time can't be edited. Delete it and add it again. No two share a time.
 - A day's clock counts on past midnight, up to 47:59:59, and ignores clock changes. To carry on with

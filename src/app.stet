@@ -367,8 +367,8 @@ pub fn App.accept_cuts(edit self, music: Music) {
 
     invariant @order.rows == rows[..next] + spared(rows, chosen, next)
     invariant next <= end < @order.rows.size and @order.rows[end] == rows[bulletin]
-    invariant end_of(sign_on, @order.rows, end, true)
-      == end_of(sign_on, rows, bulletin, true) - saved_by(chosen[at..])
+    invariant end_of(sign_on, @order.rows, end, :overlapped)
+      == end_of(sign_on, rows, bulletin, :overlapped) - saved_by(chosen[at..])
     invariant @order.rows.filter(must_stay) == rows.filter(must_stay)
 
     spec more = @order.rows

@@ -136,10 +136,11 @@ pub fn Order.add_songs(edit self, bulletin: Size, songs: [Song]) {
   claim fixed_times(@rows) == fixed_times(old @rows)
   claim @rows
     == (old @rows)[..bulletin] + songs.map(song => song.to_row()) + (old @rows)[bulletin..]
-  claim end_of(@sign_on, @rows, bulletin + songs.size, false)
-    == end_of(@sign_on, old @rows, bulletin, false) + songs.sum(song => song.length)
-  claim end_of(@sign_on, @rows, bulletin + songs.size, true)
-    == end_of(@sign_on, old @rows, bulletin, true) + songs.sum(song => song.length - song.fade)
+  claim end_of(@sign_on, @rows, bulletin + songs.size, :in_full)
+    == end_of(@sign_on, old @rows, bulletin, :in_full) + songs.sum(song => song.length)
+  claim end_of(@sign_on, @rows, bulletin + songs.size, :overlapped)
+    == end_of(@sign_on, old @rows, bulletin, :overlapped)
+      + songs.sum(song => song.length - song.fade)
 
   spec (sign_on, rows) = (@sign_on, @rows)
   for offset, song in songs {
@@ -147,10 +148,10 @@ pub fn Order.add_songs(edit self, bulletin: Size, songs: [Song]) {
       == rows[..bulletin] + songs[..offset].map(added => added.to_row()) + rows[bulletin..]
 
     // Each song adds its length to the time in full, and that less its fade to the shortest time.
-    invariant end_of(sign_on, @rows, bulletin + offset, false)
-      == end_of(sign_on, rows, bulletin, false) + songs[..offset].sum(added => added.length)
-    invariant end_of(sign_on, @rows, bulletin + offset, true)
-      == end_of(sign_on, rows, bulletin, true)
+    invariant end_of(sign_on, @rows, bulletin + offset, :in_full)
+      == end_of(sign_on, rows, bulletin, :in_full) + songs[..offset].sum(added => added.length)
+    invariant end_of(sign_on, @rows, bulletin + offset, :overlapped)
+      == end_of(sign_on, rows, bulletin, :overlapped)
         + songs[..offset].sum(added => added.length - added.fade)
 
     index = bulletin + offset

@@ -30,6 +30,8 @@ pub fn Row.is_bulletin(self) -> Bool {
   @role is :bulletin(_)
 }
 
+pub fn Row.is_essential(self) -> Bool { @role is :item(:essential) }
+
 // How much of its end may be faded or talked over. A bulletin is always read in full.
 pub fn Row.permitted_overlap(self) -> Length {
   if @is_bulletin() { 0 } else { @overlap }

@@ -1,7 +1,8 @@
 // Times the rows backward from each bulletin, and then forward from the sign-on and each bulletin.
 //
 // The backward pass finds how late each row could start if every overlap from there on were used.
-// The forward pass plays each row in full, unless that would make the next one later than that.
+// The forward pass plays an essential item in full, unless that would make the next row later than
+// that. Any other item gives way sooner, so that the essential ones below it needn't.
 part proofs/timing
 
 import ./row { Row }
@@ -25,6 +26,9 @@ pub fn Slot.margin(self) -> Int {
 
   @start - @ready
 }
+
+// Which overlaps are used: none, all but the essential items', or all.
+pub type Pace = in_full | sparing | overlapped
 
 pub fn time_rows(sign_on: ClockTime, rows: [Row]) -> List<Slot> {
   claim result.size == rows.size
@@ -65,7 +69,7 @@ pub fn time_rows(sign_on: ClockTime, rows: [Row]) -> List<Slot> {
   }
 
   // **The latest start is the last second from which the next bulletin can be met.**
-  claim every i in 0..rows.size { result[i].latest == last_chance(rows, i) }
+  claim every i in 0..rows.size { result[i].latest == last_chance(rows, i, :overlapped) }
 
   // **Gaps and overruns are exact.**
   claim every i in 0..rows.size {
@@ -90,15 +94,24 @@ pub fn time_rows(sign_on: ClockTime, rows: [Row]) -> List<Slot> {
   }
 
   shortest = shortest_times(rows)
-  latest = latest_starts(rows, shortest)
+  latest = latest_starts(rows, shortest, :overlapped)
+  sparing = latest_starts(rows, shortest, :sparing)
   var slots = List<Slot>(), ready: Int = sign_on
   for i, row in rows {
-    // Each row is ready as near to its latest start as the overlaps above it allow.
-    invariant end_of(sign_on, rows, i, true) <= ready <= end_of(sign_on, rows, i, false)
-    invariant if latest[i] is some(time) {
-      time - ready == true_margin(sign_on, rows, i, time)
-    } else {
-      ready == end_of(sign_on, rows, i, false)
+    invariant ready == ready_at(sign_on, rows, i)
+
+    // After an essential item has lost time, there's none to spare. After any other has kept some
+    // of its overlap, the essential ones have all that they need.
+    invariant every above in 0..i {
+      if are_items(rows, above, i) {
+        if rows[above].is_essential() {
+          slots[above].air_time == rows[above].longest()
+            or (latest[i] is some(time) and ready >= time)
+        } else {
+          slots[above].air_time == shortest[above]
+            or not (sparing[i] is some(time) and ready > time)
+        }
+      }
     }
 
     invariant every above in 0..i {
@@ -113,7 +126,10 @@ pub fn time_rows(sign_on: ClockTime, rows: [Row]) -> List<Slot> {
     }
 
     start: Int = row.fixed_time() else ready
-    on_air = air_time(shortest[i], row.longest(), start, latest[i + 1])
+    deadline = if row.is_essential() { latest[i + 1] } else { sparing[i + 1] }
+    on_air = air_time(shortest[i], row.longest(), start, deadline)
+    proof overlaps_never_delay(sign_on, rows, i)
+    proof sparing_is_sooner(rows, i + 1)
     slot = Slot { ready, start, latest: latest[i], air_time: on_air }
     slots.push(slot)
     ready = slot.end()
@@ -138,20 +154,21 @@ fn shortest_times(rows: [Row]) -> List<Length> {
   times
 }
 
-// Returns the latest start of each row, and then a none for the end of the order.
-fn latest_starts(rows: [Row], shortest: [Length]) -> List<Int?> {
+// Returns the latest start of each row at this pace, and then a none for the end of the order.
+fn latest_starts(rows: [Row], shortest: [Length], pace: Pace) -> List<Int?> {
   proved require shortest.size == rows.size
   proved require every i in 0..rows.size { shortest[i] == shortest_at(rows, i) }
 
   claim result.size == rows.size + 1
-  claim every i in 0..=rows.size { result[i] == last_chance(rows, i) }
+  claim every i in 0..=rows.size { result[i] == last_chance(rows, i, pace) }
 
   var latest: List<Int?> = List.filled(rows.size + 1, none)
   for i in reverse 0..rows.size {
     if rows[i].role is :bulletin(time) {
       latest[i] = time
     } else if latest[i + 1] is some(next) {
-      latest[i] = next - shortest[i]
+      is_faded = pace is :overlapped or (pace is :sparing and not rows[i].is_essential())
+      latest[i] = next - if is_faded { shortest[i] } else { rows[i].longest() }
     }
   }
 
@@ -186,42 +203,68 @@ spec fn shortest_at(rows: [Row], i: Int) -> Int {
   if is_passed(rows, i) { row.longest() } else { row.shortest() }
 }
 
-// The time of the first bulletin from row i on, less the shortest that the rows before it can run.
-spec fn last_chance(rows: [Row], i: Int) -> Int? {
-  if i < 0 or i >= rows.size { return none }
-  if rows[i].role is :bulletin(time) { return time }
-  (try last_chance(rows, i + 1)) - shortest_at(rows, i)
+spec fn time_at(rows: [Row], i: Int, pace: Pace) -> Int {
+  row = rows.get(i) else return 0
+  match pace {
+    :in_full => row.longest()
+    :sparing => if row.role is :item(:essential) { row.longest() } else { shortest_at(rows, i) }
+    :overlapped => shortest_at(rows, i)
+  }
 }
 
-// When the first `count` rows would be over, if every overlap were used, or if none were.
-pub spec fn end_of(sign_on: Int, rows: [Row], count: Int, is_overlapped: Bool) -> Int {
+// The time of the first bulletin from row i on, less what the rows before it take at this pace.
+spec fn last_chance(rows: [Row], i: Int, pace: Pace) -> Int? {
+  if i < 0 or i >= rows.size { return none }
+  if rows[i].role is :bulletin(time) { return time }
+  (try last_chance(rows, i + 1, pace)) - time_at(rows, i, pace)
+}
+
+// When the first `count` rows would be over at this pace.
+pub spec fn end_of(sign_on: Int, rows: [Row], count: Int, pace: Pace) -> Int {
   if count <= 0 or count > rows.size { return sign_on }
-  last = rows[count - 1]
-  start = if last.role is :bulletin(time) {
+  start = if rows[count - 1].role is :bulletin(time) {
     time
   } else {
-    end_of(sign_on, rows, count - 1, is_overlapped)
+    end_of(sign_on, rows, count - 1, pace)
   }
 
-  start + if is_overlapped { shortest_at(rows, count - 1) } else { last.longest() }
+  start + time_at(rows, count - 1, pace)
 }
 
 // A gap is the silence that's left with everything played in full, and an overrun is the excess
 // that's left with every overlap used. Between the two, the bulletin is met to the second.
 pub spec fn true_margin(sign_on: Int, rows: [Row], bulletin: Int, time: Int) -> Int {
-  in_full = end_of(sign_on, rows, bulletin, false)
-  overlapped = end_of(sign_on, rows, bulletin, true)
+  in_full = end_of(sign_on, rows, bulletin, :in_full)
+  overlapped = end_of(sign_on, rows, bulletin, :overlapped)
   if in_full < time { time - in_full } else if overlapped > time { time - overlapped } else { 0 }
 }
 
-// When the first `count` rows are over, with just the overlaps that the next bulletin needs.
+// When the first `count` rows are over, with just the overlaps that the next bulletin needs. That's
+// no sooner than at the sparing pace, unless even the essential items below can't make up the rest.
 pub spec fn ready_at(sign_on: Int, rows: [Row], count: Int) -> Int {
-  latest = last_chance(rows, count) else return end_of(sign_on, rows, count, false)
-  latest - true_margin(sign_on, rows, count, latest)
+  in_full = end_of(sign_on, rows, count, :in_full)
+  latest = last_chance(rows, count, :overlapped) else return in_full
+  sparing = last_chance(rows, count, :sparing) else return in_full
+  wanted = max(min(in_full, sparing), end_of(sign_on, rows, count, :sparing))
+  max(min(wanted, latest), end_of(sign_on, rows, count, :overlapped))
 }
 
 pub proof fn overlaps_never_delay(sign_on: Int, rows: [Row], count: Int) {
-  claim end_of(sign_on, rows, count, true) <= end_of(sign_on, rows, count, false)
+  claim end_of(sign_on, rows, count, :overlapped)
+    <= end_of(sign_on, rows, count, :sparing)
+    <= end_of(sign_on, rows, count, :in_full)
+}
+
+proof fn sparing_is_sooner(rows: [Row], i: Int) {
+  decreases rows.size - i
+
+  claim if last_chance(rows, i, :overlapped) is some(latest) {
+    last_chance(rows, i, :sparing) is some(sparing) and sparing <= latest
+  } else {
+    last_chance(rows, i, :sparing) is none
+  }
+
+  if 0 <= i < rows.size { sparing_is_sooner(rows, i + 1) }
 }
 
 // Nothing below a bulletin has any bearing on when the rows above it are over.
@@ -230,8 +273,8 @@ pub proof fn same_above(sign_on: Int, rows: [Row], other: [Row], bulletin: Int, 
   require every i in 0..=bulletin { rows[i] == other[i] }
   decreases count
 
-  claim end_of(sign_on, rows, count, true) == end_of(sign_on, other, count, true)
-  claim end_of(sign_on, rows, count, false) == end_of(sign_on, other, count, false)
+  claim end_of(sign_on, rows, count, :overlapped) == end_of(sign_on, other, count, :overlapped)
+  claim end_of(sign_on, rows, count, :in_full) == end_of(sign_on, other, count, :in_full)
 
   if count > 0 {
     same_above(sign_on, rows, other, bulletin, count - 1)
@@ -255,10 +298,10 @@ pub proof fn one_item_fewer(sign_on: Int, rows: [Row], fewer: [Row], index: Int,
   require index < end, are_items(rows, index, end), fewer == rows[..index] + rows[index + 1..]
   require rows[index].actual is none, not is_passed(rows, index)
 
-  claim end_of(sign_on, fewer, end - 1, true)
-    == end_of(sign_on, rows, end, true) - rows[index].shortest()
-  claim end_of(sign_on, fewer, end - 1, false)
-    == end_of(sign_on, rows, end, false) - rows[index].longest()
+  claim end_of(sign_on, fewer, end - 1, :overlapped)
+    == end_of(sign_on, rows, end, :overlapped) - rows[index].shortest()
+  claim end_of(sign_on, fewer, end - 1, :in_full)
+    == end_of(sign_on, rows, end, :in_full) - rows[index].longest()
 
   if end == index + 1 {
     // The rows above the item are timed just as they were.
@@ -275,13 +318,13 @@ pub proof fn one_item_replaced(sign_on: Int, rows: [Row], now: [Row], index: Int
   require index < end, are_items(rows, index, end), are_items(now, index, end)
   require now == rows.with_item_at(index, now[index]), not is_passed(now, index)
 
-  claim end_of(sign_on, now, end, false)
-    == end_of(sign_on, rows, end, false) - rows[index].longest() + now[index].longest()
-  claim end_of(sign_on, now, end, true)
-    <= end_of(sign_on, rows, end, false) - rows[index].longest() + now[index].shortest()
+  claim end_of(sign_on, now, end, :in_full)
+    == end_of(sign_on, rows, end, :in_full) - rows[index].longest() + now[index].longest()
+  claim end_of(sign_on, now, end, :overlapped)
+    <= end_of(sign_on, rows, end, :in_full) - rows[index].longest() + now[index].shortest()
 
   if end == index + 1 {
-    prove end_of(sign_on, now, index, false) == end_of(sign_on, rows, index, false)
+    prove end_of(sign_on, now, index, :in_full) == end_of(sign_on, rows, index, :in_full)
     overlaps_never_delay(sign_on, now, index)
   } else {
     one_item_replaced(sign_on, rows, now, index, end - 1)

@@ -1,3 +1,4 @@
+import ./row { Importance }
 import ./samples { aired, forecast, item }
 
 fn starts(rows: [Row]) -> List<Int> { time_rows(0, rows).map(slot => slot.start) }
@@ -18,6 +19,21 @@ test "a single second of gap or overrun shows" {
 test "overlaps are used only as needed, those nearest the bulletin first" {
   rows = [item("a", 100, 10), item("b", 100, 10), item("c", 100, 10), forecast(287)]
   expect time_rows(0, rows).map(slot => slot.air_time) == [100, 97, 90, 120]
+}
+
+test "essential items' overlaps are used last, and also nearest the bulletin first" {
+  (time, expected): (Size, List<Length>) =
+    each((387, [100, 97, 100, 90]), (377, [100, 90, 97, 90]), (367, [97, 90, 90, 90]))
+  rows =
+    [:essential, :optional, :essential, Importance.normal].map(kind => item("a", 100, 10, kind))
+  expect time_rows(0, rows + [forecast(time)])[..4].map(slot => slot.air_time) == expected
+}
+
+test "an overlap that can't be used, or is for another bulletin, doesn't spare an essential item" {
+  (song, notice) = (item("song", 100, 10), item("notice", 100, 10, :essential))
+  between = each(aired(item("talk", 50), 50), forecast(100, 50))
+  expect time_rows(0, [song, between, notice, forecast(245), song]).map(slot => slot.air_time)
+    == [100, 50, 95, 120, 100]
 }
 
 test "an overrun moves neither the bulletin nor what follows it" {

@@ -23,10 +23,11 @@ proof fn fills_gap(was: Order, now: Order, bulletin: Int, songs: [Song]) {
   require was.margin_before(bulletin) > 0, playlist.fits(songs, was.margin_before(bulletin))
   require now.sign_on == was.sign_on
   require timing.has_more_items(was.rows, now.rows, bulletin, songs.size)
-  require end_of(was.sign_on, now.rows, bulletin + songs.size, false)
-    == end_of(was.sign_on, was.rows, bulletin, false) + songs.sum(song => song.length)
-  require end_of(was.sign_on, now.rows, bulletin + songs.size, true)
-    == end_of(was.sign_on, was.rows, bulletin, true) + songs.sum(song => song.length - song.fade)
+  require end_of(was.sign_on, now.rows, bulletin + songs.size, :in_full)
+    == end_of(was.sign_on, was.rows, bulletin, :in_full) + songs.sum(song => song.length)
+  require end_of(was.sign_on, now.rows, bulletin + songs.size, :overlapped)
+    == end_of(was.sign_on, was.rows, bulletin, :overlapped)
+      + songs.sum(song => song.length - song.fade)
 
   claim is_filled(was, now, bulletin, songs.size)
   claim start_in_gap(was, now, bulletin, songs.size)

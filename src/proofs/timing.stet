@@ -2,7 +2,7 @@
 // their overlaps, before or after, and those below are timed from the bulletin.
 part of timing
 
-// `more` is `rows` with `count` items that have yet to go out, just before the bulletin.
+// `more` is `rows` with `count` optional items that have yet to go out, just before the bulletin.
 pub spec fn has_more_items(rows: [Row], more: [Row], bulletin: Int, count: Int) -> Bool {
   0 <= bulletin < rows.size
     and count >= 0
@@ -10,7 +10,7 @@ pub spec fn has_more_items(rows: [Row], more: [Row], bulletin: Int, count: Int) 
     and rows[bulletin].is_bulletin()
     and (every i in 0..bulletin { more[i] == rows[i] })
     and (every i in bulletin..(bulletin + count) {
-      more[i].role is :item(_) and more[i].actual is none
+      more[i].role is :item(:optional) and more[i].actual is none
     })
     and every i in bulletin..rows.size { more[i + count] == rows[i] }
 }
@@ -28,8 +28,9 @@ proof fn ends_above(sign_on: Int, rows: [Row], more: [Row], bulletin: Int, count
   require has_more_items(rows, more, bulletin, count), 0 <= i <= bulletin
   decreases i
 
-  claim end_of(sign_on, more, i, true) == end_of(sign_on, rows, i, true)
-  claim end_of(sign_on, more, i, false) == end_of(sign_on, rows, i, false)
+  claim every pace: Pace {
+    end_of(sign_on, more, i, pace) == end_of(sign_on, rows, i, pace)
+  }
 
   if i > 0 {
     ends_above(sign_on, rows, more, bulletin, count, i - 1)
@@ -40,17 +41,20 @@ proof fn ends_above(sign_on: Int, rows: [Row], more: [Row], bulletin: Int, count
 proof fn chance_in_items(sign_on: Int, rows: [Row], i: Int, bulletin: Int, time: Int) {
   require are_items(rows, i, bulletin), bulletin < rows.size
   require rows[bulletin].role is :bulletin(fixed) and fixed == time
+  require every item in i..bulletin { not rows[item].is_essential() }
   decreases bulletin - i
 
-  claim last_chance(rows, i) is some(latest)
-    and latest == time - end_of(sign_on, rows, bulletin, true) + end_of(sign_on, rows, i, true)
+  claim last_chance(rows, i, :sparing) == last_chance(rows, i, :overlapped)
+  claim last_chance(rows, i, :overlapped) is some(latest)
+    and latest
+      == time - end_of(sign_on, rows, bulletin, :overlapped) + end_of(sign_on, rows, i, :overlapped)
 
   if i < bulletin { chance_in_items(sign_on, rows, i + 1, bulletin, time) }
 }
 
 // Whether the rows above row i can be played in full.
 spec fn has_room(sign_on: Int, rows: [Row], i: Int) -> Bool {
-  last_chance(rows, i) is some(latest) and latest >= end_of(sign_on, rows, i, false)
+  last_chance(rows, i, :sparing) is some(latest) and latest >= end_of(sign_on, rows, i, :in_full)
 }
 
 proof fn chance_above(sign_on: Int, rows: [Row], more: [Row], bulletin: Int, count: Int, i: Int) {
@@ -58,7 +62,7 @@ proof fn chance_above(sign_on: Int, rows: [Row], more: [Row], bulletin: Int, cou
   require has_room(sign_on, rows, bulletin), has_room(sign_on, more, bulletin)
   decreases bulletin - i
 
-  claim last_chance(more, i) == last_chance(rows, i)
+  claim (every pace: Pace { last_chance(more, i, pace) == last_chance(rows, i, pace) })
     or (has_room(sign_on, rows, i) and has_room(sign_on, more, i))
 
   if i < bulletin {
@@ -72,7 +76,9 @@ proof fn chance_below(rows: [Row], more: [Row], bulletin: Int, count: Int, i: In
   decreases rows.size - i
 
   claim is_passed(more, i + count) == is_passed(rows, i)
-  claim last_chance(more, i + count) == last_chance(rows, i)
+  claim every pace: Pace {
+    last_chance(more, i + count, pace) == last_chance(rows, i, pace)
+  }
 
   if i < rows.size { chance_below(rows, more, bulletin, count, i + 1) }
 }
@@ -81,8 +87,9 @@ proof fn ends_below(sign_on: Int, rows: [Row], more: [Row], bulletin: Int, count
   require has_more_items(rows, more, bulletin, count), bulletin < i <= rows.size
   decreases i
 
-  claim end_of(sign_on, more, i + count, true) == end_of(sign_on, rows, i, true)
-  claim end_of(sign_on, more, i + count, false) == end_of(sign_on, rows, i, false)
+  claim every pace: Pace {
+    end_of(sign_on, more, i + count, pace) == end_of(sign_on, rows, i, pace)
+  }
 
   chance_below(rows, more, bulletin, count, i - 1)
   if i > bulletin + 1 { ends_below(sign_on, rows, more, bulletin, count, i - 1) }
@@ -99,13 +106,14 @@ pub proof fn others_are_kept(
 ) {
   require has_more_items(rows, more, bulletin, count)
   require rows[bulletin].role is :bulletin(fixed) and fixed == time
-  require end_of(sign_on, rows, bulletin, false) <= time
-  require end_of(sign_on, more, bulletin + count, true) - end_of(sign_on, rows, bulletin, true)
-    <= time - end_of(sign_on, rows, bulletin, false)
+  require end_of(sign_on, rows, bulletin, :in_full) <= time
+  require end_of(sign_on, more, bulletin + count, :overlapped)
+      - end_of(sign_on, rows, bulletin, :overlapped)
+    <= time - end_of(sign_on, rows, bulletin, :in_full)
 
   // The new items all start inside the gap.
   claim every i in bulletin..(bulletin + count) {
-    end_of(sign_on, rows, bulletin, false) <= ready_at(sign_on, more, i) <= time
+    end_of(sign_on, rows, bulletin, :in_full) <= ready_at(sign_on, more, i) <= time
   }
 
   claim every i in 0..=bulletin { ready_at(sign_on, more, i) == ready_at(sign_on, rows, i) }
@@ -117,7 +125,7 @@ pub proof fn others_are_kept(
   ends_above(sign_on, rows, more, bulletin, count, bulletin)
   overlaps_never_delay(sign_on, rows, bulletin)
   prove every i in bulletin..(bulletin + count) {
-    end_of(sign_on, rows, bulletin, false) <= ready_at(sign_on, more, i) <= time
+    end_of(sign_on, rows, bulletin, :in_full) <= ready_at(sign_on, more, i) <= time
   } by {
     chance_in_items(sign_on, more, i, bulletin + count, time)
     ends_grow(sign_on, more, i, bulletin + count)
@@ -125,6 +133,10 @@ pub proof fn others_are_kept(
 
   prove every i in 0..=bulletin { ready_at(sign_on, more, i) == ready_at(sign_on, rows, i) } by {
     chance_above(sign_on, rows, more, bulletin, count, i)
+    ends_above(sign_on, rows, more, bulletin, count, i)
+    overlaps_never_delay(sign_on, rows, i)
+    sparing_is_sooner(rows, i)
+    sparing_is_sooner(more, i)
   }
 
   prove every i in (bulletin + 1)..=rows.size {
@@ -139,8 +151,8 @@ proof fn ends_grow(sign_on: Int, rows: [Row], first: Int, end: Int) {
   require are_items(rows, first, end)
   decreases end - first
 
-  claim end_of(sign_on, rows, first, true) <= end_of(sign_on, rows, end, true)
-  claim end_of(sign_on, rows, first, false) <= end_of(sign_on, rows, end, false)
+  claim end_of(sign_on, rows, first, :overlapped) <= end_of(sign_on, rows, end, :overlapped)
+  claim end_of(sign_on, rows, first, :in_full) <= end_of(sign_on, rows, end, :in_full)
 
   if first < end { ends_grow(sign_on, rows, first, end - 1) }
 }
