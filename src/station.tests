@@ -358,3 +358,28 @@ test "Alt with any character opens and closes no form, changes no row and doesn'
     expect quit_and_read_rows(window) == rows
   })
 }
+
+test "after a restart, blanking a duration clears the assumed ones up to an entered one"
+    with scenarios {
+  (up, down, blank) = ("\x1b[A", "\x1b[B", "\r\x15\r")
+  (keys, expected): (Text, Text) = each(
+    ("{down.repeat(6)}{blank}", "~Forecast ~Reef Tide"),
+    ("{down.repeat(6)}{blank}{up}{up}{blank}", ""),
+    ("{down.repeat(4)}{blank}", "~Forecast ~Reef ~Moon Talk"),
+  )
+  scenarios.run(program.main, autostart: false, () => {
+    items = [item("Reef", 240), item("Tide", 180), item("Moon", 150), item("Talk", 120)]
+    write_day("2027-01-07", "6:00", [forecast(at("6:00"))] + items + [forecast(at("6:30"))])
+    first = open_day()
+    press(first, "{down.repeat(4)}\r3:00\r{down}\r2:00\r", "~2:30")
+    _ = quit_and_read_rows(first)
+
+    second = open_day()
+    press(second, keys, "Sign-on")
+    timed = quit_and_read_rows(second).filter_map(row => {
+      "{if (try row.actual).is_assumed { "~" } else { "" }}{row.title}"
+    })
+
+    expect timed.join(" ") == expected
+  })
+}

@@ -996,3 +996,14 @@ test "an essential notice loses only what a song's whole fade can't make up" {
   var desk = Desk.listing("Star Notice Forecast", time)
   expect desk.press("").contains("Star 2:45 0:20/0:20 optional\n{lines}")
 }
+
+test "blanking a mistaken duration clears those that it made assumed, and one u brings them back" {
+  var desk = Desk.listing("Reef Tide Talk Forecast", "6:06")
+  untimed = desk.app.order
+  _ = desk.press("{down.repeat(3)}\r2:00\r")
+  mistaken = desk.app.order
+  screen = desk.press("{up}\r{clear}\r")
+  expect desk.app.order == untimed
+  expect screen.contains("Press c to cut 1 item: │\n│ Tide (saves 3:00) │")
+  expect desk.press("u").contains("Reef 4:00 optional ~4:00") and desk.app.order == mistaken
+}
