@@ -246,10 +246,31 @@ pub fn Order.set_actual(edit self, index: Size, length: Length) {
   @rows[index].actual = Actual { length }
 }
 
+// Whether blanking the duration of the row at `blanked` leaves row i without one.
+spec fn is_cleared(rows: [Row], blanked: Int, i: Int) -> Bool {
+  i == blanked
+    or (0 <= i < blanked
+      and timing.are_items(rows, i + 1, blanked + 1)
+      and rows[blanked].actual is not none
+      and not timing.is_passed(rows, blanked)
+      and every above in i..blanked { rows[above].actual?.is_assumed != false })
+}
+
 pub fn Order.clear_actual(edit self, index: Size) {
   require index < @rows.size
 
-  claim @rows == (old @rows).with_item_at(index, unaired((old @rows)[index]))
+  // **The assumed durations that rested on this one go with it,** and nothing else changes.
+  claim @rows.size == old @rows.size
+  claim every i in 0..@rows.size {
+    was = (old @rows)[i]
+    @rows[i] == if is_cleared(old @rows, index, i) { unaired(was) } else { was }
+  }
+
+  // **No other duration that the presenter entered is lost.**
+  claim every i in 0..@rows.size {
+    was = (old @rows)[i].actual
+    if i != index and was is some(actual) and not actual.is_assumed { @rows[i].actual == was }
+  }
 
   @replace(index, Row { ..@rows[index], actual: none })
 }

@@ -67,3 +67,46 @@ test "nor does it with several bulletins, or rows that have gone out" (
       == timed(rows)[..index + 1].map(entry => entry.start)
   }
 }
+
+test "entering a duration for any item that has none, and then blanking it, puts the day back" (
+  sketches: Sketches,
+) {
+  rows = rows_of(sketches)
+  for index, row in rows {
+    // If a later item before the next bulletin has a duration, the assumed ones rightly stay.
+    next = rows[index..].first_where(later => later.is_bulletin() or later.actual is not none)
+    if row.is_bulletin() or next?.role is some(:item(_)) { continue }
+    var order = order_of(rows)
+    order.set_actual(index, 7)
+    order.clear_actual(index)
+    expect order.rows == rows
+  }
+}
+
+// B is a bulletin and i is an item. After it, = is an entered duration and ~ an assumed one.
+fn drawn_as(picture: Str) -> List<Row> {
+  words = picture.words().list()
+  List.filled_by(words.size, index => {
+    word = words[index]
+    row = if word.starts_with("B") { forecast(index * 600) } else { item("a", 60) }
+    if word.size == 1 { return row }
+    Row { ..row, actual: Actual { length: 60, is_assumed: word.ends_with("~") } }
+  })
+}
+
+test "a blank clears upward only from the last item with a duration, and knows where to stop" {
+  (before, index, after) = each(
+    ("i~ B~ i~ i=", 3, "i~ B i i"),
+    ("i~ B i~ i=", 3, "i~ B i i"),
+    ("B= i~ i=", 2, "B= i i"),
+    ("B~ i~ i= i~ i=", 4, "B~ i~ i= i i"),
+    ("i~ i i~ i", 2, "i i i i"),
+    ("i~ i= B~ i=", 1, "i i B~ i="),
+    ("i~ i= i i~", 1, "i~ i i i~"),
+    ("B~ i~ B=", 2, "B~ i~ B"),
+    ("B~ i~ i", 2, "B~ i~ i"),
+  )
+  var order = order_of(drawn_as(before))
+  order.clear_actual(index)
+  expect order.rows == drawn_as(after)
+}
