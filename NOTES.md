@@ -33,7 +33,7 @@
 ## Other rules
 - A row has gone out once it or any row below it has an actual duration, entered or assumed, since
   the program doesn't watch the clock. So a duration that's entered ahead of time stops all cuts and
-  offers above it, until it and those that it made assumed are cleared.
+  offers above it, until it and any that stay assumed are cleared.
 - An overlap is only a permission: that much of a row's end may be faded or talked over, and it's
   used only to meet a bulletin. A song's fade is its overlap.
 - A bulletin has no overlap of its own, and one that a day's file gives it is ignored. Nor is an
@@ -43,8 +43,8 @@
 - A day's clock counts on past midnight, up to 47:59:59, and ignores clock changes. To carry on with
   last night's programme after a restart, give its `--date`. A row is at most 24 hours long.
 - A new day starts with the sign-on and bulletins of the last saved day before it, or else at 06:00.
-- Entering a duration fixes the untimed rows above it, back to the last bulletin, as they were
-  timed. They show a `~`, and the log calls them assumed. A blank duration clears that row's alone.
+- The log calls a duration with a `~` assumed. Blanking one works as blanking an entered one does,
+  and either goes on up past a row that has none. Deleting or moving a row clears no other's duration.
 - Optional items are cut before normal ones, and short before long. If no cuts are enough, all that
   may go are suggested, with the overrun that's left. A cut row leaves the log too.
 - `c` makes every cut that the panel counts, even if there's no room to name them all. The panel

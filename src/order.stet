@@ -272,5 +272,23 @@ pub fn Order.clear_actual(edit self, index: Size) {
     if i != index and was is some(actual) and not actual.is_assumed { @rows[i].actual == was }
   }
 
-  @replace(index, Row { ..@rows[index], actual: none })
+  first = if @is_last_timed_item(index) { @assumed_from(index) } else { index }
+  for i in first..(index + 1) { @rows[i].actual = none }
+}
+
+// Whether this is an item with a duration, and no later one before the next bulletin has one.
+fn Order.is_last_timed_item(self, index: Size) -> Bool {
+  if @rows[index].is_bulletin() or @rows[index].actual is none { return false }
+  next = @rows[index + 1..].first_where(row => row.is_bulletin() or row.actual is not none)
+  next?.is_bulletin() else true
+}
+
+// Goes up from `index` as far as the bulletin above, but stops just below an entered duration.
+fn Order.assumed_from(self, index: Size) -> Size {
+  for i, row in reverse @rows[..index] {
+    if row.actual is some(actual) and not actual.is_assumed { return i + 1 }
+    if row.is_bulletin() { return i }
+  }
+
+  0
 }

@@ -68,7 +68,7 @@ test "nor does it with several bulletins, or rows that have gone out" (
   }
 }
 
-test "entering a duration for any item that has none, and then blanking it, puts the day back" (
+test "blanking any item's new duration puts the day back, from the nearest entered one on" (
   sketches: Sketches,
 ) {
   rows = rows_of(sketches)
@@ -78,8 +78,12 @@ test "entering a duration for any item that has none, and then blanking it, puts
     if row.is_bulletin() or next?.role is some(:item(_)) { continue }
     var order = order_of(rows)
     order.set_actual(index, 7)
+    entered = order.rows
     order.clear_actual(index)
-    expect order.rows == rows
+
+    // A blank stops at the nearest entered duration, even if rows above that were untimed.
+    stop = rows[..index].find_last_where(above => above.actual is not none) else 0
+    expect order.rows == entered[..stop] + rows[stop..]
   }
 }
 
@@ -99,6 +103,7 @@ test "a blank clears upward only from the last item with a duration, and knows w
     ("i~ B~ i~ i=", 3, "i~ B i i"),
     ("i~ B i~ i=", 3, "i~ B i i"),
     ("B= i~ i=", 2, "B= i i"),
+    ("B~ i= i=", 2, "B~ i= i"),
     ("B~ i~ i= i~ i=", 4, "B~ i~ i= i i"),
     ("i~ i i~ i", 2, "i i i i"),
     ("i~ i= B~ i=", 1, "i i B~ i="),

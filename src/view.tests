@@ -282,14 +282,8 @@ test "a gap has no offer once a row below its bulletin has gone out, until that'
   expect screen.contains("GAP 3:20 at") and not screen.contains("Reef")
   expect screen.contains("too late to fill")
 
-  if each(true, false) {
-    _ = desk.press("u")
-  } else {
-    // The duration that was assumed for the forecast has to be cleared too.
-    expect desk.press("{down.repeat(4)}\r{clear}\r{up.repeat(4)}").contains("too late to fill")
-    _ = desk.press("{down.repeat(3)}\r{clear}\r{down}")
-  }
-
+  // A blank clears the duration that was assumed for the forecast too.
+  _ = desk.press(each("u", "{down.repeat(4)}\r{clear}\r"))
   again = desk.press(up.repeat(4))
   expect desk.app.cursor == 0 and again.contains("GAP 3:20 at") and again.contains("0:00 Reef")
 }
