@@ -1,11 +1,7 @@
 # Notes
 
 ## Open questions
-- Should a song that's marked essential ever be swapped? The ticket doesn't rule it out, but rule 4
-  does, so for now it's skipped, as one that has gone out is.
-- A swap delays the rows between the new song and the bulletin. Should it be refused if that brings
-  one of those songs within a rest of its own later play? For now only the new song is held to the
-  limit on repeats, just as nothing is checked when an actual duration moves those rows.
+None.
 
 ## Rules that must always hold
 1. A fixed bulletin starts at its time, whatever I edit and however long anything runs.
@@ -38,7 +34,7 @@
   used only to meet a bulletin. A song's fade is its overlap.
 - A bulletin has no overlap of its own, and one that a day's file gives it is ignored. Nor is an
   item's used once a later one before the same bulletin has an actual duration.
-- Rows that overrun are timed on past the bulletin, and those below it are timed from its own start.
+- Rows that overrun are timed on past the bulletin.
 - A bulletin's time can't be edited. Delete it and add it again. No two share a time.
 - A day's clock counts on past midnight, up to 47:59:59, and ignores clock changes. To carry on with
   last night's programme after a restart, give its `--date`. A row is at most 24 hours long.

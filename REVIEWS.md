@@ -1,5 +1,7 @@
 # Reviews
 
+The bug below has been fixed, and the owner has settled every question. README.md says what holds now.
+
 ## 2027-01-08, at e0cdade
 
 **No bug was found.**
