@@ -74,12 +74,7 @@ fn Shelf.new(songs: [Song]) -> Shelf {
 
   var spans = spans_from_longest(songs), begun = List<Size>()
   spans.reverse()
-  for at, span in spans {
-    invariant begun.size == if at == 0 { 0 } else { spans[at - 1].from }
-    invariant every time in 0..begun.size { have_begun(spans, begun[time], time) }
-
-    begun.grow_to(span.from, at)
-  }
+  for at, span in spans { begun.grow_to(span.from, at) }
 
   Shelf { songs, spans, begun }
 }
@@ -89,13 +84,10 @@ fn spans_from_longest(songs: [Song]) -> List<Span> {
   claim are_falling(songs, result, 0) and is_stocked(songs, result, 0)
 
   by_length = List.filled_by(songs.size, i => i).sorted_by(i => songs[i].length)
-  prove every index in 0..songs.size { by_length.has(index) }
   var spans = List<Span>(), long_enough = List<Size>()
   for at, index in reverse by_length {
     spec reached = if at == 0 { 0 } else { songs[by_length[at - 1]].length }
 
-    invariant are_falling(songs, spans, reached) and is_stocked(songs, spans, reached)
-    invariant are_long_enough(songs, long_enough, reached)
     invariant every done in by_length[at..] {
       long_enough.has(done) or songs[done].length - songs[done].fade > reached
     }
@@ -104,9 +96,7 @@ fn spans_from_longest(songs: [Song]) -> List<Span> {
     next_length = if at == 0 { 0 } else { songs[by_length[at - 1]].length }
     var to = songs[index].length
     while to > next_length {
-      invariant to >= next_length
       invariant are_falling(songs, spans, to) and is_stocked(songs, spans, to)
-      invariant are_long_enough(songs, long_enough, to)
       invariant every done in by_length[at..] {
         long_enough.has(done) or songs[done].length - songs[done].fade > to
       }
@@ -136,9 +126,9 @@ fn span_ending_at(songs: [Song], edit long_enough: List<Size>, lowest: Length, t
   spec given = long_enough
   var span = Span { from: lowest, to, indexes: [] }, at = long_enough.size
   while at > 0 and span.indexes.size < max_songs {
-    invariant is_sound(songs, span) and span.from >= lowest and span.to == to
-    invariant are_long_enough(songs, long_enough, to)
     invariant at <= min(given.size, long_enough.size) and long_enough[..at] == given[..at]
+
+    // Each song so far that can run for `to` is kept, and the span is full or has its title.
     invariant every index in given[at..] {
       if can_run(songs, index, to) {
         long_enough[at..].has(index) and stands_for(songs, span.indexes, songs[index])
@@ -181,8 +171,6 @@ fn Shelf.two(self, least: Size, most: Size, taken: Str?) -> Pair? {
 
   // One song takes at least half of the time. If that's long, few or none can.
   for at in @spans.partition_point(span => span.to * 2 < least)..@spans.size {
-    invariant least <= limit <= most and (best is not none or limit == most)
-    invariant if best is some(pair) { least <= pair.time <= most and is_pair(@songs, pair, taken) }
     invariant best is not none or every j in 0..at {
       every i in 0..=j {
         make_no_pair(@songs, @spans[i], @spans[j], least, most, taken)

@@ -134,9 +134,7 @@ pub proof fn others_are_kept(
   prove every i in 0..=bulletin { ready_at(sign_on, more, i) == ready_at(sign_on, rows, i) } by {
     chance_above(sign_on, rows, more, bulletin, count, i)
     ends_above(sign_on, rows, more, bulletin, count, i)
-    overlaps_never_delay(sign_on, rows, i)
     sparing_is_sooner(rows, i)
-    sparing_is_sooner(more, i)
   }
 
   prove every i in (bulletin + 1)..=rows.size {
