@@ -1,4 +1,4 @@
-import ./samples { marks }
+import ./helpers/samples { marks }
 
 test "songs are read by the names of their columns" {
   text = "Artist,Title,Length,Fade\r\nChoir,\"Isa Lei, live\",3:25,10\r\nBand, Tōfā ,90,\r\n"

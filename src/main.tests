@@ -2,11 +2,11 @@
 import sockets { FakeSignals }
 import system { FakeDisk, FakeEnv, FakeLog, FakeStdin, FakeStdout }
 import unix { FakeTerminal }
-import ./model { Sketches, rows_of }
-import ./samples { item, order_of }
+import ./helpers/keys { down }
+import ./helpers/machine { day_file, log_file }
+import ./models/timing_model { Sketches, rows_of }
+import ./helpers/samples { item, order_of }
 import ./seconds { ClockTime }
-
-const day_file = "radio/2027-01-07.json"
 
 with Env = FakeEnv { vars: Map(), arguments: ["radio", "--date", "2027-01-07"] },
   Fs, Disk, FileInfo, FileControl = FakeDisk.new(),
@@ -110,8 +110,8 @@ const sample_files = embed "../sample/"
 test "the sample station loads, and does what the README says" {
   run_as_written()
   for (name, contents) in sample_files { Fs.files["radio/{name}"] = copy contents }
-  Stdin.after(1s, "\x1b[B\r2:07\r")
+  Stdin.after(1s, "{down}\r2:07\r")
   Stdin.after(2s, "fq")
   expect main() == 0 and Stdout.out.contains("GAP 6:01")
-  expect not Fs.files["radio/2027-01-07-log.csv"].contains("06:08:59,,gap")
+  expect not Fs.files[log_file].contains("06:08:59,,gap")
 }

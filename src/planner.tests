@@ -4,9 +4,9 @@ import random
 import ./advice { advise }
 import ./app { App }
 import ./library { Library }
-import ./model { Sketches, Small, Timed, rows_of, timed }
+import ./models/timing_model { Sketches, Small, Timed, rows_of, timed }
 import ./row { Importance, Row }
-import ./samples { order_of }
+import ./helpers/samples { order_of }
 import ./swaps
 
 data Listing { title: Text, artist: Text, length: Int, fade: Int }
@@ -147,7 +147,7 @@ fn Station.music(self) -> Music {
 fn Station.declined(self) -> Set<Text> { Set.of(@passed_over.map(title => title_key(title))) }
 
 // The day ends with three gaps, so that songs can come round again.
-fn day_of(sketches: [model.Sketch], last: Small) -> List<Row> {
+fn day_of(sketches: [timing_model.Sketch], last: Small) -> List<Row> {
   rows_of(sketches + [:bulletin(6, 1, 0), :bulletin(9, 9, 0), :bulletin(last, 1, 0)])
 }
 
@@ -237,7 +237,7 @@ fn Station.swap_for(self, rows: [Row], bulletin: Size) -> (Size, Row)? {
 
 // Most rows are songs and most gaps are small, since a generated day seldom has a swap.
 fn day_of_songs(seed: u64) -> (List<Row>, Station) {
-  var rng = random.new(seed), sketches = List<model.Sketch>()
+  var rng = random.new(seed), sketches = List<timing_model.Sketch>()
   for _ in 0..9 {
     sketches.push(match rng.below(16) {
       0 => :aired(rng.below(10), rng.below(3), rng.below(10))

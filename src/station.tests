@@ -1,29 +1,14 @@
 // These tests run the whole program on a simulated machine, to see what it does with its folder.
-import extra/tui
-import server/scenarios {
-  HostProcess, becomes_true, power_loss, read_file, set_disk_fault, run_command, start_command,
-  wait, write_file,
+import server/scenarios { power_loss, read_file, run_command, set_disk_fault, wait, write_file }
+import ./helpers/keys { alt, clear, down, escape, up }
+import ./helpers/machine {
+  day_file, log_file, open_day, press, quit_and_read_rows, screen, write_day,
 }
 import ./main as program
 import ./row { Row }
-import ./samples { aired, at, eight_songs, forecast, item, morning, order_of, seven_songs, titles }
-
-const day_file = "radio/2027-01-07.json"
-const log_file = "radio/2027-01-07-log.csv"
-
-fn screen(window: HostProcess) -> Text {
-  var pane = tui.Pane.new(80, 24, 0)
-  _ = pane.push(window.terminal_output().bytes)
-  pane.frame(0).text()
+import ./helpers/samples {
+  aired, at, eight_songs, forecast, item, morning, order_of, seven_songs, titles,
 }
-
-// Types the keys, and waits for the screen to show the text.
-fn press(window: HostProcess, keys: Str, expected: Str) {
-  window.type_text(keys)
-  expect becomes_true(2s, () => screen(window).contains(expected))
-}
-
-fn open_day() -> HostProcess { start_command("radio --date 2027-01-07", has_terminal: true) }
 
 test "an actual duration survives a power cut a second later" with scenarios {
   scenarios.run(program.main, autostart: false, () => {
@@ -71,12 +56,6 @@ test "a second copy is refused while the first has the folder" with scenarios {
   })
 }
 
-fn write_day(date: Str, sign_on: Str, rows: [Row]) {
-  var day = order_of(rows)
-  day.set_sign_on(at(sign_on))
-  write_file("radio/{date}.json", json.encode(day))
-}
-
 test "a new day has the last one's sign-on and bulletins, and nothing else" with scenarios {
   scenarios.run(program.main, autostart: false, () => {
     write_day("2026-12-01", "4:00", [])
@@ -103,7 +82,7 @@ test "a past gap has no offer after a restart, and stays in the table and the lo
   scenarios.run(program.main, autostart: false, () => {
     write_file("radio/songs.csv", "title,length,fade\nReef,3:20,0\nLagoon,3:00,0\n")
     write_day("2027-01-07", "6:00", morning())
-    (first, down) = (open_day(), "\x1b[B")
+    first = open_day()
     press(first, "{down.repeat(3)}\r", "Actual duration of Forecast")
     first.type_text("3:00\rq")
     expect first.wait_for_exit(2s) == 0
@@ -197,17 +176,9 @@ test "the station's plays a day are counted in the order as it stands, and not a
     rows = [forecast(200), item("Reef", 200), forecast(at("12:00")), item("Reef", 200)]
     write_day("2027-01-07", "0:00", rows)
     window = open_day()
-    (up, down) = ("\x1b[A", "\x1b[B")
     press(window, "{down.repeat(3)}d{up.repeat(2)}", "No one, two or three")
     press(window, "{down.repeat(4)}d{up.repeat(4)}", "Press f")
   })
-}
-
-fn quit_and_read_rows(window: HostProcess) -> List<Row> {
-  window.type_text("q")
-  expect window.wait_for_exit(2s) == 0
-  saved = read_file(day_file) else panic("the day wasn't saved")
-  (json.decode_saved<Order>(saved) catch e { panic("{e}") }).rows
 }
 
 // Presses p and quits, and returns the titles that were saved.
@@ -314,9 +285,9 @@ test "Alt with a letter isn't Esc and that letter, in a form or out of one" with
     rows = [item("Notice", 90, 10, :essential), forecast(at("6:05:30"), 180)]
     write_file("radio/songs.csv", eight_songs)
     write_day("2027-01-07", "6:00", rows)
-    (window, down, alt) = (open_day(), "\x1b[B", "\x1b")
+    window = open_day()
     press(window, "{down}e{alt}d", "Edit the item")
-    window.type_text("\x1b")
+    window.type_text(escape)
     wait(1s)
     expect not screen(window).contains("Edit the item")
 
@@ -344,16 +315,16 @@ test "Alt with any character opens and closes no form, changes no row and doesn'
     write_file("radio/songs.csv", eight_songs)
     write_day("2027-01-07", "6:00", [item("Mistake", 5)] + rows)
     window = open_day()
-    press(window, "\x1b[Bd{keys}", shown)  // Now there's something to undo.
+    press(window, "{down}d{keys}", shown)  // Now there's something to undo.
     before = screen(window)
     ascii = List.filled_by(128, code => Char(u8(code))).filter(char => char != '\x1b')
     for char in ascii + ['ā', 'ʻ'] {
-      window.type_text("\x1b{char}")
+      window.type_text("{alt}{char}")
       wait(100ms)
       expect if keys.is_empty() { screen(window) == before } else { screen(window).contains(shown) }
     }
 
-    window.type_text("\x1b")
+    window.type_text(escape)
     wait(100ms)
     expect quit_and_read_rows(window) == rows
   })
@@ -361,7 +332,7 @@ test "Alt with any character opens and closes no form, changes no row and doesn'
 
 test "after a restart, blanking a duration clears the assumed ones up to an entered one"
     with scenarios {
-  (up, down, blank) = ("\x1b[A", "\x1b[B", "\r\x15\r")
+  blank = "\r{clear}\r"
   (keys, expected): (Text, Text) = each(
     ("{down.repeat(6)}{blank}", "~Forecast ~Reef Tide"),
     ("{down.repeat(6)}{blank}{up}{up}{blank}", ""),

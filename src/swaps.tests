@@ -1,7 +1,7 @@
 import ./library { title_key }
 import ./repeats { Limit }
 import ./row { Importance, Row }
-import ./samples { aired, eight_songs, forecast, item, order_of }
+import ./helpers/samples { aired, eight_songs, forecast, item, order_of }
 
 fn eight() -> Music {
   Music { songs: library.parse(eight_songs).songs catch e { panic("{e}") } }

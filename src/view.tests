@@ -1,17 +1,12 @@
 import ./air_log
+import ./helpers/keys { clear, down, escape, right, up }
 import ./library { Song, title_key }
-import ./model { Sketches, Small, Timed, clock_text, minutes_text, rows_of, timed }
+import ./models/timing_model { Sketches, Small, Timed, clock_text, minutes_text, rows_of, timed }
 import ./repeats { Limit, Play }
 import ./row { Actual, Row }
-import ./samples {
+import ./helpers/samples {
   aired, at, eight_songs, forecast, item, marks, morning, order_of, seven_songs, titles,
 }
-
-const up = "\x1b[A"
-const down = "\x1b[B"
-const right = "\x1b[C"
-const escape = "\x1b"
-const clear = "\x15"
 
 const music = Music {
   songs: [Song("Reef", 200, 10), Song("Lagoon", 205, 20), Song("Canoe", 150, 0)],

@@ -1,6 +1,6 @@
 // A plain way to time a day, written from NOTES.md, and small days to try it on. It has to stay
 // free of the code that it checks, so it reads only the rows' fields.
-import ./row { Actual, Importance, Row }
+import ../row { Actual, Importance, Row }
 
 pub data Timed { row: Row, start: Int, latest: Int?, on_air: Int, margin: Int }
 

@@ -1,7 +1,7 @@
 // Short ways to write the values that tests use.
-import ./order { Order }
-import ./row { Actual, Importance, Row }
-import ./seconds { ClockTime, Length }
+import ../order { Order }
+import ../row { Actual, Importance, Row }
+import ../seconds { ClockTime, Length }
 
 // The marks that are one letter in a title, as README.md lists them.
 pub const marks: List<Text> = ["\u{27}", "\u{60}", "\u{2018}", "\u{2019}", "\u{2bb}", "\u{2bc}"]
