@@ -7,7 +7,7 @@ import ./helpers/machine {
 import ./main as program
 import ./row { Row }
 import ./helpers/samples {
-  aired, at, eight_songs, forecast, item, morning, order_of, seven_songs, titles,
+  aired, at, eight_songs_csv, forecast, item, morning, order_of, seven_songs_csv, titles,
 }
 
 test "an actual duration survives a power cut a second later" with scenarios {
@@ -192,7 +192,7 @@ test "a song's turn counts the seven days on either side, and not the eighth" wi
   (reef, lagoon, palm) =
     each(("2027-01-06", "2026-12-31", "2026-12-30"), ("2027-01-08", "2027-01-14", "2027-01-15"))
   scenarios.run(program.main, autostart: false, () => {
-    write_file("radio/songs.csv", seven_songs)
+    write_file("radio/songs.csv", seven_songs_csv)
     write_day(reef, "6:00", [item("Reef", 240)])
     write_day(lagoon, "6:00", [item("Lagoon", 300)])
     write_day(palm, "6:00", [item("Palm", 360)])
@@ -211,7 +211,7 @@ test "a plan goes by the artists in songs.csv" with scenarios {
 
 test "a long rest reaches the eighth day, but a song's turn still doesn't" with scenarios {
   scenarios.run(program.main, autostart: false, () => {
-    write_file("radio/songs.csv", seven_songs)
+    write_file("radio/songs.csv", seven_songs_csv)
     write_file("radio/repeats.json", `{"rest_minutes": 11520}`)
     write_day("2026-12-30", "6:00", [item("Reef", 240), item("Lagoon", 300)])
     write_day("2027-01-07", "6:00", [forecast(at("6:10"), 180)])
@@ -222,7 +222,7 @@ test "a long rest reaches the eighth day, but a song's turn still doesn't" with 
 test "s puts in the first song in turn, and the log has it in place of the old one" with scenarios {
   (yesterday, song, fade) = each(("Talk", "Star", "0:08/0:20"), ("Star", "Shell", "0:13/0:15"))
   scenarios.run(program.main, autostart: false, () => {
-    write_file("radio/songs.csv", eight_songs)
+    write_file("radio/songs.csv", eight_songs_csv)
     write_day("2027-01-06", "6:00", [item(yesterday, 165)])
     songs: List<Row> = [item("Reef", 240, 0, :optional), item("Moon", 150, 0, :optional)]
     write_day("2027-01-07", "6:00", songs + [forecast(at("6:06:37"), 180)])
@@ -283,7 +283,7 @@ test "if the disk and then the power fail during a save, the order is whole and 
 test "Alt with a letter isn't Esc and that letter, in a form or out of one" with scenarios {
   scenarios.run(program.main, autostart: false, () => {
     rows = [item("Notice", 90, 10, :essential), forecast(at("6:05:30"), 180)]
-    write_file("radio/songs.csv", eight_songs)
+    write_file("radio/songs.csv", eight_songs_csv)
     write_day("2027-01-07", "6:00", rows)
     window = open_day()
     press(window, "{down}e{alt}d", "Edit the item")
@@ -312,7 +312,7 @@ test "Alt with any character opens and closes no form, changes no row and doesn'
   )
   scenarios.run(program.main, autostart: false, () => {
     rows = [item("Moon", 150), forecast(at(time))]
-    write_file("radio/songs.csv", eight_songs)
+    write_file("radio/songs.csv", eight_songs_csv)
     write_day("2027-01-07", "6:00", [item("Mistake", 5)] + rows)
     window = open_day()
     press(window, "{down}d{keys}", shown)  // Now there's something to undo.

@@ -1,39 +1,13 @@
 import ./air_log
+import ./helpers/desk { Desk }
 import ./helpers/keys { clear, down, escape, right, up }
 import ./library { Song, title_key }
 import ./models/timing_model { Sketches, Small, Timed, clock_text, minutes_text, rows_of, timed }
 import ./repeats { Limit, Play }
 import ./row { Actual, Row }
 import ./helpers/samples {
-  aired, at, eight_songs, forecast, item, marks, morning, order_of, seven_songs, titles,
-}
-
-const music = Music {
-  songs: [Song("Reef", 200, 10), Song("Lagoon", 205, 20), Song("Canoe", 150, 0)],
-}
-
-// The app and its screen, with no terminal.
-type Desk { app: App, session: ui.Session, music: Music }
-
-fn Desk.new(rows: [Row]) -> Desk {
-  Desk { app: App.new(order_of(rows)), session: ui.Session.new((80, 24)), music }
-}
-
-fn Desk.from_six(rows: [Row], songs: [Song]) -> Desk {
-  var order = order_of(rows)
-  order.set_sign_on(at("6:00"))
-  Desk { ..Desk([]), app: App.new(order), music: Music { songs } }
-}
-
-// Types the keys, and returns what's then on the screen, with one space between words.
-fn Desk.press(edit self, keys: Str) -> Text {
-  @session.send_keys(keys)
-  frame = @session.render((edit provider) => with ui.View = edit provider {
-    heading(Date.parse("2027-01-07") else panic("that's a date"), @app.order, none)
-    show(edit @app, @music)
-  })
-
-  frame.text().lines().map(line => line.words().list().join(" ")).join("\n")
+  aired, at, eight_songs, forecast, forecasts, item, marks, morning, order_of, rows_named,
+  seven_songs, seven_songs_csv, three_songs, titles,
 }
 
 test "the table shows each row's times, and the margin before each bulletin" {
@@ -178,11 +152,11 @@ test "a bulletin can't be moved, and only a capital D deletes it" {
   var desk = Desk([item("One", 60), forecast(600)])
   expect desk.press("{down.repeat(3)}[").contains("A bulletin is fixed")
   expect desk.press("d").contains("press capital D")
-  expect titles(desk.app.order.rows) == "One Forecast"
+  expect desk.titles() == "One Forecast"
   desk.session.advance(hint_time)
   expect desk.press("").contains("q quit")
   _ = desk.press("D")
-  expect titles(desk.app.order.rows) == "One"
+  expect desk.titles() == "One"
 }
 
 test "deleting a bulletin doesn't skip the item below it" {
@@ -219,8 +193,7 @@ test "an overrun offers cuts, and c makes them" {
   screen = desk.press("")
   expect screen.contains("OVERRUN 0:40 at 00:01:40 Forecast")
   expect screen.contains("Ad (saves 0:20), Chat (saves 0:30)")
-  expect desk.press("c").contains("» GAP 0:10")
-    and titles(desk.app.order.rows) == "Funeral Forecast"
+  expect desk.press("c").contains("» GAP 0:10") and desk.titles() == "Funeral Forecast"
   expect desk.press("u") == screen
 }
 
@@ -228,7 +201,7 @@ test "it says so if cuts can't cover an overrun" {
   var desk = Desk([item("Ad", 20), item("Funeral", 107, 0, :essential), forecast(100)])
   expect desk.press("").contains("cut 1 item, which still leaves 0:07 over")
   expect desk.press("cc").contains("Nothing here may be cut")
-  expect titles(desk.app.order.rows) == "Funeral Forecast"
+  expect desk.titles() == "Funeral Forecast"
 }
 
 test "an item isn't cut once a row below it has gone out" {
@@ -242,7 +215,7 @@ test "an item isn't cut once a row below it has gone out" {
   screen = desk.press(keys)
   expect screen.contains("OVERRUN 0:30 at") and not screen.contains("Press c")
   _ = desk.press("c")
-  expect titles(desk.app.order.rows) == "Reef Talk Forecast"
+  expect desk.titles() == "Reef Talk Forecast"
 }
 
 test "it says why nothing is cut above a row that has gone out, until that duration is cleared" {
@@ -265,14 +238,14 @@ test "an actual duration that opens a gap brings an offer, and f fills it" {
   expect screen.contains("GAP 9:00 at") and screen.contains("fill it, fading 0:15")
   expect screen.contains("3:25 may fade 0:20 Lagoon")
   expect desk.press("f").contains("00:10:00 » On time")
-  expect titles(desk.app.order.rows) == "Talk Canoe Reef Lagoon Forecast"
+  expect desk.titles() == "Talk Canoe Reef Lagoon Forecast"
   expect desk.press("u") == screen
 }
 
 const morning_songs: List<Song> = [Song("Reef", 200, 0), Song("Lagoon", 180, 0)]
 
 test "a gap has no offer once a row below its bulletin has gone out, until that's taken back" {
-  var desk = Desk.from_six(morning(), morning_songs)
+  var desk = Desk(morning(), morning_songs, "6:00")
   screen = desk.press("{down.repeat(4)}\r9:00\r{up.repeat(5)}")
   expect screen.contains("GAP 3:20 at") and not screen.contains("Reef")
   expect screen.contains("too late to fill")
@@ -284,13 +257,13 @@ test "a gap has no offer once a row below its bulletin has gone out, until that'
 }
 
 test "a gap isn't past when only the items above it have gone out" {
-  var desk = Desk.from_six(morning(), morning_songs)
+  var desk = Desk(morning(), morning_songs, "6:00")
   expect desk.press("{down}\r11:40\r").contains("0:00 Reef")
   expect desk.press("f").contains("06:11:40 06:11:40 Reef 3:20 optional\n06:15:00 » On time")
 }
 
 test "what really went out in a past gap can be added by hand" {
-  var desk = Desk.from_six(morning(), morning_songs)
+  var desk = Desk(morning(), morning_songs, "6:00")
   screen = desk.press("{down.repeat(3)}\r3:00\r{up}{up}aLagoon\r")
   expect screen.contains("06:11:40 06:12:00 Lagoon 3:00 normal\n06:14:40 » GAP 0:20")
 }
@@ -301,7 +274,7 @@ test "n offers other songs, and comes round again" {
   expect desk.press("n").contains("Lagoon")
   expect desk.press("n").contains("first offer again")
   _ = desk.press("nf")
-  expect titles(desk.app.order.rows) == "Lagoon Forecast"
+  expect desk.titles() == "Lagoon Forecast"
 }
 
 test "the second offer isn't called the first, however quickly n is pressed" {
@@ -333,7 +306,7 @@ test "a song that was passed over still rests after its play on another day" {
   desk.music.other_days = [Play { key: title_key("Canoe"), time: -600 }]
   expect desk.press("n{down}{down}").contains("No one, two or three songs fit")
   _ = desk.press("f")
-  expect titles(desk.app.order.rows) == "Forecast Forecast"
+  expect desk.titles() == "Forecast Forecast"
 }
 
 test "a song that's typed in after the bulletin isn't offered before it" {
@@ -350,30 +323,28 @@ test "a song from the library needs only its title" {
 
 const hawaii_calls = Song("Hawaiʻi Calls", 200, 0)
 
-fn hawaii_desk() -> Desk { Desk.from_six([forecast(at("6:06:40"))], [hawaii_calls]) }
-
 test "a song isn't offered after itself, however its ʻokina and spaces were typed" {
   title = each("Hawai'i Calls", "HAWAI’I   calls")
-  var desk = hawaii_desk()
+  var desk = Desk([forecast(at("6:06:40"))], [hawaii_calls], "6:00")
   screen = desk.press("a{title}\t3:20\r")
   expect screen.contains("GAP 3:20 at") and screen.contains("No one, two or three songs fit")
 }
 
 test "a title without the ʻokina, or with another accent, is another song" {
   title = each("Hawaii Calls", "Hāwaiʻi Calls")
-  var desk = hawaii_desk()
+  var desk = Desk([forecast(at("6:06:40"))], [hawaii_calls], "6:00")
   screen = desk.press("a{title}\t3:20\r")
   expect screen.contains("GAP 3:20 at") and screen.contains("may fade 0:00 Hawaiʻi Calls")
 }
 
 test "a title that's typed with an apostrophe finds the song, as the library writes it" {
-  var desk = hawaii_desk()
+  var desk = Desk([forecast(at("6:06:40"))], [hawaii_calls], "6:00")
   _ = desk.press("ahawai'i calls\r")
   expect desk.app.order.rows[0] == item("Hawaiʻi Calls", 200)
 }
 
 test "two spellings in the library are one song" {
-  var desk = hawaii_desk()
+  var desk = Desk([forecast(at("6:06:40"))], [hawaii_calls], "6:00")
   desk.music.songs =
     library.parse("title,length,fade\nHawaiʻi Calls,3:20,\nHawai'i Calls,3:20,\n").songs
   screen = desk.press("")
@@ -403,26 +374,26 @@ test "any two spellings of a title are one song, wherever titles are compared" (
   (song, twin, one_slot) = (Song(listed, 200, 0), Song(typed, 200, 0), forecast(at("6:03:20")))
   (two_slots, no_offer) = (forecast(at("6:06:40")), "No one, two or three songs fit")
 
-  var resting = Desk.from_six([two_slots], [song])
+  var resting = Desk([two_slots], [song], "6:00")
   expect resting.press("a{typed}\t3:20\r").contains(no_offer)
   expect resting.app.order.rows == [item(typed, 200), two_slots]
 
   evening = [forecast(at("18:00"))] + List.filled(3, item(typed, 200))
-  var played_out = Desk.from_six([one_slot] + evening, [song])
+  var played_out = Desk([one_slot] + evening, [song], "6:00")
   expect played_out.press("").contains(no_offer)
 
   var next_day = Desk([forecast(200)])
   next_day.music = Music { songs: [song], other_days: advice.plays(order_of([item(typed, 200)])) }
   expect next_day.press("").contains(no_offer)
 
-  var by_title = Desk.from_six([], [song, twin])
+  var by_title = Desk([], [song, twin], "6:00")
   _ = by_title.press("a{typed}\r")
   expect by_title.app.order.rows == [item(listed, 200)]
 
-  var passed_over = Desk.from_six([one_slot], [song, twin, Song("Reef", 201, 1)])
+  var passed_over = Desk([one_slot], [song, twin, Song("Reef", 201, 1)], "6:00")
   expect not passed_over.press("").contains("Reef") and passed_over.press("n").contains("Reef")
 
-  var listed_twice = Desk.from_six([two_slots], [song, twin])
+  var listed_twice = Desk([two_slots], [song, twin], "6:00")
   expect listed_twice.press("").contains(no_offer)
 }
 
@@ -451,7 +422,7 @@ fn close_plays(order: Order) -> Int {
   slots = order.slots()
   var pairs = 0
   for j, row in order.rows {
-    if not music.songs.any(song => song.title == row.title) { continue }
+    if not three_songs.any(song => song.title == row.title) { continue }
     for i in 0..j {
       is_close = (slots[i].start - slots[j].start).abs() < 10_800
       if order.rows[i].title == row.title and is_close { pairs += 1 }
@@ -489,7 +460,7 @@ test "through any session, bulletins and essentials stay, and an offer meets its
     // The whole day is shorter than a song's rest, until `run_long` makes the sign-on 7:00.
     if desk.app.order.sign_on == at("7:00") { was_spread_out = true }
     if not was_spread_out {
-      expect music.songs.all(song => rows.count(row => row.title == song.title) <= 1)
+      expect three_songs.all(song => rows.count(row => row.title == song.title) <= 1)
     } else if action is :fill | :plan_gap | :plan_day {
       expect close_plays(desk.app.order) == close_before
     }
@@ -672,16 +643,8 @@ test "c makes every cut that the panel counts, including those that it has no ro
   expect desk.app.order.rows == [forecast(0)]
 }
 
-fn forecasts(times: [Str]) -> List<Row> { times.map(time => forecast(at(time), 180)) }
-
-fn Desk.to_plan(rows: [Row]) -> Desk {
-  Desk.from_six(rows, library.parse(seven_songs).songs catch e { panic("{e}") })
-}
-
-fn Desk.titles(self) -> Text { titles(@app.order.rows) }
-
 test "p plans a run that meets the bulletin, as optional items" {
-  var desk = Desk.to_plan(forecasts(["6:20:30"]))
+  var desk = Desk(forecasts(["6:20:30"]), seven_songs, "6:00")
   screen = desk.press("p")
   expect desk.titles() == "Reef Lagoon Palm Tide Moon Forecast"
   expect screen.contains("Moon 2:30 optional\n06:20:30 » On time")
@@ -689,23 +652,23 @@ test "p plans a run that meets the bulletin, as optional items" {
 }
 
 test "p drops a song from the run so that another can close it, and fades only that one" {
-  var desk = Desk.to_plan(forecasts(["6:20:35"]))
+  var desk = Desk(forecasts(["6:20:35"]), seven_songs, "6:00")
   screen = desk.press("p")
   expect desk.titles() == "Reef Lagoon Palm Tide Star Forecast"
   expect screen.contains("06:18:00 06:18:10 Star 2:45 0:10/0:20 optional\n06:20:35 » On time")
 }
 
 test "p keeps an artist's songs apart" {
-  var desk = Desk.to_plan(forecasts(["6:21:30"]))
+  var desk = Desk(forecasts(["6:21:30"]), seven_songs, "6:00")
   artists = ["artist", "Mele", "MELE", "Sina", "", "", "", ""]
-  lines = List.filled_by(artists.size, i => "{seven_songs.lines()[i]},{artists[i]}")
+  lines = List.filled_by(artists.size, i => "{seven_songs_csv.lines()[i]},{artists[i]}")
   desk.music.artists = library.parse(lines.join("\n")).artists
   _ = desk.press("p")
   expect desk.titles() == "Reef Palm Tide Canoe Lagoon Forecast"
 }
 
 test "p adds the whole run if nothing closes it, and a press that adds nothing isn't undone" {
-  var desk = Desk.to_plan(forecasts(["6:40"]))
+  var desk = Desk(forecasts(["6:40"]), seven_songs, "6:00")
   before = desk.press("")
   screen = desk.press("p")
   expect desk.titles() == "Reef Lagoon Palm Tide Canoe Star Moon Forecast"
@@ -716,13 +679,13 @@ test "p adds the whole run if nothing closes it, and a press that adds nothing i
 }
 
 test "p leaves out a song that's typed in below the bulletin" {
-  var desk = Desk.to_plan(forecasts(["6:17:30"]) + [item("reef", 240)])
+  var desk = Desk(forecasts(["6:17:30"]) + [item("reef", 240)], seven_songs, "6:00")
   _ = desk.press("p")
   expect desk.titles() == "Lagoon Palm Tide Canoe Forecast reef"
 }
 
 test "p leaves out a song that was passed over for another gap" {
-  var desk = Desk.to_plan(forecasts(["6:04", "6:21"]))
+  var desk = Desk(forecasts(["6:04", "6:21"]), seven_songs, "6:00")
   expect desk.press("").contains("0:00 Reef")
   _ = desk.press("n{down}{down}p")
   expect desk.titles() == "Forecast Lagoon Palm Tide Forecast"
@@ -730,7 +693,7 @@ test "p leaves out a song that was passed over for another gap" {
 
 test "p leaves the cursor where f does" {
   (rows, keys) = ([item("Talk", 60)] + forecasts(["6:05"]), down.repeat(each(0..3)))
-  var planned = Desk.to_plan(rows), filled = Desk.to_plan(rows)
+  var planned = Desk(rows, seven_songs, "6:00"), filled = Desk(rows, seven_songs, "6:00")
   _ = (planned.press("{keys}p"), filled.press("{keys}f"))
   expect planned.titles() == "Talk Reef Forecast" and planned.app.order == filled.app.order
   expect planned.app.cursor == filled.app.cursor
@@ -744,20 +707,20 @@ test "if p adds nothing, it says why, and there's nothing to undo" {
     ([aired(forecast(at("6:15")), 180)], ": this gap is past"),
     (forecasts(["6:02:24"]), ", 1 gap still open: no song that may be used is short enough"),
   )
-  var desk = Desk.to_plan(rows)
+  var desk = Desk(rows, seven_songs, "6:00")
   expect desk.press("p").ends_with("\nNo songs added{reason}.") and desk.app.order.rows == rows
   expect desk.press("u").contains("nothing to undo")
 }
 
 test "p says so if the library is empty, or its songs were passed over" {
-  var desk = Desk.from_six(forecasts(["6:04"]), [])
+  var desk = Desk(forecasts(["6:04"]), [], "6:00")
   expect desk.press("p").ends_with("there are none in songs.csv.")
   desk.music.songs = [Song("Reef", 240, 0)]
   expect desk.press("np").ends_with("n and the limit on repeats leave no song.")
 }
 
 test "P plans each gap in order, counting the songs before it, and one u takes it all back" {
-  var desk = Desk.to_plan(forecasts(["6:15", "6:29:45", "6:45"]))
+  var desk = Desk(forecasts(["6:15", "6:29:45", "6:45"]), seven_songs, "6:00")
   desk.music.limit = each(Limit {}, Limit { rest_minutes: 0, plays_per_day: 1 })
   before = desk.press("")
   screen = desk.press("P")
@@ -768,14 +731,14 @@ test "P plans each gap in order, counting the songs before it, and one u takes i
 }
 
 test "P leaves alone the gaps above the one that the panel shows" {
-  var desk = Desk.to_plan(forecasts(["6:04", "6:12", "6:19"]))
+  var desk = Desk(forecasts(["6:04", "6:12", "6:19"]), seven_songs, "6:00")
   expect desk.press("{down}{down}P").ends_with("\n2 songs added, 0 gaps still open.")
   expect desk.titles() == "Forecast Lagoon Forecast Reef Forecast"
 }
 
 test "P goes on past a past gap and an overrun, which stay in the table and the log" {
   rows = forecasts(["6:15", "6:33", "6:40"])
-  var desk = Desk.to_plan([aired(rows[0], 180), rows[1], item("Talk", 300), rows[2]])
+  var desk = Desk([aired(rows[0], 180), rows[1], item("Talk", 300), rows[2]], seven_songs, "6:00")
   expect desk.press("p").ends_with("\nNo songs added: this gap is past.")
   screen = desk.press("P")
   expect desk.titles() == "Forecast Reef Lagoon Palm Forecast Talk Forecast"
@@ -786,23 +749,23 @@ test "P goes on past a past gap and an overrun, which stay in the table and the 
 }
 
 test "if P finds no gap to try, it says so, and there's nothing to undo" {
-  var desk = Desk.to_plan(forecasts(["6:00", "6:02"]))
+  var desk = Desk(forecasts(["6:00", "6:02"]), seven_songs, "6:00")
   expect desk.press("P").ends_with("each bulletin is on time, overrun or past.")
   expect desk.press("u").contains("nothing to undo")
 }
 
 test "p and P are only letters while a form is open" {
-  var desk = Desk.to_plan(forecasts(["6:30"]))
+  var desk = Desk(forecasts(["6:30"]), seven_songs, "6:00")
   _ = desk.press("aPop\t60\r")
   expect desk.titles() == "Pop Forecast"
 }
 
 test "at any gap that isn't past, the screen names p and P, even beside a hint or a form" {
   (songs, time, advice): (List<Song>, Size, Text) = each(
-    (music.songs, 200, "Press f to fill it, with no fade, or n for other songs:"),
-    (music.songs, 540, "3:25 may fade 0:20 Lagoon"),
+    (three_songs, 200, "Press f to fill it, with no fade, or n for other songs:"),
+    (three_songs, 540, "3:25 may fade 0:20 Lagoon"),
     ([Song("Tape", 40_000, 39_000)], 2000, "fading 10:33:20, or n for other songs:"),
-    (music.songs, 3000, "Add an item or change a length."),
+    (three_songs, 3000, "Add an item or change a length."),
     ([], 200, "There are no songs to offer."),
   )
   var desk = Desk([Row { ..forecast(time), title: "Forecast ".repeat(10) }])
@@ -818,24 +781,10 @@ test "at any gap that isn't past, the screen names p and P, even beside a hint o
   )
 }
 
-const notice = item("Notice", 90, 10, :essential)
-
-// Each title is an optional row from the library, but for Talk and Notice. The forecast is at
-// `time`.
-fn Desk.listing(listed: Str, time: Str, talk: Row = item("Talk", 120)) -> Desk {
-  songs = library.parse(eight_songs).songs catch e { panic("{e}") }
-  known = songs.map(song => song.to_row()) + [talk, notice] + forecasts([time])
-  rows = listed.words()
-    .map(title => known.first_where(row => row.title == title) else panic("no {title}"))
-  Desk.from_six(rows, songs)
-}
-
-fn Desk.to_swap(listed: Str, time: Str) -> Desk { Desk.listing(listed, time, item("Talk", 270)) }
-
 const plan_keys = "Press p to plan it with any number of songs, or P to plan later gaps too."
 
 test "where no songs fit, a swap is offered, s makes it, and one u takes it back" {
-  var desk = Desk.to_swap("Reef Moon Forecast", "6:06:37")
+  var desk = Desk(rows_named("Reef Moon Forecast", "6:06:37"), eight_songs, "6:00")
   cursor = each(0..4)
   before = desk.press(down.repeat(cursor))
   expect before.contains("GAP 0:07 at") and before.contains(plan_keys)
@@ -849,7 +798,9 @@ test "where no songs fit, a swap is offered, s makes it, and one u takes it back
 }
 
 test "a swap goes up past a song that nothing can replace, and a row that isn't a song" {
-  var desk = Desk.to_swap("Tide Talk Palm Forecast", "6:14")
+  var rows = rows_named("Tide Talk Palm Forecast", "6:14")
+  rows[1].length = 270
+  var desk = Desk(rows, eight_songs, "6:00")
   expect desk.press("").contains("GAP 0:30 at")
   expect desk.press("s").contains("""
     06:00:00 06:00:00 Canoe 3:30 optional
@@ -861,7 +812,7 @@ test "a swap goes up past a song that nothing can replace, and a row that isn't 
 }
 
 test "the song nearest the bulletin is the one that's swapped" {
-  var desk = Desk.to_swap("Tide Lagoon Forecast", "6:09")
+  var desk = Desk(rows_named("Tide Lagoon Forecast", "6:09"), eight_songs, "6:00")
   expect desk.press("").contains("GAP 1:00 at") and desk.press("s").contains("» On time")
   expect desk.titles() == "Tide Palm Forecast"
 }
@@ -874,7 +825,7 @@ test "with no swap on offer, s changes nothing and says so, and there's nothing 
     ("Moon Forecast", "6:02:30", "met to the second"),
     ("Moon", "6:00", "No bulletin follows"),
   )
-  var desk = Desk.to_swap(listed, time)
+  var desk = Desk(rows_named(listed, time), eight_songs, "6:00")
   (screen, order) = (desk.press(""), desk.app.order)
   expect screen.contains(advice) and not screen.contains("Press s")
   expect desk.press("s").ends_with("\nNothing changed: no swap is on offer.")
@@ -882,31 +833,31 @@ test "with no swap on offer, s changes nothing and says so, and there's nothing 
 }
 
 test "a gap that's past gets no swap" {
-  var desk = Desk.to_swap("Reef Moon Forecast", "6:06:37")
+  var desk = Desk(rows_named("Reef Moon Forecast", "6:06:37"), eight_songs, "6:00")
   screen = desk.press("{down.repeat(4)}\r3:00\r{up.repeat(4)}s")
   expect screen.contains("too late to fill") and desk.titles() == "Reef Moon Forecast"
 }
 
 test "after a swap, an overlap nearer the bulletin is used before the new song's fade" {
-  var desk = Desk.to_swap("Moon Forecast", "6:03:37")
+  var desk = Desk(rows_named("Moon Forecast", "6:03:37"), eight_songs, "6:00")
   expect desk.press("{down}aChat\t60\t5\rs")
     .contains("Star 2:45 0:03/0:20 optional\n06:02:42 06:02:42 Chat 1:00 0:05/0:05 normal")
 }
 
 test "a song that n passed over isn't swapped in, even once the offers have come round again" {
-  var desk = Desk.to_swap("Reef Moon Forecast", "6:06:37")
+  var desk = Desk(rows_named("Reef Moon Forecast", "6:06:37"), eight_songs, "6:00")
   expect desk.press("bNews\t6:12:02\t60\r{up}").contains("0:20 Star")
   expect desk.press("n").contains("first offer again")
   expect desk.press(up.repeat(5)).contains("cut Moon and play Shell (2:50)")
 }
 
 test "there's no swap while a song that was passed over can be offered" {
-  var desk = Desk.to_swap("Canoe Forecast", "6:06")
+  var desk = Desk(rows_named("Canoe Forecast", "6:06"), eight_songs, "6:00")
   expect desk.press("nns").contains("Press f") and desk.titles() == "Canoe Forecast"
 }
 
 test "f, n and c do nothing at a swap, and s is only a letter while a form is open" {
-  var desk = Desk.to_swap("Reef Moon Forecast", "6:06:37")
+  var desk = Desk(rows_named("Reef Moon Forecast", "6:06:37"), eight_songs, "6:00")
   before = desk.press("")
   expect desk.press(each("f", "n", "c", "as{escape}")) == before
 }
@@ -930,29 +881,29 @@ test "a swap whose titles are too long for the panel still names p and P" {
 }
 
 test "the song that's on air isn't swapped, though a later one is" {
-  var desk = Desk.listing("Talk Moon Palm Forecast", "6:10:30")
+  var desk = Desk(rows_named("Talk Moon Palm Forecast", "6:10:30"), eight_songs, "6:00")
   screen = desk.press("{down}\r1:53\r")
   expect screen.contains("GAP 0:07 at") and not screen.contains("Press s")
   expect desk.press("s").ends_with("\nNothing changed: no swap is on offer.")
   expect desk.titles() == "Talk Moon Palm Forecast"
 
-  var later = Desk.listing("Talk Palm Moon Forecast", "6:10:30")
+  var later = Desk(rows_named("Talk Palm Moon Forecast", "6:10:30"), eight_songs, "6:00")
   expect later.press("{down}\r1:53\r").contains("Press s to cut Moon and play Star")
 }
 
 test "the song that's on air isn't cut, though a later one is" {
-  var desk = Desk.listing("Talk Moon Tide Forecast", "6:07:30")
+  var desk = Desk(rows_named("Talk Moon Tide Forecast", "6:07:30"), eight_songs, "6:00")
   screen = desk.press("{down}\r3:00\r")
   expect screen.contains("OVERRUN 1:00 at") and screen.contains("│ Tide (saves 3:00) │")
   expect desk.press("c").contains("» GAP 2:00") and desk.titles() == "Talk Moon Forecast"
 
-  var alone = Desk.listing("Talk Moon Forecast", "6:04:30")
+  var alone = Desk(rows_named("Talk Moon Forecast", "6:04:30"), eight_songs, "6:00")
   expect alone.press("{down}\r3:00\rc").contains("Nothing here may be cut")
   expect alone.titles() == "Talk Moon Forecast"
 }
 
 test "the item on air can still be faded, changed by hand and followed by songs" {
-  var desk = Desk.listing("Talk Star Forecast", "6:04:45")
+  var desk = Desk(rows_named("Talk Star Forecast", "6:04:45"), eight_songs, "6:00")
   expect desk.press("{down}\r2:05\r").contains("Star 2:45 0:05/0:20 optional\n06:04:45 » On time")
   (keys, expected): (Text, Text) = each(
     ("e!\r", "Talk Star! Forecast"),
@@ -965,7 +916,7 @@ test "the item on air can still be faded, changed by hand and followed by songs"
 }
 
 test "after a swap, the new song fades and an essential notice stays whole" {
-  var desk = Desk.listing("Moon Notice Forecast", "6:04:07")
+  var desk = Desk(rows_named("Moon Notice Forecast", "6:04:07"), eight_songs, "6:00")
   expect desk.press("").contains("GAP 0:07 at")
   expect desk.press("s").contains("""
     06:00:00 06:00:22 Star 2:45 0:08/0:20 optional
@@ -982,12 +933,12 @@ test "an essential notice loses only what a song's whole fade can't make up" {
     ("6:03:50", "06:02:25 06:02:30 Notice 1:30 0:05/0:10 essential\n06:03:50 » On time"),
     ("6:03:44", "06:02:25 06:02:24 Notice 1:30 0:10/0:10 essential\n06:03:45 » OVERRUN 0:01"),
   )
-  var desk = Desk.listing("Star Notice Forecast", time)
+  var desk = Desk(rows_named("Star Notice Forecast", time), eight_songs, "6:00")
   expect desk.press("").contains("Star 2:45 0:20/0:20 optional\n{lines}")
 }
 
 test "blanking a mistaken duration clears those that it made assumed, and one u brings them back" {
-  var desk = Desk.listing("Reef Tide Talk Forecast", "6:06")
+  var desk = Desk(rows_named("Reef Tide Talk Forecast", "6:06"), eight_songs, "6:00")
   untimed = desk.app.order
   _ = desk.press("{down.repeat(3)}\r2:00\r")
   mistaken = desk.app.order

@@ -1,4 +1,5 @@
 // Short ways to write the values that tests use.
+import ../library { Song }
 import ../order { Order }
 import ../row { Actual, Importance, Row }
 import ../seconds { ClockTime, Length }
@@ -20,6 +21,9 @@ pub fn item(
 pub fn forecast(time: ClockTime, length: Length = 120) -> Row {
   Row { title: "Forecast", role: :bulletin(time), length }
 }
+
+// Each lasts 3:00.
+pub fn forecasts(times: [Str]) -> List<Row> { times.map(time => forecast(at(time), 180)) }
 
 pub fn aired(row: Row, length: Length) -> Row { Row { ..row, actual: Actual { length } } }
 
@@ -46,8 +50,14 @@ pub fn order_of(rows: [Row]) -> Order {
 
 pub fn titles(rows: [Row]) -> Text { rows.map(row => row.title).join(" ") }
 
+pub const three_songs: List<Song> = [
+  Song("Reef", 200, 10),
+  Song("Lagoon", 205, 20),
+  Song("Canoe", 150, 0),
+]
+
 // Only Star has a fade.
-pub const seven_songs = """
+pub const seven_songs_csv = """
   title,length,fade
   Reef,4:00,
   Lagoon,5:00,
@@ -58,4 +68,20 @@ pub const seven_songs = """
   Moon,2:30,
   """
 
-pub const eight_songs: Text = "{seven_songs}\nShell,2:50,0:15"
+pub const eight_songs_csv: Text = "{seven_songs_csv}\nShell,2:50,0:15"
+
+fn songs_in(csv: Str) -> List<Song> {
+  library.parse(csv).songs catch e { panic("{e}") }
+}
+
+pub const seven_songs = songs_in(seven_songs_csv)
+pub const eight_songs = songs_in(eight_songs_csv)
+
+const notice = item("Notice", 90, 10, :essential)
+
+// Makes a row for each word: one of the eight songs, a normal 2:00 Talk, an essential 1:30 Notice
+// that may lose 0:10, or a 3:00 Forecast at `time`.
+pub fn rows_named(words: Str, time: Str) -> List<Row> {
+  known = eight_songs.map(song => song.to_row()) + [item("Talk", 120), notice] + forecasts([time])
+  words.words().map(title => known.first_where(row => row.title == title) else panic("no {title}"))
+}
