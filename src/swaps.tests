@@ -1,3 +1,8 @@
+import random
+import ./app { App }
+import ./helpers/drawn_station { DrawnStation, music_of, passed_over_keys }
+import ./models/music_model { Station }
+import ./models/timing_model { Sketch, rows_of, timed }
 import ./library { title_key }
 import ./repeats { Limit }
 import ./row { Importance, Row }
@@ -75,4 +80,69 @@ test "the turn is measured from the old row's start, and a tie goes by the libra
 test "the new song may be by the artist of the row above" {
   music = Music { ..eight, artists: Map.of_pairs([("reef", "mele"), ("star", "mele")]) }
   expect offered([item("Reef", 240), moon], 7, music) == "Star for Moon"
+}
+
+// Most rows are songs and most gaps are small, since a generated day seldom has a swap.
+fn day_of_songs(seed: u64) -> (List<Row>, Station) {
+  var rng = random.new(seed), sketches = List<Sketch>()
+  for _ in 0..9 {
+    sketches.push(match rng.below(16) {
+      0 => :aired(rng.below(10), rng.below(3), rng.below(10))
+      1..=4 => :bulletin(rng.below(10), 1, 0)
+      else => :item(rng.below(10), rng.below(3), Importance.all[rng.below(3)])
+    })
+  }
+
+  drawn = DrawnStation {
+    songs: List.filled_by(9, _ => (rng.below(10), rng.below(10), 4 + rng.below(6), rng.below(10))),
+    yesterday: List.filled_by(4, _ => (rng.below(10), rng.below(10))),
+    passed_over: rng.below(10),
+    has_rest: rng.below(2) == 0,
+    plays_per_day: rng.below(10),
+  }
+
+  (rows_of(sketches + [:bulletin(rng.below(10), 1, 0)]), drawn.station(:tight))
+}
+
+// Presses `s` at a bulletin, and returns whether that made a swap.
+fn check_swap(rows: [Row], bulletin: Size, station: Station) -> Bool {
+  (order, music) = (order_of(rows), music_of(station))
+  var state = App.new(order)
+  state.select(state.lines().find(:junction(bulletin)) else panic("each bulletin has a line"))
+
+  // A new App has passed over no song, so `find` is compared separately for those.
+  expected = Station { ..station, passed_over: [] }.swap_for(rows, bulletin)
+  expect (state.advice(bulletin, music) is :swap(_)) == (expected is not none)
+  state.accept_swap(music)
+  (index, song) = expected else {
+    expect state.order == order
+    return false
+  }
+
+  expect state.order.rows == rows[..index] + [song] + rows[index + 1..]
+  found = find(order, bulletin, music, passed_over_keys(station))
+  expect found.map(offered => (offered.index, offered.song.to_row()))
+    == station.swap_for(rows, bulletin)
+
+  (was, now) = (timed(rows), timed(state.order.rows))
+  expect now[bulletin].margin == 0 and now[bulletin + 1..] == was[bulletin + 1..]
+  for i in 0..=index {
+    expect (now[i].start, now[i].margin) == (was[i].start, was[i].margin)
+  }
+
+  station.expect_within_limit(now, now[index])
+  true
+}
+
+test "a swap is the plain model's, meets the bulletin, keeps to the limit and edits no other row" {
+  set_time_limit(120s)
+  var made = 0
+  for seed in 0..3000 {
+    (rows, station) = day_of_songs(u64(seed))
+    for index, row in rows {
+      if row.role is :bulletin(_) and check_swap(rows, index, station) { made += 1 }
+    }
+  }
+
+  expect made >= 100  // Otherwise these days would show little.
 }

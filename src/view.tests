@@ -1,5 +1,6 @@
 import ./air_log
 import ./helpers/desk { Desk }
+import ./helpers/drawn_station { DrawnStation, music_of }
 import ./helpers/keys { clear, down, escape, right, up }
 import ./library { Song, title_key }
 import ./models/timing_model { Sketches, Small, Timed, clock_text, minutes_text, rows_of, timed }
@@ -481,56 +482,21 @@ test "a hint is about the last key, however quickly they come" (actions: Actions
 type Reply = next_line | fill | decline | cut | undo
 type Replies = List<Reply> where it.size <= 16
 
-data SmallStation {
-  // Each is a title's number, the time that the song needs, and its fade.
-  songs: List<(Small, Small, Small)>,
-  // Each is a title's number, and how long before midnight it was played.
-  yesterday: List<(Small, Small)>,
-  has_rest: Bool,
-  plays_per_day: Small,
-} where songs.size <= 8 and yesterday.size <= 4
-
-// The songs have the titles of the day's rows, in another case.
-fn SmallStation.music(self) -> Music {
-  Music {
-    songs: @songs.map(((n, kept, fade)) => Song("ROW{n}", 1 + kept + fade, fade)),
-    limit: Limit {
-      rest_minutes: if @has_rest { 1 } else { 0 },
-      plays_per_day: 1 + @plays_per_day % 3,
-    },
-    other_days: @yesterday.map(((n, ago)) => Play { key: title_key("row{n}"), time: -6 * ago }),
-  }
-}
-
 // The titles that the panel names, in their order.
 fn named_in(screen: Str) -> List<Text> {
   panel = screen.cut_text("Press").1 else return []
   panel.words().filter(word => word.lower_ascii().starts_with("row")).map(word => "{word}")
 }
 
-// Checks the limit against the times at which the songs start, now that they're in the order.
-fn expect_within_limit(day: [Timed], first: Size, end: Size, station: Music) {
-  rest = Int(station.limit.rest_minutes) * 60
-  for index in first..end {
-    song = day[index]
-    var starts = station.other_days
-      .filter(play => play.key.equals_no_case_ascii(song.row.title))
-      .map(play => play.time)
-    plays = day.filter(other => other.row.title.equals_no_case_ascii(song.row.title))
-    starts.append(plays.map(play => play.start))
-    expect plays.size <= station.limit.plays_per_day
-    expect starts.count(start => (start - song.start).abs() < rest) <= 1  // That one is its own.
-  }
-}
-
 test "f and c do just what the panel says, and songs keep to the limit once they're in" (
   sketches: Sketches,
-  station: SmallStation,
+  drawn: DrawnStation,
   replies: Replies,
 ) {
   set_time_limit(120s)
   var desk = Desk(rows_of(sketches + [:bulletin(5, 1, 0)]))
-  desk.music = station.music()
+  station = drawn.station(:loose)
+  desk.music = music_of(station)
   var screen = desk.press("")
   for reply in replies + [:fill, :cut, :fill] {
     (before, named) = (timed(desk.app.order.rows), named_in(screen))
@@ -550,7 +516,7 @@ test "f and c do just what the panel says, and songs keep to the limit once they
       expect after[bulletin..end].map(entry => entry.row.title) == named and after[end].margin == 0
       expect (after[..bulletin] + after[end..]).map(entry => entry.start)
         == before.map(entry => entry.start)
-      expect_within_limit(after, bulletin, end, desk.music)
+      for song in after[bulletin..end] { station.expect_within_limit(after, song) }
     } else if reply is :cut and is_cut {
       expect (after.map(entry => entry.row.title) + named).sorted()
         == before.map(entry => entry.row.title).sorted()
