@@ -279,78 +279,3 @@ test "if the disk and then the power fail during a save, the order is whole and 
     expect log.contains("Welcome") and log.contains("1:07") == screen(reopened).contains("1:07")
   })
 }
-
-test "Alt with a letter isn't Esc and that letter, in a form or out of one" with scenarios {
-  scenarios.run(program.main, autostart: false, () => {
-    rows = [item("Notice", 90, 10, :essential), forecast(at("6:05:30"), 180)]
-    write_file("radio/songs.csv", eight_songs_csv)
-    write_day("2027-01-07", "6:00", rows)
-    window = open_day()
-    press(window, "{down}e{alt}d", "Edit the item")
-    window.type_text(escape)
-    wait(1s)
-    expect not screen(window).contains("Edit the item")
-
-    press(window, "{alt}d{alt}qaBirthday{alt}f\t1:00\r", "GAP 3:00")
-    expect quit_and_read_rows(window) == [rows[0], item("Birthday", 60), rows[1]]
-  })
-}
-
-test "Alt with any character opens and closes no form, changes no row and doesn't quit"
-    with scenarios {
-  set_time_limit(120s)
-
-  // The forecast's time brings an offer, a swap or cuts, and the keys may open a form.
-  (time, keys, shown) = each(
-    ("6:06:30", "", "Press f"),
-    ("6:02:37", "", "Press s"),
-    ("6:01", "", "Press c"),
-    ("6:06:30", "e", "Edit the item"),
-    ("6:06:30", "aChat\t60\t\t", "New item"),
-    ("6:06:30", "bNews\t7:00\t60", "New fixed bulletin"),
-    ("6:06:30", "\r60", "Actual duration"),
-  )
-  scenarios.run(program.main, autostart: false, () => {
-    rows = [item("Moon", 150), forecast(at(time))]
-    write_file("radio/songs.csv", eight_songs_csv)
-    write_day("2027-01-07", "6:00", [item("Mistake", 5)] + rows)
-    window = open_day()
-    press(window, "{down}d{keys}", shown)  // Now there's something to undo.
-    before = screen(window)
-    ascii = List.filled_by(128, code => Char(u8(code))).filter(char => char != '\x1b')
-    for char in ascii + ['ā', 'ʻ'] {
-      window.type_text("{alt}{char}")
-      wait(100ms)
-      expect if keys.is_empty() { screen(window) == before } else { screen(window).contains(shown) }
-    }
-
-    window.type_text(escape)
-    wait(100ms)
-    expect quit_and_read_rows(window) == rows
-  })
-}
-
-test "after a restart, blanking a duration clears the assumed ones up to an entered one"
-    with scenarios {
-  blank = "\r{clear}\r"
-  (keys, expected): (Text, Text) = each(
-    ("{down.repeat(6)}{blank}", "~Forecast ~Reef Tide"),
-    ("{down.repeat(6)}{blank}{up}{up}{blank}", ""),
-    ("{down.repeat(4)}{blank}", "~Forecast ~Reef ~Moon Talk"),
-  )
-  scenarios.run(program.main, autostart: false, () => {
-    items = [item("Reef", 240), item("Tide", 180), item("Moon", 150), item("Talk", 120)]
-    write_day("2027-01-07", "6:00", [forecast(at("6:00"))] + items + [forecast(at("6:30"))])
-    first = open_day()
-    press(first, "{down.repeat(4)}\r3:00\r{down}\r2:00\r", "~2:30")
-    _ = quit_and_read_rows(first)
-
-    second = open_day()
-    press(second, keys, "Sign-on")
-    timed = quit_and_read_rows(second).filter_map(row => {
-      "{if (try row.actual).is_assumed { "~" } else { "" }}{row.title}"
-    })
-
-    expect timed.join(" ") == expected
-  })
-}

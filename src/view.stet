@@ -11,7 +11,7 @@ import ./timetable
 
 // This has to fit in 80 columns.
 const help = "Enter actual  a add  b bulletin  e edit  d delete  [ ] move  u undo  q quit"
-const hint_time = 3s
+pub const hint_time = 3s
 
 // The top line counts the day's gaps and overruns, since some may be scrolled out of sight.
 pub fn heading(date: Date, order: Order, save_problem: Str?) {

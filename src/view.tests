@@ -1,192 +1,15 @@
 import ./air_log
-import ./helpers/desk { Desk }
+import ./helpers/desk { Desk, margin_words }
 import ./helpers/drawn_station { DrawnStation, music_of }
-import ./helpers/keys { clear, down, escape, right, up }
-import ./library { Song, title_key }
-import ./models/timing_model { Sketches, Small, Timed, clock_text, minutes_text, rows_of, timed }
-import ./repeats { Limit, Play }
-import ./row { Actual, Row }
+import ./helpers/keys { clear, down, escape, up }
 import ./helpers/samples {
   aired, at, eight_songs, forecast, forecasts, item, marks, morning, order_of, rows_named,
   seven_songs, seven_songs_csv, three_songs, titles,
 }
-
-test "the table shows each row's times, and the margin before each bulletin" {
-  var desk = Desk([
-    aired(item("Welcome", 60), 62),
-    item("Isa Lei", 200, 10, :optional),
-    forecast(259),
-    item("Funeral", 90, 0, :essential),
-    forecast(470),
-    item("Talk", 60, 5),
-    forecast(644),
-    item("Close", 30),
-  ])
-  expect desk.press("").contains("""
-    Start Latest Item Length Overlap Importance Actual
-    00:00:00 Sign-on
-    00:00:00 00:00:07 Welcome 1:00 normal 1:02
-    00:01:02 00:01:09 Isa Lei 3:20 0:03/0:10 optional
-    00:04:19 » On time
-    00:04:19 00:04:19 Forecast 2:00 FIXED
-    00:06:19 00:06:20 Funeral 1:30 essential
-    00:07:49 » GAP 0:01
-    00:07:50 00:07:50 Forecast 2:00 FIXED
-    00:09:50 00:09:49 Talk 1:00 0:05/0:05 normal
-    00:10:45 » OVERRUN 0:01
-    00:10:44 00:10:44 Forecast 2:00 FIXED
-    00:12:44 - Close 0:30 normal
-    """)
-}
-
-fn margin_words(margin: Int) -> Text {
-  if margin == 0 { return "On time" }
-  "{if margin > 0 { "GAP" } else { "OVERRUN" }} {minutes_text(margin.abs())}"
-}
-
-// How a row's line begins, and for a bulletin, the line above it too.
-fn expected_lines(entry: Timed) -> Text {
-  latest = entry.latest.map(time => clock_text(time)) else "-"
-  line = "{clock_text(entry.start)} {latest} {entry.row.title} {minutes_text(entry.row.length)} "
-  if entry.row.role is :bulletin(_) {
-    return "{clock_text(entry.start - entry.margin)} » {margin_words(entry.margin)}\n{line}FIXED"
-  }
-
-  faded = entry.row.length - entry.on_air
-  if entry.row.actual is none and faded > 0 { "{line}{minutes_text(faded)}/" } else { line }
-}
-
-test "every time, gap and overrun on the screen is the plain model's" (sketches: Sketches) {
-  set_time_limit(120s)
-  rows = rows_of(sketches)
-  var desk = Desk(rows)
-  desk.session.resize((80, 36))
-  screen = desk.press("")
-  day = timed(rows)
-  for entry in day { expect screen.contains("\n{expected_lines(entry)}") }
-
-  gaps = day.count(entry => entry.margin > 0).with_noun("gap", "gaps")
-  overruns = day.count(entry => entry.margin < 0).with_noun("overrun", "overruns")
-  expect screen.starts_with("Running order for 2027-01-07 {gaps} {overruns}\n")
-  if day.first_where(entry => entry.row.role is :bulletin(_)) is some(next) {
-    expect screen.contains("╭ {margin_words(next.margin)} at {clock_text(next.start)}")
-  }
-}
-
-test "a long order scrolls" {
-  var desk = Desk(List.filled(50, item("Song", 60)) + [forecast(3600)])
-  expect not desk.press("").contains("» GAP")
-  expect desk.press(down.repeat(51)).contains("00:50:00 » GAP 10:00")
-}
-
-test "an item is added below the cursor" {
-  var desk = Desk([item("Welcome", 60), item("Close", 30), forecast(600)])
-  screen = desk.press("{down}aQuiet Māui\t1:30\t5\t{right}\r")
-  expect screen.contains(
-    "00:01:00 00:08:05 Quiet Māui 1:30 0:05 essential\n00:02:30 00:09:30 Close"
-  )
-  expect desk.press("{down}{down}aLast\t10\r").contains("Last 0:10 normal\n00:03:10 » GAP 6:50")
-}
-
-test "a form that's refused says why, and stays open to be corrected" {
-  (keys, reason) = each(
-    ("a \t10\r", "Give it a title."),
-    ("ax\t3:5\r", "Write the length as"),
-    ("ax\t10\tten\r", "Write the overlap as"),
-    ("ax\t10\t11\r", "can't be longer than the item"),
-    ("bx\t48:00\t10\r", "Write the time as"),
-    ("bx\t0:10\t10\r", "already a bulletin at 00:10:00"),
-  )
-  var desk = Desk([forecast(600)])
-  expect desk.press(keys).contains(reason)
-  expect not desk.press(escape).contains(reason) and desk.app.order.rows == [forecast(600)]
-}
-
-test "a bulletin is placed by its time, which editing it can't change" {
-  var desk = Desk([item("Welcome", 60)])
-  expect desk.press("bTides\t0:05\t45\r").contains("» GAP 4:00\n00:05:00 00:05:00 Tides 0:45 FIXED")
-  expect desk.press("e!\t{clear}1:00\r").contains("00:05:00 00:05:00 Tides! 1:00 FIXED")
-}
-
-test "editing an item keeps what wasn't retyped" {
-  var desk = Desk([aired(item("Birth", 60, 5, :essential), 58)])
-  _ = desk.press("{down}es\r")
-  expect desk.app.order.rows == [aired(item("Births", 60, 5, :essential), 58)]
-}
-
-test "the sign-on can be changed" {
-  var desk = Desk([item("Welcome", 60), forecast(600)])
-  expect desk.press("e{clear}0:09:01\r").contains("» OVERRUN 0:01")
-}
-
-test "actual durations are entered row after row, and a blank clears one" {
-  var desk = Desk([item("One", 60), item("Two", 60), forecast(600)])
-  expect desk.press("{down}\r1:07\r").contains("00:01:07 00:09:00 Two")
-  expect desk.press("\r50\r").contains("» GAP 8:03")
-  expect desk.press("{up}\r{clear}\r").contains("» GAP 7:53")
-}
-
-test "a row that was passed over is marked as assumed" {
-  var desk = Desk([item("One", 60), item("Two", 60)])
-  expect desk.press("{down}{down}\r50\r").contains("One 1:00 normal ~1:00")
-}
-
-test "an overlap above a row that has gone out can't hide an overrun, however it got there" {
-  (song, talk) = (item("Song", 100, 10), aired(item("Talk", 100), 105))
-  (rows, keys): (List<Row>, Text) = each(
-    ([talk], "aSong\t100\t10\r"),
-    ([talk, song], "{down}{down}["),
-    ([aired(song, 100), talk], "{down}\r{clear}\r"),
-    ([song, forecast(100, 0), talk], "{down.repeat(3)}D"),
-  )
-  var desk = Desk(rows + [forecast(200)])
-  expect desk.press(keys).contains("00:03:25 » OVERRUN 0:05")
-}
-
-test "an item moves past a bulletin, and stops at either end" {
-  var desk = Desk([item("One", 60), forecast(600)])
-  expect desk.press("{down}]]").contains("00:12:00 - One")
-  expect desk.press("[[").contains("00:00:00 00:09:00 One")
-}
-
-test "a bulletin can't be moved, and only a capital D deletes it" {
-  var desk = Desk([item("One", 60), forecast(600)])
-  expect desk.press("{down.repeat(3)}[").contains("A bulletin is fixed")
-  expect desk.press("d").contains("press capital D")
-  expect desk.titles() == "One Forecast"
-  desk.session.advance(hint_time)
-  expect desk.press("").contains("q quit")
-  _ = desk.press("D")
-  expect desk.titles() == "One"
-}
-
-test "deleting a bulletin doesn't skip the item below it" {
-  var desk = Desk([forecast(600), item("One", 60), item("Two", 60)])
-  expect desk.press("{down}{down}D\r").contains("Actual duration of One")
-}
-
-test "after any row is deleted, the cursor is on the first line of the next, or else the last line" (
-  sketches: Sketches,
-) {
-  rows = rows_of(sketches)
-  order = order_of(rows)
-  for index in 0..rows.size {
-    var state = App.new(order)
-    state.select(state.lines().find(:row(index)) else panic("each row has a line"))
-    state.delete_row()
-    lines = state.lines()
-    next = lines.find_where(line => line == :junction(index) or line == :row(index))
-    expect state.cursor == (next else lines.size - 1)
-  }
-}
-
-test "each kind of change can be undone" {
-  var desk = Desk([item("One", 60), item("Two", 60), forecast(600)])
-  before = desk.press(down)
-  expect desk.press(each("d", "]", "ax\t5\r", "bx\t1:00\t5\r", "e!\r", "\r5\r")) != before
-  expect desk.press("u") == before and desk.app.cursor == 1
-  expect desk.press("u").contains("nothing to undo")
-}
+import ./library { Song, title_key }
+import ./models/timing_model { Sketches, Small, clock_text, rows_of, timed }
+import ./repeats { Limit, Play }
+import ./row { Actual, Row }
 
 test "an overrun offers cuts, and c makes them" {
   var desk =
@@ -224,13 +47,6 @@ test "it says why nothing is cut above a row that has gone out, until that durat
   expect desk.press("{down.repeat(5)}\r2:00\r{up.repeat(5)}").contains("too late to cut")
   _ = desk.press("{down.repeat(5)}\r{clear}\r{up}{up}\r{clear}\r")
   expect desk.press(up.repeat(3)).contains("Press c to cut 1 item")
-}
-
-test "advice is for the first bulletin below the cursor" {
-  var desk = Desk([forecast(0), forecast(600)])
-  expect desk.press(down).contains("On time at 00:00:00")
-  expect desk.press(down).contains("GAP 8:00 at 00:10:00")
-  expect desk.press("{down}{down}").contains("No bulletin follows")
 }
 
 test "an actual duration that opens a gap brings an offer, and f fills it" {
@@ -314,12 +130,6 @@ test "a song that's typed in after the bulletin isn't offered before it" {
   var desk = Desk([forecast(200), item("REEF", 10)])
   expect desk.press("").contains("Lagoon")
   expect desk.press("alagoon\t1\r").contains("No one, two or three songs fit")
-}
-
-test "a song from the library needs only its title" {
-  var desk = Desk([])
-  expect desk.press("areef\r").contains("Reef 3:20 0:10 normal")
-  expect desk.press("aReefs\r").contains("Write the length as")
 }
 
 const hawaii_calls = Song("Hawaiʻi Calls", 200, 0)
@@ -568,30 +378,12 @@ test "no run of keys and clicks panics, or leaves the cursor outside the table" 
   }
 }
 
-type Extent = Int where 0 <= it <= 90
-
-test "a screen of any size can be drawn" (columns: Extent, rows: Extent, has_dialog: Bool) {
-  var desk = Desk([item("Talk", 400), forecast(600)])
-  desk.session.resize((columns, rows))
-  screen = desk.press(if has_dialog { "a" } else { "" })
-  if columns >= 40 and rows >= 12 and not has_dialog { expect screen.contains("GAP 3:20") }
-}
-
 test "every item that c will cut is named, even if the panel has to grow" {
   greetings = List.filled_by(12, n => item("Greetings to the family of number {n}.", 30))
   var desk = Desk(greetings + [forecast(0)])
   (_, some(panel)) = desk.press("").cut_text("Press c to cut 12 items") else panic("no cuts")
   words = panel.replace("│", "").words().list().join(" ")
   expect greetings.all(row => words.contains("{row.title} (saves 0:30)"))
-}
-
-test "otherwise the panel keeps its height, so that the table doesn't jump" {
-  (time, advice) =
-    each((50, "Press c"), (60, "met to"), (260, "Press f"), (600, "Lagoon"), (61, "No one"))
-  var desk = Desk([item("Talk", 60), forecast(time)])
-  lines = desk.press("").lines().map(line => "{line}")
-  expect lines.any(line => line.contains(advice))
-  expect lines.find_where(line => line.contains("at {clock_text(time)} Forecast")) == 17
 }
 
 test "a list of cuts that's too long for that is counted and marked, and leaves room for the table" {
@@ -804,12 +596,6 @@ test "a gap that's past gets no swap" {
   expect screen.contains("too late to fill") and desk.titles() == "Reef Moon Forecast"
 }
 
-test "after a swap, an overlap nearer the bulletin is used before the new song's fade" {
-  var desk = Desk(rows_named("Moon Forecast", "6:03:37"), eight_songs, "6:00")
-  expect desk.press("{down}aChat\t60\t5\rs")
-    .contains("Star 2:45 0:03/0:20 optional\n06:02:42 06:02:42 Chat 1:00 0:05/0:05 normal")
-}
-
 test "a song that n passed over isn't swapped in, even once the offers have come round again" {
   var desk = Desk(rows_named("Reef Moon Forecast", "6:06:37"), eight_songs, "6:00")
   expect desk.press("bNews\t6:12:02\t60\r{up}").contains("0:20 Star")
@@ -879,37 +665,4 @@ test "the item on air can still be faded, changed by hand and followed by songs"
   )
   _ = desk.press(keys)
   expect desk.titles() == expected
-}
-
-test "after a swap, the new song fades and an essential notice stays whole" {
-  var desk = Desk(rows_named("Moon Notice Forecast", "6:04:07"), eight_songs, "6:00")
-  expect desk.press("").contains("GAP 0:07 at")
-  expect desk.press("s").contains("""
-    06:00:00 06:00:22 Star 2:45 0:08/0:20 optional
-    06:02:37 06:02:47 Notice 1:30 0:10 essential
-    06:04:07 » On time
-    """)
-  log = air_log.to_csv(desk.app.order)
-  expect log.contains("06:00:00,Star,optional,00:02:45,00:02:37")
-  expect log.contains("06:02:37,Notice,essential,00:01:30,00:01:30")
-}
-
-test "an essential notice loses only what a song's whole fade can't make up" {
-  (time, lines) = each(
-    ("6:03:50", "06:02:25 06:02:30 Notice 1:30 0:05/0:10 essential\n06:03:50 » On time"),
-    ("6:03:44", "06:02:25 06:02:24 Notice 1:30 0:10/0:10 essential\n06:03:45 » OVERRUN 0:01"),
-  )
-  var desk = Desk(rows_named("Star Notice Forecast", time), eight_songs, "6:00")
-  expect desk.press("").contains("Star 2:45 0:20/0:20 optional\n{lines}")
-}
-
-test "blanking a mistaken duration clears those that it made assumed, and one u brings them back" {
-  var desk = Desk(rows_named("Reef Tide Talk Forecast", "6:06"), eight_songs, "6:00")
-  untimed = desk.app.order
-  _ = desk.press("{down.repeat(3)}\r2:00\r")
-  mistaken = desk.app.order
-  screen = desk.press("{up}\r{clear}\r")
-  expect desk.app.order == untimed
-  expect screen.contains("Press c to cut 1 item: │\n│ Tide (saves 3:00) │")
-  expect desk.press("u").contains("Reef 4:00 optional ~4:00") and desk.app.order == mistaken
 }

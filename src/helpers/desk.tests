@@ -4,6 +4,7 @@ import extra/term_ui as ui
 import ../advice { Music }
 import ../app { App }
 import ../library { Song }
+import ../models/timing_model { minutes_text }
 import ../row { Row }
 import ../view
 import ./samples { at, order_of, three_songs }
@@ -28,3 +29,9 @@ pub fn Desk.press(edit self, keys: Str) -> Text {
 }
 
 pub fn Desk.titles(self) -> Text { samples.titles(@app.order.rows) }
+
+// How the screen should word a gap or an overrun of less than an hour.
+pub fn margin_words(margin: Int) -> Text {
+  if margin == 0 { return "On time" }
+  "{if margin > 0 { "GAP" } else { "OVERRUN" }} {minutes_text(margin.abs())}"
+}
