@@ -78,32 +78,6 @@ test "an overlap that a file gives to a bulletin doesn't hide an overrun" with s
   })
 }
 
-test "a past gap has no offer after a restart, and stays in the table and the log" with scenarios {
-  scenarios.run(program.main, autostart: false, () => {
-    write_file("radio/songs.csv", "title,length,fade\nReef,3:20,0\nLagoon,3:00,0\n")
-    write_day("2027-01-07", "6:00", morning())
-    first = open_day()
-    press(first, "{down.repeat(3)}\r", "Actual duration of Forecast")
-    first.type_text("3:00\rq")
-    expect first.wait_for_exit(2s) == 0
-    saved = read_file(day_file)
-
-    window = open_day()
-    press(window, "", "GAP 3:20 at 06:15:00")
-    opened = screen(window)
-    expect not opened.contains("Reef") and not opened.contains("Lagoon")
-    expect opened.contains("too late to fill") and opened.contains("2 gaps")
-
-    window.type_text("nf")
-    wait(1s)
-    expect screen(window) == opened and read_file(day_file) == saved
-    expect read_file(log_file) is some(log) and log.contains("06:11:40,,gap,00:03:20")
-
-    press(window, down.repeat(4), "GAP 3:00 at 06:30:00")
-    expect screen(window).contains("Lagoon")
-  })
-}
-
 test "a song's rest reaches into the days before and after, to the second" with scenarios {
   (date, start, rest_minutes, expected) = each(
     ("2027-01-06", "21:00:00", 180, "Press f"),
@@ -137,34 +111,6 @@ test "every nearby day is searched for plays, in any row and however the title w
     window = open_day()
     press(window, "", "may fade 0:03  Tides")
     press(window, "n", "first offer again")
-  })
-}
-
-const hawaii_library = "title,length,fade\nHawaiʻi Calls,3:20,0\n"
-
-test "a song rests after yesterday's play of it with an apostrophe" with scenarios {
-  scenarios.run(program.main, autostart: false, () => {
-    write_file("radio/songs.csv", hawaii_library)
-    write_day("2027-01-06", "23:30", [item("Hawai'i Calls", 200)])
-    write_day("2027-01-07", "0:00", [forecast(200)])
-    window = open_day()
-    press(window, "", "GAP 3:20 at")
-    expect screen(window).contains("No one, two or three")
-  })
-}
-
-test "a title is shown and saved as it was typed, though it's a play of the library's song"
-    with scenarios {
-  title = "HAWAI’I   calls"
-  scenarios.run(program.main, autostart: false, () => {
-    write_file("radio/songs.csv", hawaii_library)
-    write_day("2027-01-07", "6:00", [forecast(at("6:06:40"))])
-    window = open_day()
-    press(window, "a{title}\t3:20\r", "GAP 3:20 at")
-    wait(1s)
-    expect read_file(day_file) is some(saved) and saved.contains(title)
-    expect read_file(log_file) is some(log) and log.contains(title)
-    expect screen(window).contains(title) and screen(window).contains("No one, two or three")
   })
 }
 

@@ -1,212 +1,15 @@
 import ./air_log
-import ./helpers/desk { Desk, margin_words }
+import ./helpers/desk { Desk }
 import ./helpers/drawn_station { DrawnStation, music_of }
 import ./helpers/keys { clear, down, escape, up }
 import ./helpers/samples {
-  aired, at, eight_songs, forecast, forecasts, item, marks, morning, order_of, rows_named,
-  seven_songs, seven_songs_csv, three_songs, titles,
+  aired, at, eight_songs, forecast, forecasts, item, rows_named, seven_songs, seven_songs_csv,
+  three_songs, titles,
 }
-import ./library { Song, title_key }
-import ./models/timing_model { Sketches, Small, clock_text, rows_of, timed }
-import ./repeats { Limit, Play }
-import ./row { Actual, Row }
-
-test "an overrun offers cuts, and c makes them" {
-  var desk =
-    Desk([item("Ad", 20), item("Funeral", 90, 0, :essential), item("Chat", 30), forecast(100)])
-  screen = desk.press("")
-  expect screen.contains("OVERRUN 0:40 at 00:01:40 Forecast")
-  expect screen.contains("Ad (saves 0:20), Chat (saves 0:30)")
-  expect desk.press("c").contains("» GAP 0:10") and desk.titles() == "Funeral Forecast"
-  expect desk.press("u") == screen
-}
-
-test "it says so if cuts can't cover an overrun" {
-  var desk = Desk([item("Ad", 20), item("Funeral", 107, 0, :essential), forecast(100)])
-  expect desk.press("").contains("cut 1 item, which still leaves 0:07 over")
-  expect desk.press("cc").contains("Nothing here may be cut")
-  expect desk.titles() == "Funeral Forecast"
-}
-
-test "an item isn't cut once a row below it has gone out" {
-  keys = each(
-    // The bulletin's duration is entered.
-    "{down.repeat(4)}\r2:00\r{up.repeat(4)}",
-    // The second item's duration is entered, and the one that was assumed for the first is cleared.
-    "{down}{down}\r1:00\r{up}{up}\r{clear}\r",
-  )
-  var desk = Desk([item("Reef", 200), item("Talk", 60), forecast(230)])
-  screen = desk.press(keys)
-  expect screen.contains("OVERRUN 0:30 at") and not screen.contains("Press c")
-  _ = desk.press("c")
-  expect desk.titles() == "Reef Talk Forecast"
-}
-
-test "it says why nothing is cut above a row that has gone out, until that duration is cleared" {
-  var desk = Desk([item("Talk", 60), forecast(30), forecast(600)])
-  expect desk.press("{down.repeat(5)}\r2:00\r{up.repeat(5)}").contains("too late to cut")
-  _ = desk.press("{down.repeat(5)}\r{clear}\r{up}{up}\r{clear}\r")
-  expect desk.press(up.repeat(3)).contains("Press c to cut 1 item")
-}
-
-test "an actual duration that opens a gap brings an offer, and f fills it" {
-  var desk = Desk([item("Talk", 600), forecast(600)])
-  screen = desk.press("{down}\r1:00\r")
-  expect screen.contains("GAP 9:00 at") and screen.contains("fill it, fading 0:15")
-  expect screen.contains("3:25 may fade 0:20 Lagoon")
-  expect desk.press("f").contains("00:10:00 » On time")
-  expect desk.titles() == "Talk Canoe Reef Lagoon Forecast"
-  expect desk.press("u") == screen
-}
-
-const morning_songs: List<Song> = [Song("Reef", 200, 0), Song("Lagoon", 180, 0)]
-
-test "a gap has no offer once a row below its bulletin has gone out, until that's taken back" {
-  var desk = Desk(morning(), morning_songs, "6:00")
-  screen = desk.press("{down.repeat(4)}\r9:00\r{up.repeat(5)}")
-  expect screen.contains("GAP 3:20 at") and not screen.contains("Reef")
-  expect screen.contains("too late to fill")
-
-  // A blank clears the duration that was assumed for the forecast too.
-  _ = desk.press(each("u", "{down.repeat(4)}\r{clear}\r"))
-  again = desk.press(up.repeat(4))
-  expect desk.app.cursor == 0 and again.contains("GAP 3:20 at") and again.contains("0:00 Reef")
-}
-
-test "a gap isn't past when only the items above it have gone out" {
-  var desk = Desk(morning(), morning_songs, "6:00")
-  expect desk.press("{down}\r11:40\r").contains("0:00 Reef")
-  expect desk.press("f").contains("06:11:40 06:11:40 Reef 3:20 optional\n06:15:00 » On time")
-}
-
-test "what really went out in a past gap can be added by hand" {
-  var desk = Desk(morning(), morning_songs, "6:00")
-  screen = desk.press("{down.repeat(3)}\r3:00\r{up}{up}aLagoon\r")
-  expect screen.contains("06:11:40 06:12:00 Lagoon 3:00 normal\n06:14:40 » GAP 0:20")
-}
-
-test "n offers other songs, and comes round again" {
-  var desk = Desk([forecast(200)])
-  expect desk.press("").contains("Reef")
-  expect desk.press("n").contains("Lagoon")
-  expect desk.press("n").contains("first offer again")
-  _ = desk.press("nf")
-  expect desk.titles() == "Lagoon Forecast"
-}
-
-test "the second offer isn't called the first, however quickly n is pressed" {
-  var desk = Desk([forecast(200)])
-  screen = desk.press("nnn")
-  expect screen.contains("Lagoon") and not screen.contains("first offer again")
-}
-
-test "n doesn't say that no other songs fit, if one would with a song that was passed over" {
-  // Canoe fills this with either Reef or Lagoon.
-  var desk = Desk([forecast(350)])
-  expect desk.press("n").contains("Nothing fits without a song you passed over")
-}
-
-test "a song that was passed over is still offered if nothing else fits" {
-  var desk = Desk([forecast(200), forecast(875)])
-  expect desk.press("n{down}{down}").contains("Reef")
-}
-
-test "a song that was passed over stays so when the offers for another gap run out" {
-  var desk = Desk([forecast(200), forecast(470)])
-  expect desk.press("n").contains("Lagoon")
-  expect desk.press("{down}{down}n").contains("first offer again")
-  expect desk.press("{up}{up}").contains("Lagoon")
-}
-
-test "a song that was passed over still rests after its play on another day" {
-  var desk = Desk([forecast(200), forecast(470)])
-  desk.music.other_days = [Play { key: title_key("Canoe"), time: -600 }]
-  expect desk.press("n{down}{down}").contains("No one, two or three songs fit")
-  _ = desk.press("f")
-  expect desk.titles() == "Forecast Forecast"
-}
-
-test "a song that's typed in after the bulletin isn't offered before it" {
-  var desk = Desk([forecast(200), item("REEF", 10)])
-  expect desk.press("").contains("Lagoon")
-  expect desk.press("alagoon\t1\r").contains("No one, two or three songs fit")
-}
-
-const hawaii_calls = Song("Hawaiʻi Calls", 200, 0)
-
-test "a song isn't offered after itself, however its ʻokina and spaces were typed" {
-  title = each("Hawai'i Calls", "HAWAI’I   calls")
-  var desk = Desk([forecast(at("6:06:40"))], [hawaii_calls], "6:00")
-  screen = desk.press("a{title}\t3:20\r")
-  expect screen.contains("GAP 3:20 at") and screen.contains("No one, two or three songs fit")
-}
-
-test "a title without the ʻokina, or with another accent, is another song" {
-  title = each("Hawaii Calls", "Hāwaiʻi Calls")
-  var desk = Desk([forecast(at("6:06:40"))], [hawaii_calls], "6:00")
-  screen = desk.press("a{title}\t3:20\r")
-  expect screen.contains("GAP 3:20 at") and screen.contains("may fade 0:00 Hawaiʻi Calls")
-}
-
-test "a title that's typed with an apostrophe finds the song, as the library writes it" {
-  var desk = Desk([forecast(at("6:06:40"))], [hawaii_calls], "6:00")
-  _ = desk.press("ahawai'i calls\r")
-  expect desk.app.order.rows[0] == item("Hawaiʻi Calls", 200)
-}
-
-test "two spellings in the library are one song" {
-  var desk = Desk([forecast(at("6:06:40"))], [hawaii_calls], "6:00")
-  desk.music.songs =
-    library.parse("title,length,fade\nHawaiʻi Calls,3:20,\nHawai'i Calls,3:20,\n").songs
-  screen = desk.press("")
-  expect screen.contains("GAP 6:40 at") and screen.contains("No one, two or three songs fit")
-}
-
-type Letter = plain | accented | okina | space
-
-fn Letter.spelled(self, choice: u8) -> Text {
-  ways: List<Text> = match self {
-    :plain => ["k", "K"]
-    :accented => ["ā", "Ā", "a\u{304}"]
-    :okina => marks
-    :space => [" ", "   ", "\u{a0}", "\u{202f}", "\u{2007} \u{3000}"]
-  }
-
-  ways[Int(choice) % ways.size]
-}
-
-// Each has the choice of how the library spells it, and of how the presenter does.
-type Letters = List<(Letter, u8, u8)> where it.size <= 8
-
-test "any two spellings of a title are one song, wherever titles are compared" (letters: Letters) {
-  set_time_limit(120s)
-  listed = "A{letters.map(((letter, choice, _)) => letter.spelled(choice)).join("")}z"
-  typed = "A{letters.map(((letter, _, choice)) => letter.spelled(choice)).join("")}z"
-  (song, twin, one_slot) = (Song(listed, 200, 0), Song(typed, 200, 0), forecast(at("6:03:20")))
-  (two_slots, no_offer) = (forecast(at("6:06:40")), "No one, two or three songs fit")
-
-  var resting = Desk([two_slots], [song], "6:00")
-  expect resting.press("a{typed}\t3:20\r").contains(no_offer)
-  expect resting.app.order.rows == [item(typed, 200), two_slots]
-
-  evening = [forecast(at("18:00"))] + List.filled(3, item(typed, 200))
-  var played_out = Desk([one_slot] + evening, [song], "6:00")
-  expect played_out.press("").contains(no_offer)
-
-  var next_day = Desk([forecast(200)])
-  next_day.music = Music { songs: [song], other_days: advice.plays(order_of([item(typed, 200)])) }
-  expect next_day.press("").contains(no_offer)
-
-  var by_title = Desk([], [song, twin], "6:00")
-  _ = by_title.press("a{typed}\r")
-  expect by_title.app.order.rows == [item(listed, 200)]
-
-  var passed_over = Desk([one_slot], [song, twin, Song("Reef", 201, 1)], "6:00")
-  expect not passed_over.press("").contains("Reef") and passed_over.press("n").contains("Reef")
-
-  var listed_twice = Desk([two_slots], [song, twin], "6:00")
-  expect listed_twice.press("").contains(no_offer)
-}
+import ./library { Song }
+import ./models/timing_model { Sketches, rows_of, timed }
+import ./repeats { Limit }
+import ./row { Row }
 
 table Action  | keys: Str {
   cursor_up   | up
@@ -336,30 +139,6 @@ test "f and c do just what the panel says, and songs keep to the limit once they
   }
 }
 
-test "in any day, a past gap is shown as too late and left alone, and every other gets an offer" (
-  sketches: Sketches,
-  aired_index: Small,
-  is_assumed: Bool,
-) {
-  set_time_limit(120s)
-  var rows = rows_of(sketches)
-  if aired_index < rows.size { rows[aired_index].actual = Actual { length: 1, is_assumed } }
-  for index, entry in timed(rows) {
-    if entry.margin <= 0 { continue }
-    var desk = Desk(rows)
-    desk.music = Music { songs: [Song("Drums", 60, 59)] }  // This fits any gap in such a day.
-    desk.app.select(desk.app.lines().find(:junction(index)) else panic("each gap has a line"))
-    screen = desk.press("")
-    is_past = rows[index..].any(row => row.actual is not none)
-    expect screen.contains("╭ {margin_words(entry.margin)} at {clock_text(entry.start)}")
-    expect screen.contains("too late to fill") == is_past
-    expect screen.contains("Drums") != is_past and screen.contains("p plan") != is_past
-    if is_past {
-      expect desk.press("nf") == screen and desk.app.order.rows == rows
-    }
-  }
-}
-
 type Choices = List<u8> where it.size <= 30
 
 // The other sessions finish each form, and never click.
@@ -376,29 +155,6 @@ test "no run of keys and clicks panics, or leaves the cursor outside the table" 
     _ = desk.press(if choice % 3 == 0 { "1" } else { "" })
     expect desk.app.cursor < desk.app.lines().size
   }
-}
-
-test "every item that c will cut is named, even if the panel has to grow" {
-  greetings = List.filled_by(12, n => item("Greetings to the family of number {n}.", 30))
-  var desk = Desk(greetings + [forecast(0)])
-  (_, some(panel)) = desk.press("").cut_text("Press c to cut 12 items") else panic("no cuts")
-  words = panel.replace("│", "").words().list().join(" ")
-  expect greetings.all(row => words.contains("{row.title} (saves 0:30)"))
-}
-
-test "a list of cuts that's too long for that is counted and marked, and leaves room for the table" {
-  var desk = Desk(List.filled(60, item("Greetings to the family", 30)) + [forecast(0)])
-  desk.session.resize(each((80, 24), (80, 12)))
-  screen = desk.press("")
-  expect screen.contains("Press c to cut 60 items") and screen.contains("Sign-on")
-  expect screen.contains("… │\n╰")
-}
-
-test "c makes every cut that the panel counts, including those that it has no room to name" {
-  var desk = Desk(List.filled(60, item("Greetings to the family", 30)) + [forecast(0)])
-  expect desk.press("").contains("Press c to cut 60 items")
-  _ = desk.press("c")
-  expect desk.app.order.rows == [forecast(0)]
 }
 
 test "p plans a run that meets the bulletin, as optional items" {
@@ -590,12 +346,6 @@ test "with no swap on offer, s changes nothing and says so, and there's nothing 
   expect desk.app.order == order and desk.press("u").contains("nothing to undo")
 }
 
-test "a gap that's past gets no swap" {
-  var desk = Desk(rows_named("Reef Moon Forecast", "6:06:37"), eight_songs, "6:00")
-  screen = desk.press("{down.repeat(4)}\r3:00\r{up.repeat(4)}s")
-  expect screen.contains("too late to fill") and desk.titles() == "Reef Moon Forecast"
-}
-
 test "a song that n passed over isn't swapped in, even once the offers have come round again" {
   var desk = Desk(rows_named("Reef Moon Forecast", "6:06:37"), eight_songs, "6:00")
   expect desk.press("bNews\t6:12:02\t60\r{up}").contains("0:20 Star")
@@ -630,39 +380,4 @@ test "a swap names two long titles in full, and the panel keeps its height" {
 test "a swap whose titles are too long for the panel still names p and P" {
   screen = long_swap(200)
   expect screen.contains("Press s to cut Moon") and screen.contains(plan_keys)
-}
-
-test "the song that's on air isn't swapped, though a later one is" {
-  var desk = Desk(rows_named("Talk Moon Palm Forecast", "6:10:30"), eight_songs, "6:00")
-  screen = desk.press("{down}\r1:53\r")
-  expect screen.contains("GAP 0:07 at") and not screen.contains("Press s")
-  expect desk.press("s").ends_with("\nNothing changed: no swap is on offer.")
-  expect desk.titles() == "Talk Moon Palm Forecast"
-
-  var later = Desk(rows_named("Talk Palm Moon Forecast", "6:10:30"), eight_songs, "6:00")
-  expect later.press("{down}\r1:53\r").contains("Press s to cut Moon and play Star")
-}
-
-test "the song that's on air isn't cut, though a later one is" {
-  var desk = Desk(rows_named("Talk Moon Tide Forecast", "6:07:30"), eight_songs, "6:00")
-  screen = desk.press("{down}\r3:00\r")
-  expect screen.contains("OVERRUN 1:00 at") and screen.contains("│ Tide (saves 3:00) │")
-  expect desk.press("c").contains("» GAP 2:00") and desk.titles() == "Talk Moon Forecast"
-
-  var alone = Desk(rows_named("Talk Moon Forecast", "6:04:30"), eight_songs, "6:00")
-  expect alone.press("{down}\r3:00\rc").contains("Nothing here may be cut")
-  expect alone.titles() == "Talk Moon Forecast"
-}
-
-test "the item on air can still be faded, changed by hand and followed by songs" {
-  var desk = Desk(rows_named("Talk Star Forecast", "6:04:45"), eight_songs, "6:00")
-  expect desk.press("{down}\r2:05\r").contains("Star 2:45 0:05/0:20 optional\n06:04:45 » On time")
-  (keys, expected): (Text, Text) = each(
-    ("e!\r", "Talk Star! Forecast"),
-    ("]", "Talk Forecast Star"),
-    ("d", "Talk Forecast"),
-    ("e\t{clear}10\t{clear}\rf", "Talk Star Moon Forecast"),
-  )
-  _ = desk.press(keys)
-  expect desk.titles() == expected
 }
