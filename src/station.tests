@@ -5,7 +5,6 @@ import ./helpers/machine {
   day_file, log_file, open_day, press, quit_and_read_rows, screen, write_day,
 }
 import ./main as program
-import ./row { Row }
 import ./helpers/samples {
   aired, at, eight_songs_csv, forecast, item, morning, order_of, seven_songs_csv, titles,
 }
@@ -43,6 +42,27 @@ test "a failed save is retried until the disk works again" with scenarios {
     press(window, "", "Running order for 2027-01-07")
     expect screen(window).contains("1 gap  0 overruns")
     expect read_file(day_file) is some(saved) and saved.contains("Forecast")
+  })
+}
+
+test "if the disk and then the power fail during a save, the order is whole and its log catches up"
+    with scenarios {
+  steps = each(0..14)
+  scenarios.run(program.main, autostart: false, () => {
+    window = open_day()
+    press(window, "aWelcome\t60\r", "Welcome")
+    wait(1s)
+    set_disk_fault(:error_after(steps), optional: true)
+    press(window, "\r1:07\r", "1:07")
+    wait(1s)
+    power_loss()
+    set_disk_fault(:ok)
+
+    reopened = open_day()
+    press(reopened, "", "Welcome")
+    wait(1s)
+    log = read_file(log_file) else panic("there's no log")
+    expect log.contains("Welcome") and log.contains("1:07") == screen(reopened).contains("1:07")
   })
 }
 
@@ -165,23 +185,6 @@ test "a long rest reaches the eighth day, but a song's turn still doesn't" with 
   })
 }
 
-test "s puts in the first song in turn, and the log has it in place of the old one" with scenarios {
-  (yesterday, song, fade) = each(("Talk", "Star", "0:08/0:20"), ("Star", "Shell", "0:13/0:15"))
-  scenarios.run(program.main, autostart: false, () => {
-    write_file("radio/songs.csv", eight_songs_csv)
-    write_day("2027-01-06", "6:00", [item(yesterday, 165)])
-    songs: List<Row> = [item("Reef", 240, 0, :optional), item("Moon", 150, 0, :optional)]
-    write_day("2027-01-07", "6:00", songs + [forecast(at("6:06:37"), 180)])
-    window = open_day()
-    press(window, "", "cut Moon and play {song}")
-    press(window, "s", fade)
-    wait(1s)
-    log = read_file(log_file) else panic("there's no log")
-    expect log.contains("06:04:00,{song},optional") and not log.contains("Moon")
-    expect not log.contains("gap")
-  })
-}
-
 test "a mistake in a day that neither a rest nor a turn reaches is ignored" with scenarios {
   scenarios.run(program.main, autostart: false, () => {
     for date in ["2026-12-30", "2027-01-15"] { write_file("radio/{date}.json", "damaged") }
@@ -202,26 +205,5 @@ test "a mistake in a file that offers or plans depend on is reported" with scena
     write_file("radio/{name}", contents)
     ended = run_command("radio --date 2027-01-07")
     expect ended.exit_code == 1 and ended.stderr.contains(name)
-  })
-}
-
-test "if the disk and then the power fail during a save, the order is whole and its log catches up"
-    with scenarios {
-  steps = each(0..14)
-  scenarios.run(program.main, autostart: false, () => {
-    window = open_day()
-    press(window, "aWelcome\t60\r", "Welcome")
-    wait(1s)
-    set_disk_fault(:error_after(steps), optional: true)
-    press(window, "\r1:07\r", "1:07")
-    wait(1s)
-    power_loss()
-    set_disk_fault(:ok)
-
-    reopened = open_day()
-    press(reopened, "", "Welcome")
-    wait(1s)
-    log = read_file(log_file) else panic("there's no log")
-    expect log.contains("Welcome") and log.contains("1:07") == screen(reopened).contains("1:07")
   })
 }

@@ -35,3 +35,5 @@ pub fn margin_words(margin: Int) -> Text {
   if margin == 0 { return "On time" }
   "{if margin > 0 { "GAP" } else { "OVERRUN" }} {minutes_text(margin.abs())}"
 }
+
+pub const plan_keys = "Press p to plan it with any number of songs, or P to plan later gaps too."
