@@ -114,4 +114,6 @@ test "the sample station loads, and does what the README says" {
   Stdin.after(2s, "fq")
   expect main() == 0 and Stdout.out.contains("GAP 6:01")
   expect not Fs.files[log_file].contains("06:08:59,,gap")
+  expect Fs.files[log_file].contains("06:08:59,Tōfā My Friend,optional,00:02:58,00:02:58,planned")
+  expect Fs.files[log_file].contains("06:11:57,Breadfruit Season,optional,00:03:03,00:03:03")
 }

@@ -1,13 +1,13 @@
 // These tests run the whole program on a simulated machine, to see what it does with its folder.
 import server/scenarios { power_loss, read_file, run_command, set_disk_fault, wait, write_file }
-import ./helpers/keys { alt, clear, down, escape, up }
+import ./helpers/keys { down, up }
 import ./helpers/machine {
   day_file, log_file, open_day, press, quit_and_read_rows, screen, write_day,
 }
-import ./main as program
 import ./helpers/samples {
-  aired, at, eight_songs_csv, forecast, item, morning, order_of, seven_songs_csv, titles,
+  aired, at, eight_songs_csv, forecast, forecasts, item, rows_named, seven_songs_csv, titles,
 }
+import ./main as program
 
 test "an actual duration survives a power cut a second later" with scenarios {
   scenarios.run(program.main, autostart: false, () => {
@@ -84,6 +84,32 @@ test "a new day has the last one's sign-on and bulletins, and nothing else" with
     window = open_day()
     press(window, "", "GAP 30:00 at 05:30:00")
     expect not screen(window).contains("1:17")
+  })
+}
+
+test "a new day's bulletins have no assumed durations, and the day before is left as it was"
+    with scenarios {
+  scenarios.run(program.main, autostart: false, () => {
+    write_file("radio/songs.csv", eight_songs_csv)
+    write_day("2027-01-07", "6:00", forecasts(["6:00"]) + rows_named("Reef Forecast Talk", "6:07"))
+    first = open_day()
+    press(first, "{down.repeat(3)}\r4:00\r{down}{down}\r2:00\r", "No bulletin follows")
+    bulletins = quit_and_read_rows(first).filter(row => row.is_bulletin())
+    expect bulletins.map(row => row.actual?.is_assumed) == [true, true]
+    saved = read_file(day_file)
+
+    next = open_day("2027-01-08")
+    press(next, down.repeat(2), "GAP 4:00 at 06:07:00")
+    expect screen(next).contains("4:00  may fade 0:00  Reef")
+    next.type_text("q")
+    expect next.wait_for_exit(2s) == 0 and read_file(day_file) == saved
+
+    // A new day is saved only once it's changed.
+    again = open_day("2027-01-08")
+    press(again, "aWelcome\t60\r", "Welcome")
+    expect quit_and_read_rows(again, "2027-01-08")
+      == [item("Welcome", 60)] + forecasts(["6:00", "6:07"])
+    expect read_file(day_file) == saved
   })
 }
 

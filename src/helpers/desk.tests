@@ -1,6 +1,7 @@
 // Drives the app and its screen, with no terminal and no files.
 import time { Date }
 import extra/term_ui as ui
+import extra/tui
 import ../advice { Music }
 import ../app { App }
 import ../library { Song }
@@ -17,15 +18,17 @@ pub fn Desk.new(rows: [Row], songs: [Song] = three_songs, sign_on: Str = "0:00")
   Desk { app: App.new(order), session: ui.Session.new((80, 24)), music: Music { songs } }
 }
 
-// Types the keys, and returns what's then on the screen, with one space between words.
-pub fn Desk.press(edit self, keys: Str) -> Text {
-  @session.send_keys(keys)
-  frame = @session.render((edit provider) => with ui.View = edit provider {
+pub fn Desk.render(edit self) -> tui.Frame {
+  @session.render((edit provider) => with ui.View = edit provider {
     view.heading(Date.parse("2027-01-07") else panic("that's a date"), @app.order, none)
     view.show(edit @app, @music)
   })
+}
 
-  frame.text().lines().map(line => line.words().list().join(" ")).join("\n")
+// Types the keys, and returns what's then on the screen, with one space between words.
+pub fn Desk.press(edit self, keys: Str) -> Text {
+  @session.send_keys(keys)
+  @render().text().lines().map(line => line.words().list().join(" ")).join("\n")
 }
 
 pub fn Desk.titles(self) -> Text { samples.titles(@app.order.rows) }

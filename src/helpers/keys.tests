@@ -3,6 +3,7 @@
 pub const up = "\x1b[A"
 pub const down = "\x1b[B"
 pub const right = "\x1b[C"
+pub const backspace = "\x7f"
 pub const escape = "\x1b"
 
 // Put this just before a character.

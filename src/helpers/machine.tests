@@ -9,7 +9,9 @@ import ./samples { at, order_of }
 pub const day_file = "radio/2027-01-07.json"
 pub const log_file = "radio/2027-01-07-log.csv"
 
-pub fn open_day() -> HostProcess { start_command("radio --date 2027-01-07", has_terminal: true) }
+pub fn open_day(date: Str = "2027-01-07") -> HostProcess {
+  start_command("radio --date {date}", has_terminal: true)
+}
 
 pub fn screen(window: HostProcess) -> Text {
   var pane = tui.Pane.new(80, 24, 0)
@@ -29,9 +31,9 @@ pub fn write_day(date: Str, sign_on: Str, rows: [Row]) {
   write_file("radio/{date}.json", json.encode(day))
 }
 
-pub fn quit_and_read_rows(window: HostProcess) -> List<Row> {
+pub fn quit_and_read_rows(window: HostProcess, date: Str = "2027-01-07") -> List<Row> {
   window.type_text("q")
   expect window.wait_for_exit(2s) == 0
-  saved = read_file(day_file) else panic("the day wasn't saved")
+  saved = read_file("radio/{date}.json") else panic("the day wasn't saved")
   (json.decode_saved<Order>(saved) catch e { panic("{e}") }).rows
 }

@@ -1,6 +1,6 @@
 // Alt with a character, which a terminal sends as Esc and that character.
 import server/scenarios { wait, write_file }
-import ../helpers/keys { alt, down, escape }
+import ../helpers/keys { alt, backspace, down, escape }
 import ../helpers/machine { open_day, press, quit_and_read_rows, screen, write_day }
 import ../helpers/samples { at, eight_songs_csv, forecast, item }
 import ../main as program
@@ -52,5 +52,14 @@ test "Alt with any character opens and closes no form, changes no row and doesn'
     window.type_text(escape)
     wait(100ms)
     expect quit_and_read_rows(window) == rows
+  })
+}
+
+test "in a field, Alt moves by a word and deletes one" with scenarios {
+  scenarios.run(program.main, autostart: false, () => {
+    window = open_day()
+    press(window, "aFuneral notice Tui family", "Tui family")
+    press(window, "{alt}{backspace}{alt}b{alt}dSina\t1:30\r", "normal")
+    expect quit_and_read_rows(window).map(row => row.title) == ["Funeral notice Sina"]
   })
 }

@@ -1,8 +1,9 @@
 // Adding, editing, moving and deleting rows, and undoing that.
+import ../air_log
 import ../app { App }
 import ../helpers/desk { Desk }
 import ../helpers/keys { clear, down, escape, right }
-import ../helpers/samples { aired, forecast, item, order_of }
+import ../helpers/samples { aired, eight_songs, forecast, item, order_of, rows_named }
 import ../models/timing_model { Sketches, rows_of }
 import ../view { hint_time }
 
@@ -13,6 +14,24 @@ test "an item is added below the cursor" {
     "00:01:00 00:08:05 Quiet Māui 1:30 0:05 essential\n00:02:30 00:09:30 Close"
   )
   expect desk.press("{down}{down}aLast\t10\r").contains("Last 0:10 normal\n00:03:10 » GAP 6:50")
+}
+
+test "on a gap's line only a acts, and it adds just above the bulletin, even past midnight" {
+  rows = rows_named("Talk Forecast", "24:03")
+  var desk = Desk(rows, eight_songs, "23:58")
+  before = desk.press(down.repeat(2))
+  expect before.contains("24:00:00 » GAP 3:00")
+  for key in ["\r", "e", "d"] {
+    expect desk.press(key) == before and desk.app.order.rows == rows
+  }
+
+  expect desk.press("atide\r").contains("""
+    24:00:00 24:00:00 Tide 3:00 normal
+    24:03:00 » On time
+    24:03:00 24:03:00 Forecast 3:00 FIXED
+    """)
+  expect desk.app.order.rows == [rows[0], item("Tide", 180), rows[1]]
+  expect air_log.to_csv(desk.app.order).contains("24:00:00,Tide,normal")
 }
 
 test "a song from the library needs only its title" {

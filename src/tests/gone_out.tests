@@ -4,7 +4,7 @@ import ../advice { Music }
 import ../helpers/desk { Desk, margin_words }
 import ../helpers/keys { clear, down, up }
 import ../helpers/machine { day_file, log_file, open_day, press, screen, write_day }
-import ../helpers/samples { eight_songs, forecast, item, morning, rows_named }
+import ../helpers/samples { eight_songs, forecast, forecasts, item, morning, rows_named }
 import ../library { Song }
 import ../main as program
 import ../models/timing_model { Sketches, Small, clock_text, rows_of, timed }
@@ -49,6 +49,18 @@ test "a gap isn't past when only the items above it have gone out" {
   var desk = Desk(morning(), morning_songs, "6:00")
   expect desk.press("{down}\r11:40\r").contains("0:00 Reef")
   expect desk.press("f").contains("06:11:40 06:11:40 Reef 3:20 optional\n06:15:00 » On time")
+}
+
+test "a gap isn't past when only the bulletin above has gone out, but the song on air isn't swapped" {
+  var desk = Desk(forecasts(["6:00"]) + rows_named("Moon Forecast", "6:05:37"), eight_songs, "6:00")
+  offered = "Press s to cut Moon and play Star"
+  before = desk.press(down.repeat(3))
+  expect before.contains("GAP 0:07 at") and before.contains(offered)
+
+  after = desk.press("{up}\r3:00\r")
+  expect desk.app.cursor == 3 and after.contains("GAP 0:07 at")
+  expect not after.contains("Press s") and not after.contains("too late")
+  expect desk.press("u").contains(offered)
 }
 
 test "what really went out in a past gap can be added by hand" {
@@ -133,6 +145,13 @@ test "the song that's on air isn't cut, though a later one is" {
   var alone = Desk(rows_named("Talk Moon Forecast", "6:04:30"), eight_songs, "6:00")
   expect alone.press("{down}\r3:00\rc").contains("Nothing here may be cut")
   expect alone.titles() == "Talk Moon Forecast"
+}
+
+test "moving the item on air down puts the next on air, and lets the first be cut" {
+  var desk = Desk(rows_named("Talk Moon Tide Forecast", "6:07:30"), eight_songs, "6:00")
+  expect desk.press("{down}\r3:00\r").contains("│ Tide (saves 3:00) │")
+  expect desk.press("]").contains("│ Moon (saves 2:30) │")
+  expect desk.press("c").contains("» GAP 1:30") and desk.titles() == "Talk Tide Forecast"
 }
 
 test "the item on air can still be faded, changed by hand and followed by songs" {

@@ -1,8 +1,11 @@
 // The songs that are offered for a gap, and the keys f and n.
+import server/scenarios { write_file }
 import ../helpers/desk { Desk }
 import ../helpers/keys { down, up }
-import ../helpers/samples { forecast, item }
+import ../helpers/machine { open_day, press, quit_and_read_rows, screen, write_day }
+import ../helpers/samples { eight_songs_csv, forecast, forecasts, item }
 import ../library { title_key }
+import ../main as program
 import ../repeats { Play }
 
 test "an actual duration that opens a gap brings an offer, and f fills it" {
@@ -60,4 +63,22 @@ test "a song that was passed over still rests after its play on another day" {
   expect desk.press("n{down}{down}").contains("No one, two or three songs fit")
   _ = desk.press("f")
   expect desk.titles() == "Forecast Forecast"
+}
+
+test "a song stays passed over after f and u, but not after a restart" with scenarios {
+  scenarios.run(program.main, autostart: false, () => {
+    write_file("radio/songs.csv", eight_songs_csv)
+    write_day("2027-01-07", "6:00", forecasts(["6:02:40"]))
+    window = open_day()
+    press(window, "", "may fade 0:20  Star")
+    expect screen(window).contains("fading 0:05")
+    press(window, "n", "may fade 0:15  Shell")
+    expect screen(window).contains("fading 0:10")
+
+    press(window, "f", "On time")
+    press(window, "u", "GAP 2:40 at")
+    expect screen(window).contains("may fade 0:15  Shell")
+    expect quit_and_read_rows(window) == forecasts(["6:02:40"])
+    press(open_day(), "", "may fade 0:20  Star")
+  })
 }

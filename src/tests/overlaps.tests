@@ -1,8 +1,8 @@
 // Whose overlaps are used to meet a bulletin.
 import ../air_log
 import ../helpers/desk { Desk }
-import ../helpers/keys { down }
-import ../helpers/samples { eight_songs, rows_named }
+import ../helpers/keys { down, right }
+import ../helpers/samples { eight_songs, forecasts, item, rows_named }
 
 test "an essential notice loses only what a song's whole fade can't make up" {
   (time, lines) = each(
@@ -11,6 +11,21 @@ test "an essential notice loses only what a song's whole fade can't make up" {
   )
   var desk = Desk(rows_named("Star Notice Forecast", time), eight_songs, "6:00")
   expect desk.press("").contains("Star 2:45 0:20/0:20 optional\n{lines}")
+}
+
+test "making an item essential hands its fade to the song above" {
+  rows = rows_named("Star", "6:00") + [item("Chat", 60, 10)] + forecasts(["6:03:37"])
+  var desk = Desk(rows, eight_songs, "6:00")
+  expect desk.press("").contains("""
+    06:00:00 06:00:22 Star 2:45 0:20 optional
+    06:02:45 06:02:47 Chat 1:00 0:08/0:10 normal
+    06:03:37 » On time
+    """)
+  expect desk.press("{down}{down}e\t\t\t{right}\r").contains("""
+    06:00:00 06:00:22 Star 2:45 0:08/0:20 optional
+    06:02:37 06:02:47 Chat 1:00 0:10 essential
+    06:03:37 » On time
+    """)
 }
 
 test "after a swap, an overlap nearer the bulletin is used before the new song's fade" {

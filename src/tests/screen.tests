@@ -1,7 +1,9 @@
 // What the table and the panel show, and how they fit the window.
+import extra/tui { Style }
 import ../helpers/desk { Desk, margin_words }
 import ../helpers/keys { down }
-import ../helpers/samples { aired, forecast, item }
+import ../helpers/samples { aired, eight_songs, forecast, forecasts, item }
+import ../library { Song }
 import ../models/timing_model { Sketches, Timed, clock_text, minutes_text, rows_of, timed }
 
 test "the table shows each row's times, and the margin before each bulletin" {
@@ -59,6 +61,18 @@ test "every time, gap and overrun on the screen is the plain model's" (sketches:
   if day.first_where(entry => entry.row.role is :bulletin(_)) is some(next) {
     expect screen.contains("╭ {margin_words(next.margin)} at {clock_text(next.start)}")
   }
+}
+
+test "the top line counts gaps in bold yellow and overruns in bold red, or none in plain green" {
+  green = Style { color: :green }
+  (yellow, red) = (Style { color: :yellow, bold: true }, Style { color: :red, bold: true })
+  (times, expected): (List<Str>, List<(Text, Style)>) = each(
+    (["6:01", "6:03"], [("1 gap", yellow), ("1 overrun", red)]),
+    (["6:00"], [("0 gaps", green), ("0 overruns", green)]),
+  )
+  var desk = Desk(forecasts(times), eight_songs, "6:00")
+  top_line = desk.render().runs()[0].map(run => (run.text, run.style))
+  expect expected.all(count => top_line.has(count))
 }
 
 test "a long order scrolls" {
