@@ -1,28 +1,11 @@
 // What to do about the gap or the overrun before a bulletin.
 import ./cuts { Cut }
 import ./fill
-import ./library { Artists, Song, title_key }
+import ./library { Song }
+import ./music { Music, plays }
 import ./order { Order }
-import ./repeats { Limit, Play }
+import ./repeats
 import ./swaps { Swap }
-import ./timing { Slot }
-
-// What songs are chosen from, apart from the day's own order.
-pub data Music {
-  songs: List<Song> = [],
-  artists: Artists = Map(),
-  limit: Limit = Limit {},
-  // The plays of the other days that a song's rest could reach.
-  other_days: List<Play> = [],
-  // The plays of the other days that count toward a song's turn, however long the rest is.
-  turn_days: List<Play> = [],
-}
-
-// The songs that may go in the gap before `slot`, in the library's order.
-pub fn Music.allowed(self, today: [Play], slot: Slot, declined: Set<Text>) -> List<Song> {
-  barred = repeats.barred(@limit, today, @other_days, slot.ready, slot.start)
-  @songs.filter(song => not barred.has(song.key) and not declined.has(song.key))
-}
 
 pub type Advice =
   | on_time
@@ -34,20 +17,6 @@ pub type Advice =
   | no_songs
   // The bulletin has gone out, so the silence before it has already happened.
   | past_gap
-
-// Every row counts as a play of its title, so a song that was typed in by hand isn't missed.
-pub fn plays(order: Order) -> List<Play> {
-  claim result.size == order.rows.size
-  claim every i in 0..result.size {
-    result[i].key == title_key(order.rows[i].title) and result[i].time == order.slots()[i].start
-  }
-
-  slots = order.slots()
-  List.filled_by(slots.size, i => Play {
-    key: title_key(order.rows[i].title),
-    time: slots[i].start,
-  })
-}
 
 // **An offer fills a gap that isn't past with songs from the library, each within the limit on
 // repeats.**

@@ -1,10 +1,10 @@
 // Draws the margin before the next bulletin, and what could be done about it.
 import extra/term_ui as ui
 import extra/tui { Style }
-import ./advice { Music }
 import ./app { App }
 import ./cuts { Cut }
 import ./library { Song }
+import ./music { Music }
 import ./order { Order }
 import ./seconds { length_text, time_text }
 import ./swaps { Swap }

@@ -1,5 +1,5 @@
-import ./models/timing_model { Sketches, clock_text, rows_of, timed }
 import ./helpers/samples { forecast, item, order_of }
+import ./models/timing_model { Sketches, clock_text, rows_of, timed }
 
 test "the log has each row, how it was timed, and each gap and overrun" {
   var order = order_of([

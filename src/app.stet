@@ -1,8 +1,9 @@
 // The state of the interface, and what the presenter can do to it. It knows nothing of the screen.
-import ./advice { Advice, Music, advise, avoids, is_offer, is_sound, plays }
+import ./advice { Advice, advise, avoids, is_offer, is_sound }
 import ./cuts { all_spared, saved_by, spared }
 import ./form { Form, Problem, Purpose }
 import ./library { Song }
+import ./music { Music, plays }
 import ./order { Order, TimeTaken, fixed_times, unaired }
 import ./planner { Tally }
 import ./repeats { adds_no_repeat }

@@ -1,5 +1,5 @@
-import ./row { Row }
 import ./helpers/samples { aired, forecast, item, order_of, titles }
+import ./row { Row }
 
 fn cut_rows(rows: [Row], overrun: Size) -> List<Row> {
   choose(order_of(rows + [forecast(9000)]), rows.size, overrun).map(cut => rows[cut.index])

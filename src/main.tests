@@ -4,8 +4,8 @@ import system { FakeDisk, FakeEnv, FakeLog, FakeStdin, FakeStdout }
 import unix { FakeTerminal }
 import ./helpers/keys { down }
 import ./helpers/machine { day_file, log_file }
-import ./models/timing_model { Sketches, rows_of }
 import ./helpers/samples { item, order_of }
+import ./models/timing_model { Sketches, rows_of }
 import ./seconds { ClockTime }
 
 with Env = FakeEnv { vars: Map(), arguments: ["radio", "--date", "2027-01-07"] },

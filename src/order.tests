@@ -1,5 +1,5 @@
-import ./models/timing_model { Sketches, rows_of, timed }
 import ./helpers/samples { forecast, item, order_of, titles }
+import ./models/timing_model { Sketches, rows_of, timed }
 
 test "a new bulletin goes below the rows that start before it" {
   (time, expected) = each((0, "Forecast a b"), (100, "a Forecast b"), (101, "a b Forecast"))

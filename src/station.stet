@@ -6,9 +6,9 @@
 import io
 import json
 import time { Date }
-import ./advice { Music }
 import ./air_log
 import ./library { Library }
+import ./music { Music, plays }
 import ./order { Order }
 import ./repeats { Limit, Play }
 import ./seconds
@@ -61,9 +61,9 @@ pub fn read_music(folder: Path, date: Date) -> Music {
   for other in saved_dates(folder) {
     days = time.days_between(date, other)
     if days == 0 or days.abs() > max(rest_days, turn.days) { continue }
-    plays = read_plays(folder, other, days)
-    if days.abs() <= rest_days { music.other_days.extend(plays) }
-    if days.abs() <= turn.days { music.turn_days.extend(plays) }
+    its_plays = read_plays(folder, other, days)
+    if days.abs() <= rest_days { music.other_days.extend(its_plays) }
+    if days.abs() <= turn.days { music.turn_days.extend(its_plays) }
   }
 
   music
@@ -85,7 +85,7 @@ fn read_limit(folder: Path) -> Limit {
 // Returns the plays of a date that's `days` after the open one, by the open one's clock.
 fn read_plays(folder: Path, date: Date, days: Int) -> List<Play> {
   order = read_order(folder, date) else return []
-  advice.plays(order).map(play => Play { key: play.key, time: play.time + days * seconds.day })
+  plays(order).map(play => Play { key: play.key, time: play.time + days * seconds.day })
 }
 
 pub fn save(folder: Path, date: Date, order: Order) {

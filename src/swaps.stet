@@ -1,7 +1,7 @@
 // Finds a song to cut and a longer one to play instead, so that a small gap is closed.
-import ./advice { Music, plays }
 import ./cuts
 import ./library { Song, title_key }
+import ./music { Music, plays }
 import ./order { Order }
 import ./repeats { Play }
 import ./timing { are_items }

@@ -1,12 +1,12 @@
 import random
 import ./app { App }
 import ./helpers/drawn_station { DrawnStation, music_of, passed_over_keys }
+import ./helpers/samples { aired, eight_songs, forecast, item, order_of }
+import ./library { title_key }
 import ./models/music_model { Station }
 import ./models/timing_model { Sketch, rows_of, timed }
-import ./library { title_key }
 import ./repeats { Limit }
 import ./row { Importance, Row }
-import ./helpers/samples { aired, eight_songs, forecast, item, order_of }
 
 const eight = Music { songs: eight_songs }
 

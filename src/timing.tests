@@ -1,5 +1,5 @@
-import ./row { Importance }
 import ./helpers/samples { aired, forecast, item }
+import ./row { Importance }
 
 fn starts(rows: [Row]) -> List<Int> { time_rows(0, rows).map(slot => slot.start) }
 fn margins(rows: [Row]) -> List<Int> { time_rows(0, rows).map(slot => slot.margin()) }

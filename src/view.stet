@@ -2,10 +2,10 @@
 import time { Date }
 import extra/term_ui as ui
 import extra/tui { Style }
-import ./advice { Music }
 import ./advice_panel
 import ./app { App }
 import ./dialog
+import ./music { Music }
 import ./order { Order }
 import ./timetable
 

@@ -2,10 +2,10 @@
 import time { Date }
 import extra/term_ui as ui
 import extra/tui
-import ../advice { Music }
 import ../app { App }
 import ../library { Song }
 import ../models/timing_model { minutes_text }
+import ../music { Music }
 import ../row { Row }
 import ../view
 import ./samples { at, order_of, three_songs }

@@ -1,8 +1,8 @@
 // Small generated stations, as the plain model sees them and as the program does.
-import ../advice { Music }
 import ../library { Library, title_key }
 import ../models/music_model { Listing, Station }
 import ../models/timing_model { Small }
+import ../music { Music }
 import ../repeats { Limit, Play }
 
 pub data DrawnStation {

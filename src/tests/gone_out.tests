@@ -1,6 +1,5 @@
 // What is left alone because it has gone out, or is on air.
 import server/scenarios { read_file, wait, write_file }
-import ../advice { Music }
 import ../helpers/desk { Desk, margin_words }
 import ../helpers/keys { clear, down, up }
 import ../helpers/machine { day_file, log_file, open_day, press, screen, write_day }
@@ -8,6 +7,7 @@ import ../helpers/samples { eight_songs, forecast, forecasts, item, morning, row
 import ../library { Song }
 import ../main as program
 import ../models/timing_model { Sketches, Small, clock_text, rows_of, timed }
+import ../music { Music }
 import ../row { Actual }
 
 test "an item isn't cut once a row below it has gone out" {

@@ -1,5 +1,4 @@
 // The keys p and P.
-import ../advice { Music }
 import ../air_log
 import ../helpers/desk { Desk }
 import ../helpers/keys { clear, down }
@@ -7,6 +6,7 @@ import ../helpers/samples {
   aired, at, forecast, forecasts, item, seven_songs, seven_songs_csv, three_songs,
 }
 import ../library { Song }
+import ../music { Music }
 import ../repeats { Limit }
 import ../row { Row }
 

@@ -1,11 +1,11 @@
 // Titles that are spelled differently, but are one song.
 import server/scenarios { read_file, wait, write_file }
-import ../advice { Music }
 import ../helpers/desk { Desk }
 import ../helpers/machine { day_file, log_file, open_day, press, screen, write_day }
 import ../helpers/samples { at, forecast, item, marks, order_of }
 import ../library { Song }
 import ../main as program
+import ../music { Music, plays }
 
 const hawaii_calls = Song("Hawaiʻi Calls", 200, 0)
 
@@ -69,7 +69,7 @@ test "any two spellings of a title are one song, wherever titles are compared" (
   expect played_out.press("").contains(no_offer)
 
   var next_day = Desk([forecast(200)])
-  next_day.music = Music { songs: [song], other_days: advice.plays(order_of([item(typed, 200)])) }
+  next_day.music = Music { songs: [song], other_days: plays(order_of([item(typed, 200)])) }
   expect next_day.press("").contains(no_offer)
 
   var by_title = Desk([], [song, twin], "6:00")
