@@ -49,8 +49,8 @@ pub spec fn is_sound(advice: Advice, order: Order, bulletin: Int, music: Music) 
   }
 }
 
-// `declined` has the keys of songs that the presenter doesn't want.
-pub fn advise(order: Order, bulletin: Size, music: Music, declined: Set<Text>) -> Advice {
+// `passed_over` has the keys of songs that the presenter doesn't want.
+pub fn advise(order: Order, bulletin: Size, music: Music, passed_over: Set<Text>) -> Advice {
   require bulletin < order.rows.size
 
   claim if result is :cut(chosen, _) {
@@ -79,11 +79,11 @@ pub fn advise(order: Order, bulletin: Size, music: Music, declined: Set<Text>) -
 
   claim is_sound(result, order, bulletin, music)
   claim result is not :swap(_)  // That's a last resort, which `App.advice` adds.
-  claim if result is :play(songs) { avoids(songs, declined) }
+  claim if result is :play(songs) { avoids(songs, passed_over) }
 
   // **If an offer could be made, one is,** with as few songs as will do.
   claim every set: List<Song> {
-    if is_offer(set, order, bulletin, music) and avoids(set, declined) {
+    if is_offer(set, order, bulletin, music) and avoids(set, passed_over) {
       result is :play(songs) and songs.size <= set.size
     }
   }
@@ -96,8 +96,8 @@ pub fn advise(order: Order, bulletin: Size, music: Music, declined: Set<Text>) -
     return :cut(chosen, max(overrun - chosen.sum(cut => cut.saving), 0))
   }
 
-  if bulletin < order.aired_count() { return :past_gap }
+  if bulletin < order.gone_out_count() { return :past_gap }
 
-  allowed = music.allowed(plays(order), slot, declined)
+  allowed = music.allowed(plays(order), slot, passed_over)
   if fill.find(allowed, slot.margin()) is some(songs) { :play(songs) } else { :no_songs }
 }

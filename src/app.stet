@@ -4,7 +4,7 @@ import ./cuts { all_spared, saved_by, spared }
 import ./form { Form, Problem, Purpose }
 import ./library { Song }
 import ./music { Music, plays }
-import ./order { Order, TimeTaken, fixed_times, unaired }
+import ./order { Order, TimeTaken, fixed_times, without_actual }
 import ./planner { Tally }
 import ./repeats { adds_no_repeat }
 import ./row { Row }
@@ -32,9 +32,9 @@ pub type App {
   // The state is copied for each key, so earlier versions are shared.
   history: List<Frozen<Version>> = [],
   // The keys of songs that the presenter has passed over.
-  declined: Set<Text> = Set(),
+  passed_over: Set<Text> = Set(),
   // Those passed over since the offers last ran out, so that `n` can go round them again.
-  declined_this_round: Set<Text> = Set(),
+  passed_over_this_round: Set<Text> = Set(),
 }
   // **No key moves a bulletin.** Only a form adds one, only `D` deletes one, and `u` undoes those.
   claim every method except [submit, apply, delete_row, undo] {
@@ -43,7 +43,7 @@ pub type App {
   // Nor does a key make up time by moving the sign-on.
   claim every method except [submit, apply, undo] { @order.sign_on == old @order.sign_on }
   // **No key forgets that a song was passed over.**
-  claim every method { @declined.has_all(old @declined) }
+  claim every method { @passed_over.has_all(old @passed_over) }
 
 pub fn App.new(take order: Order) -> App { App { order } }
 
@@ -120,7 +120,7 @@ spec fn is_in_scope(purpose: Purpose, was: [Row], now: [Row]) -> Bool {
       and now[index].fixed_time() == was[index].fixed_time()
       and now[index].actual == was[index].actual
     :actual(_) => now.size == was.size
-      and every i in 0..now.size { unaired(now[i]) == unaired(was[i]) }
+      and every i in 0..now.size { without_actual(now[i]) == without_actual(was[i]) }
   }
 }
 
@@ -249,8 +249,8 @@ pub fn App.advice(self, bulletin: Size, music: Music) -> Advice {
 
   // **A song that was passed over is offered again only if nothing else fits.**
   claim every set: List<Song> {
-    if is_offer(set, @order, bulletin, music) and avoids(set, @declined) {
-      result is :play(songs) and avoids(songs, @declined) and songs.size <= set.size
+    if is_offer(set, @order, bulletin, music) and avoids(set, @passed_over) {
+      result is :play(songs) and avoids(songs, @passed_over) and songs.size <= set.size
     }
   }
 
@@ -260,7 +260,7 @@ pub fn App.advice(self, bulletin: Size, music: Music) -> Advice {
     offered.index < bulletin
       and not must_stay(@order.rows[offered.index])
       and not @order.has_gone_out(offered.index)
-      and not @declined.has(offered.song.key)
+      and not @passed_over.has(offered.song.key)
   }
 
   // **The item that's on air is never suggested for a cut or a swap.**
@@ -273,14 +273,14 @@ pub fn App.advice(self, bulletin: Size, music: Music) -> Advice {
   // **If no songs fit and there's a swap, the one nearest the bulletin is offered.**
   claim every index in 0..bulletin {
     every song in music.songs {
-      if is_swap(index, song, @order, bulletin, music) and not @declined.has(song.key) {
+      if is_swap(index, song, @order, bulletin, music) and not @passed_over.has(song.key) {
         result is :play(_) or (result is :swap(offered) and offered.index >= index)
       }
     }
   }
 
   plain = @advice_without_swap(bulletin, music)
-  if plain is :no_songs and swaps.find(@order, bulletin, music, @declined) is some(found) {
+  if plain is :no_songs and swaps.find(@order, bulletin, music, @passed_over) is some(found) {
     return :swap(found)
   }
 
@@ -288,10 +288,10 @@ pub fn App.advice(self, bulletin: Size, music: Music) -> Advice {
 }
 
 fn App.advice_without_swap(self, bulletin: Size, music: Music) -> Advice {
-  preferred = advise(@order, bulletin, music, @declined)
-  if preferred is not :no_songs or @declined.is_empty() { return preferred }
-  next = advise(@order, bulletin, music, @declined_this_round)
-  if next is not :no_songs or @declined_this_round.is_empty() { return next }
+  preferred = advise(@order, bulletin, music, @passed_over)
+  if preferred is not :no_songs or @passed_over.is_empty() { return preferred }
+  next = advise(@order, bulletin, music, @passed_over_this_round)
+  if next is not :no_songs or @passed_over_this_round.is_empty() { return next }
   advise(@order, bulletin, music, Set())
 }
 
@@ -409,11 +409,11 @@ pub fn App.accept_songs(edit self, music: Music) {
   @order.add_songs(bulletin, songs)
 }
 
-pub fn App.decline_songs(edit self, music: Music) {
+pub fn App.pass_over_songs(edit self, music: Music) {
   // **`n` passes over every song on offer.**
   claim if (old self).next_bulletin() is some(bulletin)
       and (old self).advice(bulletin, music) is :play(songs) {
-    every song in songs { @declined.has(song.key) }
+    every song in songs { @passed_over.has(song.key) }
   }
 
   // **`n` changes nothing at a gap that's past.**
@@ -424,12 +424,12 @@ pub fn App.decline_songs(edit self, music: Music) {
   bulletin = @next_bulletin() else return
   :play(songs) = @advice(bulletin, music) else return
   for song in songs {
-    @declined.add(song.key)
-    @declined_this_round.add(song.key)
+    @passed_over.add(song.key)
+    @passed_over_this_round.add(song.key)
   }
 
-  if advise(@order, bulletin, music, @declined_this_round) is :no_songs {
-    @declined_this_round = Set()
+  if advise(@order, bulletin, music, @passed_over_this_round) is :no_songs {
+    @passed_over_this_round = Set()
     @explain("Nothing fits without a song you passed over, so here's the first offer again.")
   }
 }
@@ -461,7 +461,7 @@ pub type Reach = this_gap | rest_of_day
 // The cursor stays where it is, as it does after `f`.
 pub fn App.plan(edit self, reach: Reach, music: Music) {
   // **A plan only adds songs, within the limit on repeats,** and moves nothing that was there.
-  claim planner.adds_only_songs(old @order, @order, music, old @declined)
+  claim planner.adds_only_songs(old @order, @order, music, old @passed_over)
   claim adds_no_repeat(music.limit, plays(old @order), plays(@order), music.other_days)
   claim planner.keeps_rows(old @order, @order)
   claim keeps_the_past(old @order, @order) by { past_is_kept(old @order, @order) }
@@ -469,7 +469,7 @@ pub fn App.plan(edit self, reach: Reach, music: Music) {
   // **If an offer could fill the gap without a song that was passed over, `p` meets the bulletin.**
   claim if reach is :this_gap and (old self).next_bulletin() is some(bulletin) {
     every set: List<Song> {
-      if is_offer(set, old @order, bulletin, music) and avoids(set, old @declined) {
+      if is_offer(set, old @order, bulletin, music) and avoids(set, old @passed_over) {
         moved = bulletin + @order.rows.size - old @order.rows.size
         @order.rows.get(moved) == (old @order.rows)[bulletin] and @order.margin_before(moved) == 0
       }
@@ -483,7 +483,7 @@ pub fn App.plan(edit self, reach: Reach, music: Music) {
   }
 
   before = @version()
-  tally = planner.plan(edit @order, bulletin, end, music, @declined)
+  tally = planner.plan(edit @order, bulletin, end, music, @passed_over)
   if tally.songs_added > 0 { @history.push(before) }
   @explain(@plan_report(tally, reach, bulletin, music))
 }
@@ -512,6 +512,6 @@ fn App.why_not_tried(self, reach: Reach, bulletin: Size) -> Str {
 fn App.why_no_songs(self, tally: Tally, music: Music) -> Str {
   if music.songs.is_empty() { return "there are none in songs.csv" }
   if tally.had_songs { return "no song that may be used is short enough" }
-  if @declined.is_empty() { return "the limit on repeats rules out every song" }
+  if @passed_over.is_empty() { return "the limit on repeats rules out every song" }
   "n and the limit on repeats leave no song"
 }

@@ -1,4 +1,4 @@
-import ./helpers/samples { aired, forecast, item, order_of, titles }
+import ./helpers/samples { with_actual, forecast, item, order_of, titles }
 import ./row { Row }
 
 fn cut_rows(rows: [Row], overrun: Size) -> List<Row> {
@@ -19,11 +19,11 @@ test "an overlap that's already counted isn't saved again" {
   expect titles(cut_rows([item("a", 30, 5), item("b", 60)], 26)) == "b"
 }
 
-test "however great the overrun, essentials, aired rows and other blocks are left alone" {
+test "however great the overrun, essentials, rows that have gone out and other blocks are left alone" {
   rows = [
     item("early", 50),
     forecast(50),
-    aired(item("gone", 50), 50),
+    with_actual(item("gone", 50), 50),
     item("death", 50, 0, :essential),
     item("song", 50),
   ]
@@ -31,11 +31,11 @@ test "however great the overrun, essentials, aired rows and other blocks are lef
 }
 
 test "only an item that's directly below the last duration is on air" {
-  talk = aired(item("talk", 50), 50)
+  talk = with_actual(item("talk", 50), 50)
   (above, expected): (List<Row>, Text) = each(
     ([], "a b"),
     ([talk], "b"),
-    ([aired(forecast(0), 120)], "b"),
+    ([with_actual(forecast(0), 120)], "b"),
     ([talk, forecast(50)], "a b"),
   )
   expect titles(cut_rows(above + [item("a", 50), item("b", 50)], 5000)) == expected

@@ -16,9 +16,9 @@ pub data Music {
 }
 
 // The songs that may go in the gap before `slot`, in the library's order.
-pub fn Music.allowed(self, today: [Play], slot: Slot, declined: Set<Text>) -> List<Song> {
+pub fn Music.allowed(self, today: [Play], slot: Slot, passed_over: Set<Text>) -> List<Song> {
   barred = repeats.barred(@limit, today, @other_days, slot.ready, slot.start)
-  @songs.filter(song => not barred.has(song.key) and not declined.has(song.key))
+  @songs.filter(song => not barred.has(song.key) and not passed_over.has(song.key))
 }
 
 // Every row counts as a play of its title, so a song that was typed in by hand isn't missed.

@@ -20,19 +20,20 @@ pub Order is Json { is_saved = true }
 
 pub spec fn fixed_times(rows: [Row]) -> [ClockTime] { rows.filter_map(row => row.fixed_time()) }
 
-pub spec fn unaired(row: Row) -> Row { Row { ..row, actual: none } }
+pub spec fn without_actual(row: Row) -> Row { Row { ..row, actual: none } }
 
 pub fn Order.new(sign_on: ClockTime) -> Order { Order { sign_on, rows: [] } }
 
 // The pattern for another day: the same sign-on and bulletins, none of which has gone out.
 pub fn Order.bulletins_only(self) -> Order {
   claim result.sign_on == @sign_on
-  claim result.rows == @rows.filter(row => row.is_bulletin()).map(row => unaired(row))
+  claim result.rows == @rows.filter(row => row.is_bulletin()).map(row => without_actual(row))
 
   var pattern = copy self
   for index in reverse 0..@rows.size {
     invariant pattern.rows
-      == @rows[..index] + @rows[index..].filter(row => row.is_bulletin()).map(row => unaired(row))
+      == @rows[..index]
+        + @rows[index..].filter(row => row.is_bulletin()).map(row => without_actual(row))
 
     if @rows[index].is_bulletin() { pattern.clear_actual(index) } else { pattern.remove(index) }
   }
@@ -93,7 +94,7 @@ pub spec fn Order.is_on_air(self, index: Int) -> Bool {
 }
 
 // How many rows have gone out, which is all of them down to the last that has an actual duration.
-pub fn Order.aired_count(self) -> Size {
+pub fn Order.gone_out_count(self) -> Size {
   claim result <= @rows.size and every i in result..@rows.size { @rows[i].actual is none }
   claim result == 0 or @rows[result - 1].actual is not none
 
@@ -109,9 +110,9 @@ pub fn Order.first_to_come(self, end: Size) -> Size {
       == (timing.are_items(@rows, i, end) and not @has_gone_out(i) and not @is_on_air(i))
   }
 
-  aired = @aired_count()
-  begun = if aired == 0 { 0 } else { aired + 1 }
-  max(@block_start(end), min(begun, end))
+  gone_out = @gone_out_count()
+  below_on_air = if gone_out == 0 { 0 } else { gone_out + 1 }
+  max(@block_start(end), min(below_on_air, end))
 }
 
 pub fn Order.set_sign_on(edit self, time: ClockTime) {
@@ -214,7 +215,7 @@ pub fn Order.move_item(edit self, from: Size, to: Size) {
   @rows.swap(from, to)
 }
 
-// Records how long a row ran. The rows above it, back to the last bulletin, are then in the past.
+// Records how long a row ran. The rows above it, back to the last bulletin, have then gone out.
 // Those with no duration yet are fixed as they were timed, so that none of their starts changes.
 pub fn Order.set_actual(edit self, index: Size, length: Length) {
   require index < @rows.size
@@ -223,7 +224,7 @@ pub fn Order.set_actual(edit self, index: Size, length: Length) {
   claim every i in 0..@rows.size { @rows[i].role == (old @rows)[i].role }
 
   // **Only actual durations change,** and no other row's is overwritten.
-  claim every i in 0..@rows.size { unaired(@rows[i]) == unaired((old @rows)[i]) }
+  claim every i in 0..@rows.size { without_actual(@rows[i]) == without_actual((old @rows)[i]) }
   claim every i in 0..@rows.size {
     was = (old @rows)[i].actual
     if i == index {
@@ -252,7 +253,7 @@ spec fn is_cleared(rows: [Row], blanked: Int, i: Int) -> Bool {
     or (0 <= i < blanked
       and timing.are_items(rows, i + 1, blanked + 1)
       and rows[blanked].actual is not none
-      and not timing.is_passed(rows, blanked)
+      and not timing.later_item_has_actual(rows, blanked)
       and every above in i..blanked { rows[above].actual?.is_assumed != false })
 }
 
@@ -263,7 +264,7 @@ pub fn Order.clear_actual(edit self, index: Size) {
   claim @rows.size == old @rows.size
   claim every i in 0..@rows.size {
     was = (old @rows)[i]
-    @rows[i] == if is_cleared(old @rows, index, i) { unaired(was) } else { was }
+    @rows[i] == if is_cleared(old @rows, index, i) { without_actual(was) } else { was }
   }
 
   // **No other duration that the presenter entered is lost.**

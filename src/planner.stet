@@ -38,30 +38,36 @@ pub spec fn is_kept(was: Order, i: Int, now: Order, j: Int) -> Bool {
 }
 
 // **Each row that's new is a song from the library that wasn't passed over.**
-pub spec fn adds_only_songs(was: Order, now: Order, music: Music, declined: Set<Text>) -> Bool {
+pub spec fn adds_only_songs(was: Order, now: Order, music: Music, passed_over: Set<Text>) -> Bool {
   every row in now.rows {
     was.rows.has(row)
-      or any song in music.songs { row == song.to_row() and not declined.has(song.key) }
+      or any song in music.songs { row == song.to_row() and not passed_over.has(song.key) }
   }
 }
 
-// Plans the gap before each bulletin from row `first` to just above row `end`, in order. `declined`
-// has the keys of songs that the presenter doesn't want.
-pub fn plan(edit order: Order, first: Size, end: Size, music: Music, declined: Set<Text>) -> Tally {
+// Plans the gap before each bulletin from row `first` to just above row `end`, in order.
+// `passed_over` has the keys of songs to leave out.
+pub fn plan(
+  edit order: Order,
+  first: Size,
+  end: Size,
+  music: Music,
+  passed_over: Set<Text>,
+) -> Tally {
   require end <= order.rows.size
 
   claim order.sign_on == old order.sign_on
   claim fixed_times(order.rows) == fixed_times(old order.rows)
   claim order.rows.size == old order.rows.size + result.songs_added
   claim keeps_rows(old order, order)
-  claim adds_only_songs(old order, order, music, declined)
+  claim adds_only_songs(old order, order, music, passed_over)
   claim adds_no_repeat(music.limit, plays(old order), plays(order), music.other_days)
   claim every i in 0..old order.rows.size {
     if (old order).has_gone_out(i) { order.rows[i] == (old order.rows)[i] }
   }
 
   claim every set: List<Song> {
-    if end == first + 1 and is_offer(set, old order, first, music) and avoids(set, declined) {
+    if end == first + 1 and is_offer(set, old order, first, music) and avoids(set, passed_over) {
       moved = first + result.songs_added
       order.rows[moved] == (old order.rows)[first] and order.margin_before(moved) == 0
     }
@@ -69,19 +75,19 @@ pub fn plan(edit order: Order, first: Size, end: Size, music: Music, declined: S
 
   spec was = order
   spec at_first = plays(order)
-  aired = order.aired_count()
+  gone_out = order.gone_out_count()
   proof all_kept(order)
   var tally = Tally {}
-  for index in max(first, aired)..end {
+  for index in max(first, gone_out)..end {
     invariant order.sign_on == was.sign_on and fixed_times(order.rows) == fixed_times(was.rows)
     invariant order.rows.size == was.rows.size + tally.songs_added
-    invariant every i in 0..aired { order.rows[i] == was.rows[i] }
+    invariant every i in 0..gone_out { order.rows[i] == was.rows[i] }
     invariant keeps_rows(was, order)
-    invariant adds_only_songs(was, order, music, declined)
+    invariant adds_only_songs(was, order, music, passed_over)
     invariant adds_no_repeat(music.limit, at_first, plays(order), music.other_days)
     invariant if index == first { order == was }
     invariant every set: List<Song> {
-      if index == first + 1 and is_offer(set, was, first, music) and avoids(set, declined) {
+      if index == first + 1 and is_offer(set, was, first, music) and avoids(set, passed_over) {
         moved = first + tally.songs_added
         order.rows[moved] == was.rows[first] and order.margin_before(moved) == 0
       }
@@ -92,7 +98,7 @@ pub fn plan(edit order: Order, first: Size, end: Size, music: Music, declined: S
     slot = order.slots()[bulletin]
     if slot.margin() <= 0 { continue }
 
-    (songs, had_songs) = choose_songs(order, bulletin, music, declined)
+    (songs, had_songs) = choose_songs(order, bulletin, music, passed_over)
     spec before = order
     order.add_songs(bulletin, songs)
     spec (today, later) = (plays(before), plays(order))
@@ -115,7 +121,7 @@ fn choose_songs(
   order: Order,
   bulletin: Size,
   music: Music,
-  declined: Set<Text>,
+  passed_over: Set<Text>,
 ) -> (List<Song>, Bool) {
   proved require order.margin_before(bulletin) > 0
 
@@ -124,18 +130,18 @@ fn choose_songs(
     end = order.start_of(bulletin)
     start = end - order.margin_before(bulletin)
     music.songs.has(song)
-      and not declined.has(song.key)
+      and not passed_over.has(song.key)
       and repeats.allows(music.limit, plays(order), music.other_days, song.key, start, end)
   }
 
   claim every set: List<Song> {
-    if is_offer(set, order, bulletin, music) and avoids(set, declined) {
+    if is_offer(set, order, bulletin, music) and avoids(set, passed_over) {
       result.0.sum(song => song.length) >= order.margin_before(bulletin)
     }
   }
 
   (slot, today) = (order.slots()[bulletin], plays(order))
-  var allowed = music.allowed(today, slot, declined)
+  var allowed = music.allowed(today, slot, passed_over)
   turn.sort(edit allowed, today, music.turn_days, slot.ready, slot.start)
   songs = playlist.choose(allowed, slot.margin(), today[..bulletin], music.artists)
   (songs, not allowed.is_empty())

@@ -45,9 +45,9 @@ test "a planned day keeps to the limit, moves no row, and meets a bulletin that 
 ) {
   set_time_limit(120s)
   (rows, station) = (day_of(sketches, last), drawn.station(:tight))
-  (unplanned, music, declined) = (order_of(rows), music_of(station), passed_over_keys(station))
+  (unplanned, music, passed_over) = (order_of(rows), music_of(station), passed_over_keys(station))
   var order = copy unplanned
-  _ = plan(edit order, 0, rows.size, music, declined)
+  _ = plan(edit order, 0, rows.size, music, passed_over)
 
   after = timed(order.rows)
   for song in after.filter(entry => not rows.has(entry.row)) {
@@ -59,9 +59,9 @@ test "a planned day keeps to the limit, moves no row, and meets a bulletin that 
     expect (now.start, now.on_air) == (was.start, was.on_air)
     expect now.margin == was.margin or 0 <= now.margin < was.margin
 
-    if advise(unplanned, index, music, declined) is :play(_) {
+    if advise(unplanned, index, music, passed_over) is :play(_) {
       var one_gap = copy unplanned
-      added = plan(edit one_gap, index, index + 1, music, declined).songs_added
+      added = plan(edit one_gap, index, index + 1, music, passed_over).songs_added
       expect timed(one_gap.rows)[index + added].margin == 0
     }
   }

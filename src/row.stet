@@ -6,7 +6,7 @@ pub type Importance = optional | normal | essential
 pub type Role = bulletin(ClockTime) | item(Importance)
 
 // How long a row was on the air, from its start until the next row could begin. If the presenter
-// passed over it without entering a duration, it's assumed to have run as the table timed it.
+// skipped it without entering a duration, it's assumed to have run as the table timed it.
 pub data Actual { length: Length, is_assumed: Bool = false }
 
 pub data Row {
@@ -48,7 +48,7 @@ pub fn Row.longest(self) -> Length {
 
 // The air time that it takes if all of its overlap is used.
 pub fn Row.shortest(self) -> Length {
-  // **Only an item that has yet to go out can lose anything,** and then just its overlap.
+  // **Only an item with no actual duration can lose anything,** and then just its overlap.
   claim result <= @longest()
   claim @longest() - result == if @role is :item(_) and @actual is none { @overlap } else { 0 }
 

@@ -5,7 +5,7 @@ import ./helpers/machine {
   day_file, log_file, open_day, press, quit_and_read_rows, screen, write_day,
 }
 import ./helpers/samples {
-  aired, at, eight_songs_csv, forecast, forecasts, item, rows_named, seven_songs_csv, titles,
+  with_actual, at, eight_songs_csv, forecast, forecasts, item, rows_named, seven_songs_csv, titles,
 }
 import ./main as program
 
@@ -79,7 +79,7 @@ test "a second copy is refused while the first has the folder" with scenarios {
 test "a new day has the last one's sign-on and bulletins, and nothing else" with scenarios {
   scenarios.run(program.main, autostart: false, () => {
     write_day("2026-12-01", "4:00", [])
-    write_day("2026-12-24", "5:00", [item("Carol", 60), aired(forecast(at("5:30")), 77)])
+    write_day("2026-12-24", "5:00", [item("Carol", 60), with_actual(forecast(at("5:30")), 77)])
     write_day("2027-01-08", "7:00", [])
     window = open_day()
     press(window, "", "GAP 30:00 at 05:30:00")
@@ -150,7 +150,7 @@ test "every nearby day is searched for plays, in any row and however the title w
     )
     write_file("radio/repeats.json", `{"rest_minutes": 2880}`)
     write_day("2026-06-01", "6:00", [item("Tides", 200)])
-    write_day("2027-01-05", "6:00", [item("Talk", 60), aired(item("REEF", 200), 190)])
+    write_day("2027-01-05", "6:00", [item("Talk", 60), with_actual(item("REEF", 200), 190)])
     write_day("2027-01-06", "6:00", [forecast(at("6:00")), item("tōfā", 200, 0, :essential)])
     write_day("2027-01-07", "0:00", [forecast(200)])
     write_day("2027-01-08", "6:00", [item("Canoe", 200), item("Talk", 60)])

@@ -25,17 +25,17 @@ pub spec fn is_swap(index: Int, song: Song, order: Order, bulletin: Int, music: 
     and repeats.allows(music.limit, plays(order), music.other_days, song.key, from, to)
 }
 
-// Finds the swap nearest the bulletin. `declined` has the keys of songs that were passed over.
-pub fn find(order: Order, bulletin: Size, music: Music, declined: Set<Text>) -> Swap? {
+// Finds the swap nearest the bulletin. `passed_over` has the keys of songs that were passed over.
+pub fn find(order: Order, bulletin: Size, music: Music, passed_over: Set<Text>) -> Swap? {
   proved require order.margin_before(bulletin) > 0, not order.has_gone_out(bulletin)
 
   claim if result is some(found) {
-    is_swap(found.index, found.song, order, bulletin, music) and not declined.has(found.song.key)
+    is_swap(found.index, found.song, order, bulletin, music) and not passed_over.has(found.song.key)
   }
 
   claim every index in 0..bulletin {
     every song in music.songs {
-      if is_swap(index, song, order, bulletin, music) and not declined.has(song.key) {
+      if is_swap(index, song, order, bulletin, music) and not passed_over.has(song.key) {
         result is some(found) and found.index >= index
       }
     }
@@ -65,14 +65,14 @@ pub fn find(order: Order, bulletin: Size, music: Music, declined: Set<Text>) -> 
     invariant every time: Int {
       every song in music.songs {
         if unfillable.has(time) and song.length - song.fade <= time <= song.length {
-          barred.has(song.key) or declined.has(song.key)
+          barred.has(song.key) or passed_over.has(song.key)
         }
       }
     }
 
     invariant every tried in index..bulletin {
       every song in music.songs {
-        declined.has(song.key) or not is_swap(tried, song, order, bulletin, music)
+        passed_over.has(song.key) or not is_swap(tried, song, order, bulletin, music)
       }
     }
 
@@ -85,7 +85,7 @@ pub fn find(order: Order, bulletin: Size, music: Music, declined: Set<Text>) -> 
     var songs = music.songs.filter(song => {
       song.length - song.fade <= time <= song.length
         and not barred.has(song.key)
-        and not declined.has(song.key)
+        and not passed_over.has(song.key)
     })
 
     if songs.is_empty() {

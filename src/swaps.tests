@@ -1,7 +1,7 @@
 import random
 import ./app { App }
 import ./helpers/drawn_station { DrawnStation, music_of, passed_over_keys }
-import ./helpers/samples { aired, eight_songs, forecast, item, order_of }
+import ./helpers/samples { with_actual, eight_songs, forecast, item, order_of }
 import ./library { title_key }
 import ./models/music_model { Station }
 import ./models/timing_model { Sketch, rows_of, timed }
@@ -11,10 +11,10 @@ import ./row { Importance, Row }
 const eight = Music { songs: eight_songs }
 
 // Describes the swap for a bulletin that comes `gap` seconds after these rows.
-fn offered(rows: [Row], gap: Size, music: Music, declined: [Text] = []) -> Text {
+fn offered(rows: [Row], gap: Size, music: Music, passed_over: [Text] = []) -> Text {
   end = order_of(rows).slots().last()?.end() else 0
   order = order_of(rows + [forecast(end + gap)])
-  found = find(order, rows.size, music, Set.of(declined)) else return "none"
+  found = find(order, rows.size, music, Set.of(passed_over)) else return "none"
   "{found.song.title} for {rows[found.index].title}"
 }
 
@@ -42,8 +42,8 @@ test "an essential song is skipped for one above it" {
 }
 
 test "a song that has gone out or is on air isn't cut, though one after it may be" {
-  talk = aired(item("Talk", 60), 53)
-  expect offered([aired(moon, 150)], 7, eight) == "none"
+  talk = with_actual(item("Talk", 60), 53)
+  expect offered([with_actual(moon, 150)], 7, eight) == "none"
   expect offered([moon, talk], 7, eight) == "none"
   expect offered([talk, moon], 7, eight) == "none"
   expect offered([talk, item("Chat", 60), moon], 7, eight) == "Star for Moon"
@@ -87,7 +87,7 @@ fn day_of_songs(seed: u64) -> (List<Row>, Station) {
   var rng = random.new(seed), sketches = List<Sketch>()
   for _ in 0..9 {
     sketches.push(match rng.below(16) {
-      0 => :aired(rng.below(10), rng.below(3), rng.below(10))
+      0 => :with_actual(rng.below(10), rng.below(3), rng.below(10))
       1..=4 => :bulletin(rng.below(10), 1, 0)
       else => :item(rng.below(10), rng.below(3), Importance.all[rng.below(3)])
     })

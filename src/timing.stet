@@ -47,7 +47,8 @@ pub fn time_rows(sign_on: ClockTime, rows: [Row]) -> List<Slot> {
     rows[i].shortest() <= result[i].air_time <= rows[i].longest()
   }
 
-  // **Nothing is faded in hindsight,** once a later item before the same bulletin has gone out.
+  // **Nothing is faded in hindsight,** once a later item before the same bulletin has an actual
+  // duration.
   claim every later in 0..rows.size {
     every i in 0..later {
       if rows[later].actual is not none and are_items(rows, i, later + 1) {
@@ -138,14 +139,15 @@ pub fn time_rows(sign_on: ClockTime, rows: [Row]) -> List<Slot> {
   slots
 }
 
-// Returns how short each row can still be. It's too late to use the overlap of one that's passed.
+// Returns how short each row can still be. It's too late to use its overlap once a later item
+// before the same bulletin has an actual duration.
 fn shortest_times(rows: [Row]) -> List<Length> {
   claim result.size == rows.size
   claim every i in 0..rows.size { result[i] == shortest_at(rows, i) }
 
   var times: List<Length> = List.filled(rows.size, 0), is_too_late = false
   for i, row in reverse rows {
-    invariant is_too_late == is_passed(rows, i - 1)
+    invariant is_too_late == later_item_has_actual(rows, i - 1)
 
     times[i] = if is_too_late { row.longest() } else { row.shortest() }
     is_too_late = not row.is_bulletin() and (is_too_late or row.actual is not none)
@@ -186,8 +188,9 @@ pub spec fn are_items(rows: [Row], first: Int, end: Int) -> Bool {
   0 <= first <= end <= rows.size and every i in first..end { rows[i].role is :item(_) }
 }
 
-// Whether an item between row i and the next bulletin has gone out.
-pub spec fn is_passed(rows: [Row], i: Int) -> Bool {
+// Whether an item between row i and the next bulletin has an actual duration. This is narrower than
+// `Order.has_gone_out`, which also counts row i itself, and every row to the end of the day.
+pub spec fn later_item_has_actual(rows: [Row], i: Int) -> Bool {
   decreases rows.size - i
 
   claim result == any later in (i + 1)..rows.size {
@@ -195,12 +198,12 @@ pub spec fn is_passed(rows: [Row], i: Int) -> Bool {
   }
 
   next = rows.get(i + 1) else return false
-  next.role is :item(_) and (next.actual is not none or is_passed(rows, i + 1))
+  next.role is :item(_) and (next.actual is not none or later_item_has_actual(rows, i + 1))
 }
 
 spec fn shortest_at(rows: [Row], i: Int) -> Int {
   row = rows.get(i) else return 0
-  if is_passed(rows, i) { row.longest() } else { row.shortest() }
+  if later_item_has_actual(rows, i) { row.longest() } else { row.shortest() }
 }
 
 spec fn time_at(rows: [Row], i: Int, pace: Pace) -> Int {
@@ -278,25 +281,26 @@ pub proof fn same_above(sign_on: Int, rows: [Row], other: [Row], bulletin: Int, 
 
   if count > 0 {
     same_above(sign_on, rows, other, bulletin, count - 1)
-    prove is_passed(rows, count - 1) == is_passed(other, count - 1)
+    prove later_item_has_actual(rows, count - 1) == later_item_has_actual(other, count - 1)
   }
 }
 
-// An item with no actual duration has no bearing on whether any other row is passed.
-proof fn passed_without(rows: [Row], fewer: [Row], index: Int, i: Int) {
+// An item with no actual duration has no bearing on `later_item_has_actual` for any other row.
+proof fn later_actual_without(rows: [Row], fewer: [Row], index: Int, i: Int) {
   require are_items(rows, index, index + 1), rows[index].actual is none
   require fewer == rows[..index] + rows[index + 1..], 0 <= i < fewer.size
   decreases fewer.size - i
 
-  claim is_passed(fewer, i) == is_passed(rows, if i < index { i } else { i + 1 })
+  claim later_item_has_actual(fewer, i)
+    == later_item_has_actual(rows, if i < index { i } else { i + 1 })
 
-  if i + 1 < fewer.size { passed_without(rows, fewer, index, i + 1) }
+  if i + 1 < fewer.size { later_actual_without(rows, fewer, index, i + 1) }
 }
 
 // Without one of the items to come above `end`, they're over sooner by just its running time.
 pub proof fn one_item_fewer(sign_on: Int, rows: [Row], fewer: [Row], index: Int, end: Int) {
   require index < end, are_items(rows, index, end), fewer == rows[..index] + rows[index + 1..]
-  require rows[index].actual is none, not is_passed(rows, index)
+  require rows[index].actual is none, not later_item_has_actual(rows, index)
 
   claim end_of(sign_on, fewer, end - 1, :overlapped)
     == end_of(sign_on, rows, end, :overlapped) - rows[index].shortest()
@@ -305,9 +309,11 @@ pub proof fn one_item_fewer(sign_on: Int, rows: [Row], fewer: [Row], index: Int,
 
   if end == index + 1 {
     // The rows above the item are timed just as they were.
-    prove every i in 0..index { is_passed(rows, i) == is_passed(fewer, i) }
+    prove every i in 0..index {
+      later_item_has_actual(rows, i) == later_item_has_actual(fewer, i)
+    }
   } else {
-    passed_without(rows, fewer, index, end - 2)
+    later_actual_without(rows, fewer, index, end - 2)
     one_item_fewer(sign_on, rows, fewer, index, end - 1)
   }
 }
@@ -316,7 +322,7 @@ pub proof fn one_item_fewer(sign_on: Int, rows: [Row], fewer: [Row], index: Int,
 // and all of the new item's overlap can be used.
 pub proof fn one_item_replaced(sign_on: Int, rows: [Row], now: [Row], index: Int, end: Int) {
   require index < end, are_items(rows, index, end), are_items(now, index, end)
-  require now == rows.with_item_at(index, now[index]), not is_passed(now, index)
+  require now == rows.with_item_at(index, now[index]), not later_item_has_actual(now, index)
 
   claim end_of(sign_on, now, end, :in_full)
     == end_of(sign_on, rows, end, :in_full) - rows[index].longest() + now[index].longest()

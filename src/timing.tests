@@ -1,4 +1,4 @@
-import ./helpers/samples { aired, forecast, item }
+import ./helpers/samples { with_actual, forecast, item }
 import ./row { Importance }
 
 fn starts(rows: [Row]) -> List<Int> { time_rows(0, rows).map(slot => slot.start) }
@@ -31,7 +31,7 @@ test "essential items' overlaps are used last, and also nearest the bulletin fir
 
 test "an overlap that can't be used, or is for another bulletin, doesn't spare an essential item" {
   (song, notice) = (item("song", 100, 10), item("notice", 100, 10, :essential))
-  between = each(aired(item("talk", 50), 50), forecast(100, 50))
+  between = each(with_actual(item("talk", 50), 50), forecast(100, 50))
   expect time_rows(0, [song, between, notice, forecast(245), song]).map(slot => slot.air_time)
     == [100, 50, 95, 120, 100]
 }
@@ -43,8 +43,8 @@ test "an overrun moves neither the bulletin nor what follows it" {
 }
 
 test "an actual duration takes the place of the length and the overlap" {
-  expect margins([aired(item("a", 100, 10), 103), forecast(100)]) == [0, -3]
-  expect starts([aired(forecast(0), 150), item("a", 100)]) == [0, 150]
+  expect margins([with_actual(item("a", 100, 10), 103), forecast(100)]) == [0, -3]
+  expect starts([with_actual(forecast(0), 150), item("a", 100)]) == [0, 150]
 }
 
 test "a bulletin can overrun the next, and the sign-on can be too late for the first" {

@@ -58,7 +58,7 @@ fn handle_keys(edit app: App, music: Music) {
   if ui.is_pressed(:char(']')) { app.move_item(:down) }
   if ui.is_pressed(:char('c')) { app.accept_cuts(music) }
   if ui.is_pressed(:char('f')) { app.accept_songs(music) }
-  if ui.is_pressed(:char('n')) { app.decline_songs(music) }
+  if ui.is_pressed(:char('n')) { app.pass_over_songs(music) }
   if ui.is_pressed(:char('s')) { app.accept_swap(music) }
   if ui.is_pressed(:char('p')) { app.plan(:this_gap, music) }
   if ui.is_pressed(:char('P')) { app.plan(:rest_of_day, music) }

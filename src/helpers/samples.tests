@@ -25,7 +25,7 @@ pub fn forecast(time: ClockTime, length: Length = 120) -> Row {
 // Each lasts 3:00.
 pub fn forecasts(times: [Str]) -> List<Row> { times.map(time => forecast(at(time), 180)) }
 
-pub fn aired(row: Row, length: Length) -> Row { Row { ..row, actual: Actual { length } } }
+pub fn with_actual(row: Row, length: Length) -> Row { Row { ..row, actual: Actual { length } } }
 
 // From a sign-on at 06:00, these leave gaps of 3:20 and 3:00.
 pub fn morning() -> List<Row> {

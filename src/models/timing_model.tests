@@ -77,7 +77,7 @@ pub type Small = Int where 0 <= it <= 9
 // A bulletin's `after` sets how long after the last one it is.
 pub type Sketch =
   | item(kept: Small, overlap: Small, importance: Importance)
-  | aired(kept: Small, overlap: Small, actual: Small)
+  | with_actual(kept: Small, overlap: Small, actual: Small)
   | bulletin(after: Small, kept: Small, overlap: Small)
 
 pub type Sketches = List<Sketch> where it.size <= 10
@@ -94,7 +94,7 @@ pub fn rows_of(sketches: [Sketch]) -> List<Row> {
         length: kept + overlap,
         overlap,
       }
-      :aired(kept, overlap, length) => Row {
+      :with_actual(kept, overlap, length) => Row {
         title,
         role: :item(:normal),
         length: kept + overlap,

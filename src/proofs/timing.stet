@@ -15,13 +15,13 @@ pub spec fn has_more_items(rows: [Row], more: [Row], bulletin: Int, count: Int) 
     and every i in bulletin..rows.size { more[i + count] == rows[i] }
 }
 
-proof fn passed_above(rows: [Row], more: [Row], bulletin: Int, count: Int, i: Int) {
+proof fn later_actual_above(rows: [Row], more: [Row], bulletin: Int, count: Int, i: Int) {
   require has_more_items(rows, more, bulletin, count), 0 <= i < bulletin
   decreases bulletin - i
 
-  claim is_passed(more, i) == is_passed(rows, i)
+  claim later_item_has_actual(more, i) == later_item_has_actual(rows, i)
 
-  if i + 1 < bulletin { passed_above(rows, more, bulletin, count, i + 1) }
+  if i + 1 < bulletin { later_actual_above(rows, more, bulletin, count, i + 1) }
 }
 
 proof fn ends_above(sign_on: Int, rows: [Row], more: [Row], bulletin: Int, count: Int, i: Int) {
@@ -34,7 +34,7 @@ proof fn ends_above(sign_on: Int, rows: [Row], more: [Row], bulletin: Int, count
 
   if i > 0 {
     ends_above(sign_on, rows, more, bulletin, count, i - 1)
-    passed_above(rows, more, bulletin, count, i - 1)
+    later_actual_above(rows, more, bulletin, count, i - 1)
   }
 }
 
@@ -67,7 +67,7 @@ proof fn chance_above(sign_on: Int, rows: [Row], more: [Row], bulletin: Int, cou
 
   if i < bulletin {
     chance_above(sign_on, rows, more, bulletin, count, i + 1)
-    passed_above(rows, more, bulletin, count, i)
+    later_actual_above(rows, more, bulletin, count, i)
   }
 }
 
@@ -75,7 +75,7 @@ proof fn chance_below(rows: [Row], more: [Row], bulletin: Int, count: Int, i: In
   require has_more_items(rows, more, bulletin, count), bulletin <= i <= rows.size
   decreases rows.size - i
 
-  claim is_passed(more, i + count) == is_passed(rows, i)
+  claim later_item_has_actual(more, i + count) == later_item_has_actual(rows, i)
   claim every pace: Pace {
     last_chance(more, i + count, pace) == last_chance(rows, i, pace)
   }

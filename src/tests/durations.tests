@@ -3,7 +3,7 @@ import server/scenarios
 import ../helpers/desk { Desk }
 import ../helpers/keys { clear, down, up }
 import ../helpers/machine { open_day, press, quit_and_read_rows, write_day }
-import ../helpers/samples { aired, at, eight_songs, forecast, item, rows_named }
+import ../helpers/samples { with_actual, at, eight_songs, forecast, item, rows_named }
 import ../main as program
 import ../row { Row }
 
@@ -14,17 +14,17 @@ test "actual durations are entered row after row, and a blank clears one" {
   expect desk.press("{up}\r{clear}\r").contains("» GAP 7:53")
 }
 
-test "a row that was passed over is marked as assumed" {
+test "a row that was skipped is marked as assumed" {
   var desk = Desk([item("One", 60), item("Two", 60)])
   expect desk.press("{down}{down}\r50\r").contains("One 1:00 normal ~1:00")
 }
 
 test "an overlap above a row that has gone out can't hide an overrun, however it got there" {
-  (song, talk) = (item("Song", 100, 10), aired(item("Talk", 100), 105))
+  (song, talk) = (item("Song", 100, 10), with_actual(item("Talk", 100), 105))
   (rows, keys): (List<Row>, Text) = each(
     ([talk], "aSong\t100\t10\r"),
     ([talk, song], "{down}{down}["),
-    ([aired(song, 100), talk], "{down}\r{clear}\r"),
+    ([with_actual(song, 100), talk], "{down}\r{clear}\r"),
     ([song, forecast(100, 0), talk], "{down.repeat(3)}D"),
   )
   var desk = Desk(rows + [forecast(200)])

@@ -3,7 +3,7 @@ import ../air_log
 import ../app { App }
 import ../helpers/desk { Desk }
 import ../helpers/keys { clear, down, escape, right }
-import ../helpers/samples { aired, eight_songs, forecast, item, order_of, rows_named }
+import ../helpers/samples { with_actual, eight_songs, forecast, item, order_of, rows_named }
 import ../models/timing_model { Sketches, rows_of }
 import ../view { hint_time }
 
@@ -61,9 +61,9 @@ test "a bulletin is placed by its time, which editing it can't change" {
 }
 
 test "editing an item keeps what wasn't retyped" {
-  var desk = Desk([aired(item("Birth", 60, 5, :essential), 58)])
+  var desk = Desk([with_actual(item("Birth", 60, 5, :essential), 58)])
   _ = desk.press("{down}es\r")
-  expect desk.app.order.rows == [aired(item("Births", 60, 5, :essential), 58)]
+  expect desk.app.order.rows == [with_actual(item("Births", 60, 5, :essential), 58)]
 }
 
 test "the sign-on can be changed" {

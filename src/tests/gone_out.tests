@@ -77,12 +77,12 @@ test "a gap that's past gets no swap" {
 
 test "in any day, a past gap is shown as too late and left alone, and every other gets an offer" (
   sketches: Sketches,
-  aired_index: Small,
+  timed_index: Small,
   is_assumed: Bool,
 ) {
   set_time_limit(120s)
   var rows = rows_of(sketches)
-  if aired_index < rows.size { rows[aired_index].actual = Actual { length: 1, is_assumed } }
+  if timed_index < rows.size { rows[timed_index].actual = Actual { length: 1, is_assumed } }
   for index, entry in timed(rows) {
     if entry.margin <= 0 { continue }
     var desk = Desk(rows)

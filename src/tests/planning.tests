@@ -3,7 +3,7 @@ import ../air_log
 import ../helpers/desk { Desk }
 import ../helpers/keys { clear, down }
 import ../helpers/samples {
-  aired, at, forecast, forecasts, item, seven_songs, seven_songs_csv, three_songs,
+  with_actual, at, forecast, forecasts, item, seven_songs, seven_songs_csv, three_songs,
 }
 import ../library { Song }
 import ../music { Music }
@@ -71,7 +71,7 @@ test "if p adds nothing, it says why, and there's nothing to undo" {
     ([], ": no bulletin follows"),
     (forecasts(["6:00", "6:30"]), ": this bulletin is on time"),
     (forecasts(["5:59", "6:30"]), ": this is an overrun, not a gap"),
-    ([aired(forecast(at("6:15")), 180)], ": this gap is past"),
+    ([with_actual(forecast(at("6:15")), 180)], ": this gap is past"),
     (forecasts(["6:02:24"]), ", 1 gap still open: no song that may be used is short enough"),
   )
   var desk = Desk(rows, seven_songs, "6:00")
@@ -105,7 +105,8 @@ test "P leaves alone the gaps above the one that the panel shows" {
 
 test "P goes on past a past gap and an overrun, which stay in the table and the log" {
   rows = forecasts(["6:15", "6:33", "6:40"])
-  var desk = Desk([aired(rows[0], 180), rows[1], item("Talk", 300), rows[2]], seven_songs, "6:00")
+  var desk =
+    Desk([with_actual(rows[0], 180), rows[1], item("Talk", 300), rows[2]], seven_songs, "6:00")
   expect desk.press("p").ends_with("\nNo songs added: this gap is past.")
   screen = desk.press("P")
   expect desk.titles() == "Forecast Reef Lagoon Palm Forecast Talk Forecast"

@@ -2,13 +2,13 @@
 import extra/tui { Style }
 import ../helpers/desk { Desk, margin_words }
 import ../helpers/keys { down }
-import ../helpers/samples { aired, eight_songs, forecast, forecasts, item }
+import ../helpers/samples { with_actual, eight_songs, forecast, forecasts, item }
 import ../library { Song }
 import ../models/timing_model { Sketches, Timed, clock_text, minutes_text, rows_of, timed }
 
 test "the table shows each row's times, and the margin before each bulletin" {
   var desk = Desk([
-    aired(item("Welcome", 60), 62),
+    with_actual(item("Welcome", 60), 62),
     item("Isa Lei", 200, 10, :optional),
     forecast(259),
     item("Funeral", 90, 0, :essential),

@@ -18,7 +18,7 @@ table Action  | keys: Str {
   move_down   | "]"
   cut         | "c"
   fill        | "f"
-  decline     | "n"
+  pass_over   | "n"
   swap        | "s"
   plan_gap    | "p"
   plan_day    | "P"
@@ -80,7 +80,7 @@ test "a hint is about the last key, however quickly they come" (actions: Actions
   }
 }
 
-type Reply = next_line | fill | decline | cut | undo
+type Reply = next_line | fill | pass_over | cut | undo
 type Replies = List<Reply> where it.size <= 16
 
 // The titles that the panel names, in their order.
@@ -106,7 +106,7 @@ test "f and c do just what the panel says, and songs keep to the limit once they
     screen = desk.press(match reply {
       :next_line => down
       :fill => "f"
-      :decline => "n"
+      :pass_over => "n"
       :cut => "c"
       :undo => "u"
     })
