@@ -53,30 +53,6 @@ pub spec fn is_sound(advice: Advice, order: Order, bulletin: Int, music: Music) 
 pub fn advise(order: Order, bulletin: Size, music: Music, passed_over: Set<Text>) -> Advice {
   require bulletin < order.rows.size
 
-  claim if result is :cut(chosen, _) {
-    every cut in chosen { cuts.may_be_cut(order, cut.index) }
-  }
-
-  claim if result is :play(songs) {
-    gap = order.slots()[bulletin]
-    fill.fills(songs, gap.start - gap.ready)
-  }
-
-  claim if result is :play(songs) {
-    gap = order.slots()[bulletin]
-    every song in songs {
-      music.songs.has(song)
-        and repeats.allows(
-          music.limit,
-          plays(order),
-          music.other_days,
-          song.key,
-          gap.ready,
-          gap.start,
-        )
-    }
-  }
-
   claim is_sound(result, order, bulletin, music)
   claim result is not :swap(_)  // That's a last resort, which `App.advice` adds.
   claim if result is :play(songs) { avoids(songs, passed_over) }

@@ -345,13 +345,6 @@ pub fn App.accept_cuts(edit self, music: Music) {
   // **No essential item, bulletin or row with an actual duration is lost or changed.**
   claim @order.rows.filter(must_stay) == (old @order.rows).filter(must_stay)
 
-  // **What has gone out stays in the log,** down to the last row that has an actual duration.
-  claim every last in 0..(old @order.rows).size {
-    if (old @order.rows)[last].actual is not none {
-      last < @order.rows.size and @order.rows[..last + 1] == (old @order.rows)[..last + 1]
-    }
-  }
-
   claim keeps_the_past(old @order, @order) by { past_is_kept(old @order, @order) }
 
   bulletin = @next_bulletin() else return

@@ -70,7 +70,6 @@ pub proof fn all_spared(rows: [Row], cuts: [Cut], first: Int, end: Int) {
 pub fn choose(order: Order, bulletin: Size, overrun: Size) -> List<Cut> {
   require bulletin < order.rows.size
 
-  claim every cut in result { may_be_cut(order, cut.index) }
   claim are_sound(result, order, bulletin)
   claim are_just_enough(result, order, bulletin, overrun)
 
@@ -95,7 +94,6 @@ pub fn choose(order: Order, bulletin: Size, overrun: Size) -> List<Cut> {
 fn possible_cuts(order: Order, bulletin: Size) -> List<Cut> {
   require bulletin < order.rows.size
 
-  claim every cut in result { may_be_cut(order, cut.index) }
   claim are_sound(result, order, bulletin)
   claim every index in 0..bulletin {
     if would_help(order, bulletin, index) {
