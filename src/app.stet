@@ -4,7 +4,7 @@ import ./cuts { all_spared, saved_by, spared }
 import ./form { Form, Problem, Purpose }
 import ./library { Song }
 import ./music { Music, plays }
-import ./order { Order, TimeTaken, fixed_times, without_actual }
+import ./order { Order, TimeTaken, fixed_times, keeps_the_past, past_is_kept, without_actual }
 import ./planner { Tally }
 import ./repeats { adds_no_repeat }
 import ./row { Row }
@@ -302,34 +302,6 @@ spec fn first_cut(chosen: [cuts.Cut], from: Int, bulletin: Int) -> Int {
 
 spec fn must_stay(row: Row) -> Bool {
   row.role is :bulletin(_) | :item(:essential) or row.actual is not none
-}
-
-// **Each row that has gone out is as it was,** and so is any gap or overrun before it.
-spec fn keeps_the_past(was: Order, now: Order) -> Bool {
-  every i in 0..was.rows.size {
-    if was.has_gone_out(i) {
-      i < now.rows.size
-        and now.rows[i] == was.rows[i]
-        and now.margin_before(i) == was.margin_before(i)
-    }
-  }
-}
-
-proof fn past_is_kept(was: Order, now: Order) {
-  require now.sign_on == was.sign_on
-  require every i in 0..was.rows.size {
-    if was.has_gone_out(i) { i < now.rows.size and now.rows[i] == was.rows[i] }
-  }
-
-  claim keeps_the_past(was, now)
-
-  prove every i in 0..was.rows.size {
-    if was.has_gone_out(i) and was.rows[i].is_bulletin() {
-      now.margin_before(i) == was.margin_before(i)
-    }
-  } by {
-    timing.same_above(was.sign_on, was.rows, now.rows, i, i)
-  }
 }
 
 pub fn App.accept_cuts(edit self, music: Music) {

@@ -1,4 +1,6 @@
 // Chooses the items to cut when those before a bulletin overrun it.
+part proofs/cuts
+
 import ./order { Order }
 import ./row { Importance, Row }
 import ./seconds { Length }
@@ -56,15 +58,6 @@ pub spec fn spared(rows: [Row], cuts: [Cut], first: Int) -> [Row] {
   if first < 0 or first >= rows.size { return [] }
   rest = spared(rows, cuts, first + 1)
   if any cut in cuts { cut.index == first } { rest } else { [rows[first]] + rest }
-}
-
-pub proof fn all_spared(rows: [Row], cuts: [Cut], first: Int, end: Int) {
-  require 0 <= first <= end <= rows.size, every cut in cuts { not (first <= cut.index < end) }
-  decreases end - first
-
-  claim spared(rows, cuts, first) == rows[first..end] + spared(rows, cuts, end)
-
-  if first < end { all_spared(rows, cuts, first + 1, end) }
 }
 
 pub fn choose(order: Order, bulletin: Size, overrun: Size) -> List<Cut> {

@@ -1,4 +1,6 @@
 // A day's running order, and the only ways to change it.
+part proofs/order
+
 import json { Json }
 import ./library { Song }
 import ./row { Actual, Row }
@@ -91,6 +93,17 @@ pub spec fn Order.is_on_air(self, index: Int) -> Bool {
     and @rows[index].role is :item(_)
     and @rows[index - 1].actual is not none
     and not @has_gone_out(index)
+}
+
+// **Each row that has gone out is as it was,** and so is any gap or overrun before it.
+pub spec fn keeps_the_past(was: Order, now: Order) -> Bool {
+  every i in 0..was.rows.size {
+    if was.has_gone_out(i) {
+      i < now.rows.size
+        and now.rows[i] == was.rows[i]
+        and now.margin_before(i) == was.margin_before(i)
+    }
+  }
 }
 
 // How many rows have gone out, which is all of them down to the last that has an actual duration.

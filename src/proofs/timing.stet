@@ -1,6 +1,94 @@
-// Why items that are put in a gap change the timing of no other row. Those above have no need of
-// their overlaps, before or after, and those below are timed from the bulletin.
+// Lemmas on the timing: first how the paces compare, then what a cut or a swap does, and then what
+// filling a gap does.
 part of timing
+
+pub proof fn overlaps_never_delay(sign_on: Int, rows: [Row], count: Int) {
+  claim end_of(sign_on, rows, count, :overlapped)
+    <= end_of(sign_on, rows, count, :sparing)
+    <= end_of(sign_on, rows, count, :in_full)
+}
+
+proof fn sparing_is_sooner(rows: [Row], i: Int) {
+  decreases rows.size - i
+
+  claim if last_chance(rows, i, :overlapped) is some(latest) {
+    last_chance(rows, i, :sparing) is some(sparing) and sparing <= latest
+  } else {
+    last_chance(rows, i, :sparing) is none
+  }
+
+  if 0 <= i < rows.size { sparing_is_sooner(rows, i + 1) }
+}
+
+// Nothing below a bulletin has any bearing on when the rows above it are over.
+pub proof fn same_above(sign_on: Int, rows: [Row], other: [Row], bulletin: Int, count: Int) {
+  require 0 <= count <= bulletin < min(rows.size, other.size), rows[bulletin].is_bulletin()
+  require every i in 0..=bulletin { rows[i] == other[i] }
+  decreases count
+
+  claim end_of(sign_on, rows, count, :overlapped) == end_of(sign_on, other, count, :overlapped)
+  claim end_of(sign_on, rows, count, :in_full) == end_of(sign_on, other, count, :in_full)
+
+  if count > 0 {
+    same_above(sign_on, rows, other, bulletin, count - 1)
+    prove later_item_has_actual(rows, count - 1) == later_item_has_actual(other, count - 1)
+  }
+}
+
+// An item with no actual duration has no bearing on `later_item_has_actual` for any other row.
+proof fn later_actual_without(rows: [Row], fewer: [Row], index: Int, i: Int) {
+  require are_items(rows, index, index + 1), rows[index].actual is none
+  require fewer == rows[..index] + rows[index + 1..], 0 <= i < fewer.size
+  decreases fewer.size - i
+
+  claim later_item_has_actual(fewer, i)
+    == later_item_has_actual(rows, if i < index { i } else { i + 1 })
+
+  if i + 1 < fewer.size { later_actual_without(rows, fewer, index, i + 1) }
+}
+
+// Without one of the items to come above `end`, they're over sooner by just its running time.
+pub proof fn one_item_fewer(sign_on: Int, rows: [Row], fewer: [Row], index: Int, end: Int) {
+  require index < end, are_items(rows, index, end), fewer == rows[..index] + rows[index + 1..]
+  require rows[index].actual is none, not later_item_has_actual(rows, index)
+
+  claim end_of(sign_on, fewer, end - 1, :overlapped)
+    == end_of(sign_on, rows, end, :overlapped) - rows[index].shortest()
+  claim end_of(sign_on, fewer, end - 1, :in_full)
+    == end_of(sign_on, rows, end, :in_full) - rows[index].longest()
+
+  if end == index + 1 {
+    // The rows above the item are timed just as they were.
+    prove every i in 0..index {
+      later_item_has_actual(rows, i) == later_item_has_actual(fewer, i)
+    }
+  } else {
+    later_actual_without(rows, fewer, index, end - 2)
+    one_item_fewer(sign_on, rows, fewer, index, end - 1)
+  }
+}
+
+// With another item in place of one above `end`, they're over later by the difference in length,
+// and all of the new item's overlap can be used.
+pub proof fn one_item_replaced(sign_on: Int, rows: [Row], now: [Row], index: Int, end: Int) {
+  require index < end, are_items(rows, index, end), are_items(now, index, end)
+  require now == rows.with_item_at(index, now[index]), not later_item_has_actual(now, index)
+
+  claim end_of(sign_on, now, end, :in_full)
+    == end_of(sign_on, rows, end, :in_full) - rows[index].longest() + now[index].longest()
+  claim end_of(sign_on, now, end, :overlapped)
+    <= end_of(sign_on, rows, end, :in_full) - rows[index].longest() + now[index].shortest()
+
+  if end == index + 1 {
+    prove end_of(sign_on, now, index, :in_full) == end_of(sign_on, rows, index, :in_full)
+    overlaps_never_delay(sign_on, now, index)
+  } else {
+    one_item_replaced(sign_on, rows, now, index, end - 1)
+  }
+}
+
+// The rest show why items that are put in a gap change the timing of no other row. Those above have
+// no need of their overlaps, before or after, and those below are timed from the bulletin.
 
 // `more` is `rows` with `count` optional items that have yet to go out, just before the bulletin.
 pub spec fn has_more_items(rows: [Row], more: [Row], bulletin: Int, count: Int) -> Bool {
