@@ -15,8 +15,9 @@ pub type Advice =
   // No songs fit the gap, but a longer one in place of another would close it.
   | swap(Swap)
   | no_songs
-  // The bulletin has gone out, so the silence before it has already happened.
+  // The bulletin has gone out, so the gap or the overrun before it has already happened.
   | past_gap
+  | past_overrun
 
 // **An offer fills a gap that isn't past with songs from the library, each within the limit on
 // repeats.**
@@ -39,6 +40,7 @@ pub spec fn is_sound(advice: Advice, order: Order, bulletin: Int, music: Music) 
   match advice {
     :on_time => margin == 0
     :cut(chosen, left) => margin < 0
+      and not order.has_gone_out(bulletin)
       and cuts.are_sound(chosen, order, bulletin)
       and cuts.are_just_enough(chosen, order, bulletin, -margin)
       and left == max(-margin - cuts.saved_by(chosen), 0)
@@ -46,6 +48,7 @@ pub spec fn is_sound(advice: Advice, order: Order, bulletin: Int, music: Music) 
     :swap(offered) => swaps.is_swap(offered.index, offered.song, order, bulletin, music)
     :no_songs => margin > 0 and not order.has_gone_out(bulletin)
     :past_gap => margin > 0 and order.has_gone_out(bulletin)
+    :past_overrun => margin < 0 and order.has_gone_out(bulletin)
   }
 }
 
@@ -66,13 +69,15 @@ pub fn advise(order: Order, bulletin: Size, music: Music, passed_over: Set<Text>
 
   slot = order.slots()[bulletin]
   if slot.margin() == 0 { return :on_time }
+  if order.is_past(bulletin) {
+    return if slot.margin() > 0 { :past_gap } else { :past_overrun }
+  }
+
   if slot.margin() < 0 {
     overrun = -slot.margin()
     chosen = cuts.choose(order, bulletin, overrun)
     return :cut(chosen, max(overrun - chosen.sum(cut => cut.saving), 0))
   }
-
-  if bulletin < order.gone_out_count() { return :past_gap }
 
   allowed = music.allowed(plays(order), slot, passed_over)
   if fill.find(allowed, slot.margin()) is some(songs) { :play(songs) } else { :no_songs }

@@ -26,8 +26,6 @@ pub fn show(app: App, music: Music, room: Size) {
   title = "{margin_text(margin)} at {time_text(slot.start)} {app.order.rows[bulletin].title}"
   frame(title, margin_style(margin), room, () => match app.advice(bulletin, music) {
     :on_time => ui.label("The bulletin is met to the second.")
-    :cut(_, _) if bulletin < app.order.gone_out_count() =>
-      ui.label("It's too late to cut these, since a later row has an actual duration.")
     :cut(cuts, left) => show_cuts(app.order, cuts, left)
     :play(songs) => show_songs(songs, margin)
     :swap(offered) => {
@@ -39,6 +37,8 @@ pub fn show(app: App, music: Music, room: Size) {
       ui.label(plan_keys)
     }
     :past_gap => ui.label("It's too late to fill this gap, since the bulletin has gone out.")
+    :past_overrun =>
+      ui.label("It's too late to cut these, since a later row has an actual duration.")
   })
 }
 

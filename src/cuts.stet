@@ -10,11 +10,11 @@ import ./timing
 pub data Cut { index: Size, importance: Importance, saving: Length }
 
 // **An essential item is never cut,** and nor is a bulletin, the item on air or a row that has gone
-// out. Rows go out in order, so one has if it or any row below it has an actual duration.
+// out.
 pub spec fn may_be_cut(order: Order, index: Int) -> Bool {
   0 <= index < order.rows.size
     and order.rows[index].role is :item(:optional | :normal)
-    and every later in index..order.rows.size { order.rows[later].actual is none }
+    and not order.has_gone_out(index)
     and not order.is_on_air(index)
 }
 

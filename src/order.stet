@@ -106,12 +106,19 @@ pub spec fn keeps_the_past(was: Order, now: Order) -> Bool {
   }
 }
 
-// How many rows have gone out, which is all of them down to the last that has an actual duration.
+// How many rows have gone out. Claims use `has_gone_out`, and all code goes through this.
 pub fn Order.gone_out_count(self) -> Size {
   claim result <= @rows.size and every i in result..@rows.size { @rows[i].actual is none }
   claim result == 0 or @rows[result - 1].actual is not none
 
   if @rows.find_last_where(row => row.actual is not none) is some(last) { last + 1 } else { 0 }
+}
+
+// Whether the gap or the overrun before this bulletin is past, so that it's too late to mend.
+pub fn Order.is_past(self, bulletin: Size) -> Bool {
+  claim result == @has_gone_out(bulletin)
+
+  bulletin < @gone_out_count()
 }
 
 // Returns the first of the items just above `end` that have yet to begin, or `end` if there's none.
