@@ -1,9 +1,10 @@
 // The state of the interface, and what the presenter can do to it. It knows nothing of the screen.
-import ./advice { Advice, advise, avoids, is_offer, is_sound }
+import ./advice { Advice, advise, is_sound }
 import ./cuts { all_spared, saved_by, spared }
 import ./form { Form, Problem, Purpose }
 import ./library { Song }
 import ./music { Music, plays }
+import ./offers { PassedOver, avoids, is_offer }
 import ./order { Order, TimeTaken, fixed_times, keeps_the_past, past_is_kept, without_actual }
 import ./planner { Tally }
 import ./repeats { adds_no_repeat }
@@ -31,10 +32,7 @@ pub type App {
   pub hint: Text = "",
   // The state is copied for each key, so earlier versions are shared.
   history: List<Frozen<Version>> = [],
-  // The keys of songs that the presenter has passed over.
-  passed_over: Set<Text> = Set(),
-  // Those passed over since the offers last ran out, so that `n` can go round them again.
-  passed_over_this_round: Set<Text> = Set(),
+  pub readonly passed_over: PassedOver = PassedOver {},
 }
   // **No key moves a bulletin.** Only a form adds one, only `D` deletes one, and `u` undoes those.
   claim every method except [submit, apply, delete_row, undo] {
@@ -43,7 +41,7 @@ pub type App {
   // Nor does a key make up time by moving the sign-on.
   claim every method except [submit, apply, undo] { @order.sign_on == old @order.sign_on }
   // **No key forgets that a song was passed over.**
-  claim every method { @passed_over.has_all(old @passed_over) }
+  claim every method { @passed_over.ever.has_all(old @passed_over.ever) }
 
 pub fn App.new(take order: Order) -> App { App { order } }
 
@@ -235,7 +233,7 @@ pub fn App.next_bulletin(self) -> Size? {
   from + (try @order.rows[from..].find_where(row => row.is_bulletin()))
 }
 
-// What the screen shows, and what `c`, `f` and `s` act on.
+// What the screen shows, and what `c`, `f` and `s` act on. `advise` decides it.
 pub fn App.advice(self, bulletin: Size, music: Music) -> Advice {
   claim is_sound(result, @order, bulletin, music)
 
@@ -249,8 +247,8 @@ pub fn App.advice(self, bulletin: Size, music: Music) -> Advice {
 
   // **A song that was passed over is offered again only if nothing else fits.**
   claim every set: List<Song> {
-    if is_offer(set, @order, bulletin, music) and avoids(set, @passed_over) {
-      result is :play(songs) and avoids(songs, @passed_over) and songs.size <= set.size
+    if is_offer(set, @order, bulletin, music) and avoids(set, @passed_over.ever) {
+      result is :play(songs) and avoids(songs, @passed_over.ever) and songs.size <= set.size
     }
   }
 
@@ -260,7 +258,7 @@ pub fn App.advice(self, bulletin: Size, music: Music) -> Advice {
     offered.index < bulletin
       and not must_stay(@order.rows[offered.index])
       and not @order.has_gone_out(offered.index)
-      and not @passed_over.has(offered.song.key)
+      and not @passed_over.ever.has(offered.song.key)
   }
 
   // **The item that's on air is never suggested for a cut or a swap.**
@@ -273,26 +271,13 @@ pub fn App.advice(self, bulletin: Size, music: Music) -> Advice {
   // **If no songs fit and there's a swap, the one nearest the bulletin is offered.**
   claim every index in 0..bulletin {
     every song in music.songs {
-      if is_swap(index, song, @order, bulletin, music) and not @passed_over.has(song.key) {
+      if is_swap(index, song, @order, bulletin, music) and not @passed_over.ever.has(song.key) {
         result is :play(_) or (result is :swap(offered) and offered.index >= index)
       }
     }
   }
 
-  plain = @advice_without_swap(bulletin, music)
-  if plain is :no_songs and swaps.find(@order, bulletin, music, @passed_over) is some(found) {
-    return :swap(found)
-  }
-
-  plain
-}
-
-fn App.advice_without_swap(self, bulletin: Size, music: Music) -> Advice {
-  preferred = advise(@order, bulletin, music, @passed_over)
-  if preferred is not :no_songs or @passed_over.is_empty() { return preferred }
-  next = advise(@order, bulletin, music, @passed_over_this_round)
-  if next is not :no_songs or @passed_over_this_round.is_empty() { return next }
-  advise(@order, bulletin, music, Set())
+  advise(@order, bulletin, music, @passed_over)
 }
 
 // The row of the cut at `from`, or the bulletin's if that's past the last.
@@ -378,7 +363,7 @@ pub fn App.pass_over_songs(edit self, music: Music) {
   // **`n` passes over every song on offer.**
   claim if (old self).next_bulletin() is some(bulletin)
       and (old self).advice(bulletin, music) is :play(songs) {
-    every song in songs { @passed_over.has(song.key) }
+    every song in songs { @passed_over.ever.has(song.key) }
   }
 
   // **`n` changes nothing at a gap that's past.**
@@ -389,12 +374,12 @@ pub fn App.pass_over_songs(edit self, music: Music) {
   bulletin = @next_bulletin() else return
   :play(songs) = @advice(bulletin, music) else return
   for song in songs {
-    @passed_over.add(song.key)
-    @passed_over_this_round.add(song.key)
+    @passed_over.ever.add(song.key)
+    @passed_over.this_round.add(song.key)
   }
 
-  if advise(@order, bulletin, music, @passed_over_this_round) is :no_songs {
-    @passed_over_this_round = Set()
+  if offers.find(@order, bulletin, music, @passed_over.this_round) is none {
+    @passed_over.this_round = Set()
     @explain("Nothing fits without a song you passed over, so here's the first offer again.")
   }
 }
@@ -426,7 +411,7 @@ pub type Reach = this_gap | rest_of_day
 // The cursor stays where it is, as it does after `f`.
 pub fn App.plan(edit self, reach: Reach, music: Music) {
   // **A plan only adds songs, within the limit on repeats,** and moves nothing that was there.
-  claim planner.adds_only_songs(old @order, @order, music, old @passed_over)
+  claim planner.adds_only_songs(old @order, @order, music, old @passed_over.ever)
   claim adds_no_repeat(music.limit, plays(old @order), plays(@order), music.other_days)
   claim planner.keeps_rows(old @order, @order)
   claim keeps_the_past(old @order, @order) by { past_is_kept(old @order, @order) }
@@ -434,7 +419,7 @@ pub fn App.plan(edit self, reach: Reach, music: Music) {
   // **If an offer could fill the gap without a song that was passed over, `p` meets the bulletin.**
   claim if reach is :this_gap and (old self).next_bulletin() is some(bulletin) {
     every set: List<Song> {
-      if is_offer(set, old @order, bulletin, music) and avoids(set, old @passed_over) {
+      if is_offer(set, old @order, bulletin, music) and avoids(set, old @passed_over.ever) {
         moved = bulletin + @order.rows.size - old @order.rows.size
         @order.rows.get(moved) == (old @order.rows)[bulletin] and @order.margin_before(moved) == 0
       }
@@ -448,7 +433,7 @@ pub fn App.plan(edit self, reach: Reach, music: Music) {
   }
 
   before = @version()
-  tally = planner.plan(edit @order, bulletin, end, music, @passed_over)
+  tally = planner.plan(edit @order, bulletin, end, music, @passed_over.ever)
   if tally.songs_added > 0 { @history.push(before) }
   @explain(@plan_report(tally, reach, bulletin, music))
 }
@@ -477,6 +462,6 @@ fn App.why_not_tried(self, reach: Reach, bulletin: Size) -> Str {
 fn App.why_no_songs(self, tally: Tally, music: Music) -> Str {
   if music.songs.is_empty() { return "there are none in songs.csv" }
   if tally.had_songs { return "no song that may be used is short enough" }
-  if @passed_over.is_empty() { return "the limit on repeats rules out every song" }
+  if @passed_over.ever.is_empty() { return "the limit on repeats rules out every song" }
   "n and the limit on repeats leave no song"
 }

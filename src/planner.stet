@@ -1,9 +1,9 @@
 // Plans the music for gaps in the running order.
 part proofs/planner
 
-import ./advice { avoids, is_offer }
 import ./library { Song, title_key }
 import ./music { Music, plays }
+import ./offers { avoids, is_offer }
 import ./order { Order, fixed_times }
 import ./playlist
 import ./repeats { Limit, Play, adds_no_repeat }

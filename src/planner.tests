@@ -1,5 +1,4 @@
 // Compares plans with the plain model, on generated days.
-import ./advice { advise }
 import ./helpers/drawn_station { DrawnStation, music_of, passed_over_keys }
 import ./helpers/samples { order_of }
 import ./models/timing_model { Sketch, Sketches, Small, rows_of, timed }
@@ -59,7 +58,8 @@ test "a planned day keeps to the limit, moves no row, and meets a bulletin that 
     expect (now.start, now.on_air) == (was.start, was.on_air)
     expect now.margin == was.margin or 0 <= now.margin < was.margin
 
-    if advise(unplanned, index, music, passed_over) is :play(_) {
+    is_open = was.margin > 0 and not unplanned.is_past(index)
+    if is_open and offers.find(unplanned, index, music, passed_over) is not none {
       var one_gap = copy unplanned
       added = plan(edit one_gap, index, index + 1, music, passed_over).songs_added
       expect timed(one_gap.rows)[index + added].margin == 0
