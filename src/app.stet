@@ -1,6 +1,6 @@
 // The state of the interface, and what the presenter can do to it. It knows nothing of the screen.
 import ./advice { Advice, advise, is_sound }
-import ./cuts { all_spared, saved_by, spared }
+import ./cuts { must_stay, spared }
 import ./form { Form, Problem, Purpose }
 import ./library { Song }
 import ./music { Music, plays }
@@ -11,7 +11,7 @@ import ./repeats { adds_no_repeat }
 import ./row { Row }
 import ./seconds { length_text, time_text }
 import ./swaps { is_swap }
-import ./timing { are_items, end_of }
+import ./timing { are_items }
 
 // A line of the table. Each names a row of the order by its index.
 pub type Line =
@@ -280,15 +280,6 @@ pub fn App.advice(self, bulletin: Size, music: Music) -> Advice {
   advise(@order, bulletin, music, @passed_over)
 }
 
-// The row of the cut at `from`, or the bulletin's if that's past the last.
-spec fn first_cut(chosen: [cuts.Cut], from: Int, bulletin: Int) -> Int {
-  if 0 <= from < chosen.size { chosen[from].index } else { bulletin }
-}
-
-spec fn must_stay(row: Row) -> Bool {
-  row.role is :bulletin(_) | :item(:essential) or row.actual is not none
-}
-
 pub fn App.accept_cuts(edit self, music: Music) {
   // **`c` removes just the items that were named,** and leaves the overrun that it said it would.
   claim if (old self).next_bulletin() is some(bulletin)
@@ -306,35 +297,9 @@ pub fn App.accept_cuts(edit self, music: Music) {
 
   bulletin = @next_bulletin() else return
   :cut(chosen, _) = @advice(bulletin, music) else return
-  spec (sign_on, rows) = (@order.sign_on, @order.rows)
-  proof all_spared(rows, chosen, 0, first_cut(chosen, 0, bulletin))
-  proof all_spared(rows, chosen, bulletin, rows.size)
   if chosen.is_empty() { return }
   @remember()
-  for at, cut in reverse chosen {
-    // The rows above `next` are untouched so far, and the bulletin has moved up to `end`.
-    spec next = first_cut(chosen, at, bulletin)
-    spec end = bulletin - (chosen.size - at)
-
-    invariant @order.rows == rows[..next] + spared(rows, chosen, next)
-    invariant next <= end < @order.rows.size and @order.rows[end] == rows[bulletin]
-    invariant end_of(sign_on, @order.rows, end, :overlapped)
-      == end_of(sign_on, rows, bulletin, :overlapped) - saved_by(chosen[at..])
-    invariant @order.rows.filter(must_stay) == rows.filter(must_stay)
-
-    spec more = @order.rows
-    @order.remove(cut.index)
-    proof all_spared(rows, chosen, cut.index + 1, first_cut(chosen, at + 1, bulletin))
-    proof timing.one_item_fewer(
-      sign_on,
-      more,
-      @order.rows,
-      cut.index,
-      bulletin - (chosen.size - at - 1),
-    )
-  }
-
-  proof timing.overlaps_never_delay(sign_on, @order.rows, bulletin - chosen.size)
+  cuts.remove(edit @order, bulletin, chosen)
   @select_line(:junction(bulletin - chosen.size))
 }
 

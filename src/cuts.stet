@@ -1,10 +1,10 @@
-// Chooses the items to cut when those before a bulletin overrun it.
+// Chooses the items to cut when those before a bulletin overrun it, and removes them.
 part proofs/cuts
 
-import ./order { Order }
+import ./order { Order, fixed_times, keeps_the_past, past_is_kept }
 import ./row { Importance, Row }
 import ./seconds { Length }
-import ./timing
+import ./timing { end_of }
 
 // An overrun is what's left with every overlap used, so a cut saves only the row's shortest time.
 pub data Cut { index: Size, importance: Importance, saving: Length }
@@ -55,9 +55,15 @@ pub spec fn are_just_enough(cuts: [Cut], order: Order, bulletin: Int, overrun: I
 pub spec fn spared(rows: [Row], cuts: [Cut], first: Int) -> [Row] {
   decreases rows.size - first
 
+  claim if cuts.size == 0 and 0 <= first <= rows.size { result == rows[first..] }
+
   if first < 0 or first >= rows.size { return [] }
   rest = spared(rows, cuts, first + 1)
   if any cut in cuts { cut.index == first } { rest } else { [rows[first]] + rest }
+}
+
+pub spec fn must_stay(row: Row) -> Bool {
+  row.role is :bulletin(_) | :item(:essential) or row.actual is not none
 }
 
 pub fn choose(order: Order, bulletin: Size, overrun: Size) -> List<Cut> {
@@ -104,4 +110,41 @@ fn possible_cuts(order: Order, bulletin: Size) -> List<Cut> {
   }
 
   cuts
+}
+
+pub fn remove(edit order: Order, bulletin: Size, cuts: [Cut]) {
+  proved require order.margin_before(bulletin) < 0, are_sound(cuts, order, bulletin)
+
+  claim order.sign_on == old order.sign_on
+  claim fixed_times(order.rows) == fixed_times(old order.rows)
+  claim order.rows == spared(old order.rows, cuts, 0)
+  claim order.rows.filter(must_stay) == (old order.rows).filter(must_stay)
+  claim keeps_the_past(old order, order) by { past_is_kept(old order, order) }
+
+  // **The overrun shrinks by just what the cuts save.**
+  claim max(-order.margin_before(bulletin - cuts.size), 0)
+    == max(-(old order).margin_before(bulletin) - saved_by(cuts), 0)
+
+  spec (sign_on, rows) = (order.sign_on, order.rows)
+  proof all_spared(rows, cuts, 0, first_cut(cuts, 0, bulletin))
+  proof all_spared(rows, cuts, bulletin, rows.size)
+  for at, cut in reverse cuts {
+    // The rows above `next` are untouched so far, and the bulletin has moved up to `end`.
+    spec next = first_cut(cuts, at, bulletin)
+    spec end = bulletin - (cuts.size - at)
+
+    invariant order.rows == rows[..next] + spared(rows, cuts, next)
+    invariant next <= end < order.rows.size and order.rows[end] == rows[bulletin]
+    invariant end_of(sign_on, order.rows, end, :overlapped)
+      == end_of(sign_on, rows, bulletin, :overlapped) - saved_by(cuts[at..])
+    invariant order.rows.filter(must_stay) == rows.filter(must_stay)
+
+    spec more = order.rows
+    order.remove(cut.index)
+    proof all_spared(rows, cuts, cut.index + 1, first_cut(cuts, at + 1, bulletin))
+    spec was_at = bulletin - (cuts.size - at - 1)
+    proof timing.one_item_fewer(sign_on, more, order.rows, cut.index, was_at)
+  }
+
+  proof timing.overlaps_never_delay(sign_on, order.rows, bulletin - cuts.size)
 }
