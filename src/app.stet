@@ -374,7 +374,7 @@ pub fn App.accept_swap(edit self, music: Music) {
 pub type Reach = this_gap | rest_of_day
 
 // The cursor stays where it is, as it does after `f`.
-pub fn App.plan(edit self, reach: Reach, music: Music) {
+pub fn App.plan(edit self, reach: Reach, music: Music) -> Tally {
   // **A plan only adds songs, within the limit on repeats,** and moves nothing that was there.
   claim planner.adds_only_songs(old @order, @order, music, old @passed_over.ever)
   claim adds_no_repeat(music.limit, plays(old @order), plays(@order), music.other_days)
@@ -391,7 +391,7 @@ pub fn App.plan(edit self, reach: Reach, music: Music) {
     }
   }
 
-  bulletin = @next_bulletin() else return @explain("No songs added: no bulletin follows.")
+  bulletin = @next_bulletin() else return Tally {}
   end = match reach {
     :this_gap => bulletin + 1
     :rest_of_day => @order.rows.size
@@ -400,33 +400,5 @@ pub fn App.plan(edit self, reach: Reach, music: Music) {
   before = @version()
   tally = planner.plan(edit @order, bulletin, end, music, @passed_over.ever)
   if tally.songs_added > 0 { @history.push(before) }
-  @explain(@plan_report(tally, reach, bulletin, music))
-}
-
-// This has to fit in 80 columns.
-fn App.plan_report(self, tally: Tally, reach: Reach, bulletin: Size, music: Music) -> Text {
-  if tally.gaps_tried == 0 { return "No songs added: {@why_not_tried(reach, bulletin)}." }
-  open = "{tally.gaps_open.with_noun("gap", "gaps")} still open"
-  if tally.songs_added == 0 {
-    return "No songs added, {open}: {@why_no_songs(tally, music)}."
-  }
-
-  "{tally.songs_added.with_noun("song", "songs")} added, {open}."
-}
-
-fn App.why_not_tried(self, reach: Reach, bulletin: Size) -> Str {
-  if reach is :rest_of_day {
-    return "from here on, each bulletin is on time, overrun or past"
-  }
-
-  margin = @order.slots()[bulletin].margin()
-  if margin > 0 { return "this gap is past" }
-  if margin < 0 { "this is an overrun, not a gap" } else { "this bulletin is on time" }
-}
-
-fn App.why_no_songs(self, tally: Tally, music: Music) -> Str {
-  if music.songs.is_empty() { return "there are none in songs.csv" }
-  if tally.had_songs { return "no song that may be used is short enough" }
-  if @passed_over.ever.is_empty() { return "the limit on repeats rules out every song" }
-  "n and the limit on repeats leave no song"
+  tally
 }

@@ -3,10 +3,11 @@ import time { Date }
 import extra/term_ui as ui
 import extra/tui { Style }
 import ./advice_panel
-import ./app { App }
+import ./app { App, Reach }
 import ./dialog
 import ./music { Music }
 import ./order { Order }
+import ./plan_report
 import ./timetable
 
 // This has to fit in 80 columns.
@@ -60,10 +61,15 @@ fn handle_keys(edit app: App, music: Music) {
   if ui.is_pressed(:char('f')) { app.accept_songs(music) }
   if ui.is_pressed(:char('n')) { app.pass_over_songs(music) }
   if ui.is_pressed(:char('s')) { app.accept_swap(music) }
-  if ui.is_pressed(:char('p')) { app.plan(:this_gap, music) }
-  if ui.is_pressed(:char('P')) { app.plan(:rest_of_day, music) }
+  if ui.is_pressed(:char('p')) { plan(edit app, :this_gap, music) }
+  if ui.is_pressed(:char('P')) { plan(edit app, :rest_of_day, music) }
   if ui.is_pressed(:char('u')) { app.undo() }
   if ui.is_pressed(:char('q')) { ui.quit() }
+}
+
+fn plan(edit app: App, reach: Reach, music: Music) {
+  tally = app.plan(reach, music)
+  app.hint = plan_report.text(tally, reach, app, music)
 }
 
 fn status_line(edit app: App) {
