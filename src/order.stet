@@ -37,7 +37,11 @@ pub fn Order.bulletins_only(self) -> Order {
       == @rows[..index]
         + @rows[index..].filter(row => row.is_bulletin()).map(row => without_actual(row))
 
-    if @rows[index].is_bulletin() { pattern.clear_actual(index) } else { pattern.remove(index) }
+    if @rows[index].is_bulletin() {
+      pattern.rows[index].actual = none
+    } else {
+      pattern.remove(index)
+    }
   }
 
   pattern

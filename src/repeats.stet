@@ -55,7 +55,8 @@ pub spec fn adds_no_repeat(limit: Limit, was: [Play], now: [Play], other_days: [
   }
 }
 
-// Returns the keys of the songs that mustn't be offered for the gap from `from` to `to`.
+// Returns the keys of the songs that would break the limit by starting somewhere from `from` to
+// `to`. Offers, plans and swaps all leave those out.
 pub fn barred(limit: Limit, today: [Play], other_days: [Play], from: Int, to: Int) -> Set<Text> {
   claim every key: Text {
     result.has(key) or allows(limit, today, other_days, key, from, to)

@@ -25,7 +25,7 @@ pub spec fn is_swap(index: Int, song: Song, order: Order, bulletin: Int, music: 
     and repeats.allows(music.limit, plays(order), music.other_days, song.key, from, to)
 }
 
-// Finds the swap nearest the bulletin. `passed_over` has the keys of songs that were passed over.
+// Finds the swap nearest the bulletin. `passed_over` has the keys of songs to leave out.
 pub fn find(order: Order, bulletin: Size, music: Music, passed_over: Set<Text>) -> Swap? {
   proved require order.margin_before(bulletin) > 0, not order.has_gone_out(bulletin)
 
@@ -78,9 +78,7 @@ pub fn find(order: Order, bulletin: Size, music: Music, passed_over: Set<Text>) 
 
     (row, play) = (order.rows[index], today[index])
     time = row.length + gap.margin()
-    if row.role is :item(:essential) or not song_keys.has(play.key) or unfillable.has(time) {
-      continue
-    }
+    if row.is_essential() or not song_keys.has(play.key) or unfillable.has(time) { continue }
 
     var songs = music.songs.filter(song => {
       song.length - song.fade <= time <= song.length

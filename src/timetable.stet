@@ -71,7 +71,7 @@ fn row_style(row: Row, slot: Slot, column: Column) -> Style {
   if row.is_bulletin() { return Style { color: :cyan, bold: true } }
   if row.actual is not none { return Style { dim: true } }
   if is_late and column is :start | :latest { return Style { color: :red } }
-  Style { bold: row.role is :item(:essential) }
+  Style { bold: row.is_essential() }
 }
 
 // Writes "0:10" for an overlap that isn't needed, and "0:03/0:10" if 3 seconds of it are.
@@ -85,7 +85,11 @@ pub fn margin_text(margin: Int) -> Text {
   if margin < 0 { "OVERRUN {length_text(-margin)}" } else { "On time" }
 }
 
+pub const on_time_style = Style { color: :green }
+pub const gap_style = Style { color: :yellow, bold: true }
+pub const overrun_style = Style { color: :red, bold: true }
+
 pub fn margin_style(margin: Int) -> Style {
-  if margin == 0 { return Style { color: :green } }
-  Style { color: if margin > 0 { :yellow } else { :red }, bold: true }
+  if margin == 0 { return on_time_style }
+  if margin > 0 { gap_style } else { overrun_style }
 }

@@ -8,7 +8,7 @@ import ./dialog
 import ./music { Music }
 import ./order { Order }
 import ./plan_report
-import ./timetable
+import ./timetable { gap_style, on_time_style, overrun_style }
 
 // This has to fit in 80 columns.
 const help = "Enter actual  a add  b bulletin  e edit  d delete  [ ] move  u undo  q quit"
@@ -26,9 +26,13 @@ pub fn heading(date: Date, order: Order, save_problem: Str?) {
       ui.label("Running order for {date}", style: Style { bold: true }, width: :fill)
     }
 
-    ui.label(gaps.with_noun("gap", "gaps"), style: timetable.margin_style(gaps))
-    ui.label(overruns.with_noun("overrun", "overruns"), style: timetable.margin_style(-overruns))
+    ui.label(gaps.with_noun("gap", "gaps"), style: count_style(gaps, gap_style))
+    ui.label(overruns.with_noun("overrun", "overruns"), style: count_style(overruns, overrun_style))
   })
+}
+
+fn count_style(count: Size, warning: Style) -> Style {
+  if count == 0 { on_time_style } else { warning }
 }
 
 pub fn show(edit app: App, music: Music) {
