@@ -1,8 +1,22 @@
 // Finds one, two or three songs that fill a gap to the second.
 //
-// Trying every three songs would be too slow for a large library. But songs have only a few hundred
-// different running times, so this tries the ways to split the gap, and looks songs up by time. A
-// fade may be hours long, so it takes the times a span at once, and never second by second.
+// Trying every three songs would be too slow for a large library. So this first puts the songs on a
+// shelf, which says which of them can run for each time, and then tries the ways to split the gap.
+// A fade may be hours long, so it takes the times a span at once, and never second by second.
+//
+// The examples in this file, which fill.tests checks, use these three songs:
+//
+//     song  length  fade  seconds that it can run for
+//     A      5      1     4 5
+//     B      9      3         6 7 8 9
+//     C     12      5           7 8 9 10 11 12
+//
+// Their shelf has four spans, which are 4-5 with A, 6-6 with B, 7-9 with B and C, and 10-12 with C.
+// A gap of 8 is in the third, so B fills it. A gap of 15 takes two songs, and one of 24 takes
+// three.
+//
+// The search doesn't depend on any `claim`, `invariant`, `prove` or `spec` line. To read it without
+// them, run `stet doc src/fill.stet --code`.
 part proofs/fill
 
 import ./library { Song }
@@ -54,32 +68,48 @@ pub fn find(songs: [Song], gap: Size) -> List<Song>? {
   [songs[first], songs[rest.shorter], songs[rest.longer]]
 }
 
-// `indexes` has the shortest songs that can run for any time from `from` to `to`, since those lose
-// the least to a fade. Three different ones are enough, as the rest of a set rules out at most two.
+// Each song in `indexes` can run for any time from `from` to `to`. They're the shortest that can,
+// and the shortest is first, since it loses the least to a fade. Three different titles are enough,
+// as the rest of a set rules out at most two.
 data Span { from: Length, to: Length, indexes: List<Size> }
 
-// The spans are in order, and cover each time that any song can run for. For each time before the
-// last one begins, `begun` counts those that have.
-type Shelf { songs: [Song], spans: List<Span>, begun: List<Size> }
+type Shelf {
+  songs: [Song],
+  // These go from short times to long ones. They cover each time that any song can run for, once.
+  spans: List<Span>,
+  // For each time before the last span begins, this has how many spans begin at or before it. In
+  // the example it's 0 0 0 0 1 1 2 3 3 3, so the spans that begin by 6 are the first two.
+  begun_counts: List<Size>,
+}
   claim every span in @spans { is_sound(@songs, span) and not span.indexes.is_empty() }
   claim every j in 0..@spans.size {
     every i in 0..j { @spans[i].to < @spans[j].from }
   }
-  claim every span in @spans { span.from <= @begun.size }
-  claim every time in 0..@begun.size { have_begun(@spans, @begun[time], time) }
+  claim every span in @spans { span.from <= @begun_counts.size }
+  claim every time in 0..@begun_counts.size { have_begun(@spans, @begun_counts[time], time) }
 
 fn Shelf.new(songs: [Song]) -> Shelf {
   claim result.songs == songs
   claim is_stocked(songs, result.spans, 0)
 
-  var spans = spans_from_longest(songs), begun = List<Size>()
+  var spans = spans_from_longest(songs), begun_counts = List<Size>()
   spans.reverse()
-  for at, span in spans { begun.grow_to(span.from, at) }
+  for at, span in spans { begun_counts.grow_to(span.from, at) }
 
-  Shelf { songs, spans, begun }
+  Shelf { songs, spans, begun_counts }
 }
 
-// Goes down through the times, from each song's length to that of the next shorter one.
+// Makes the spans by going down through the times, from each song's length to the next shorter
+// one's. In that direction, a song joins `long_enough` at its length, and leaves for good below its
+// fade. The newest is always the shortest, so the songs that a span wants are at the end of that
+// list.
+//
+//     to  long_enough          span               why it goes no lower
+//     12  C joins              10-12 with C       B joins at 9
+//      9  B joins              7-9 with B and C   C can't fade below 7
+//      6  C leaves             6-6 with B         A joins at 5
+//      5  A joins, B leaves    4-5 with A         A can't fade below 4
+//      3  A leaves             none
 fn spans_from_longest(songs: [Song]) -> List<Span> {
   claim are_falling(songs, result, 0) and is_stocked(songs, result, 0)
 
@@ -110,8 +140,10 @@ fn spans_from_longest(songs: [Song]) -> List<Span> {
   spans
 }
 
-// Returns the span that reaches down from `to` as far as its songs do, or else to `lowest`.
-// `long_enough` has the shortest song last, and loses any that turn out not to fade as far as `to`.
+// Makes one line of that table. It takes up to three titles from the end of `long_enough`, and
+// removes any song on the way that can't fade as far as `to`. The span reaches down as far as all
+// of its songs do, but not below `lowest`, since a shorter song joins there. It has no songs if
+// none is left.
 fn span_ending_at(songs: [Song], edit long_enough: List<Size>, lowest: Length, to: Length) -> Span {
   proved require lowest <= to, are_long_enough(songs, long_enough, to)
 
@@ -152,54 +184,69 @@ fn span_ending_at(songs: [Song], edit long_enough: List<Size>, lowest: Length, t
 fn Shelf.begun_by(self, time: Size) -> Size {
   claim have_begun(@spans, result, time)
 
-  if time < @begun.size { @begun[time] } else { @spans.size }
+  if time < @begun_counts.size { @begun_counts[time] } else { @spans.size }
 }
 
-// Two songs that together run for `time`.
-data Pair { shorter: Size, longer: Size, time: Int }
+// Two songs that together run for `total` seconds.
+data Pair { shorter: Size, longer: Size, total: Int }
 
-// Finds two songs other than `taken` that run for as little as they can, from `least` to `most`.
-// Even splits come first here and in `three`, so that ordinary songs are preferred to a jingle and
-// an epic.
-fn Shelf.two(self, least: Size, most: Size, taken: Str?) -> Pair? {
-  proved require least <= most
+// Finds two songs, neither with the key `taken`, whose total time is as low as it can be from
+// `min_total` to `max_total`. `find` gives the gap for both, and only `three` gives a range.
+//
+// The longer song's span goes up from half of the total, and the shorter one's comes down. So of
+// the pairs with one total, the most even is found first, and two ordinary songs are preferred to a
+// jingle and an epic. After that, only a lower total can win, so `max_useful` drops below it.
+//
+// For 13 to 18, it first takes both songs from 7-9. That's a total of 14, so `max_useful` drops to
+// 13. Then B from 6-6 and C from 7-9 make 13, and it stops, since no total can be better.
+fn Shelf.two(self, min_total: Size, max_total: Size, taken: Str?) -> Pair? {
+  proved require min_total <= max_total
 
-  claim if result is some(pair) { least <= pair.time <= most and is_pair(@songs, pair, taken) }
-  claim if result is none { has_no_two(self, least, most, taken) }
+  claim if result is some(pair) {
+    min_total <= pair.total <= max_total and is_pair(@songs, pair, taken)
+  }
 
-  var best: Pair? = none, limit: Int = most
+  claim if result is none { has_no_two(self, min_total, max_total, taken) }
 
-  // One song takes at least half of the time. If that's long, few or none can.
-  for at in @spans.partition_point(span => span.to * 2 < least)..@spans.size {
+  var best: Pair? = none, max_useful: Int = max_total
+
+  // The longer song takes at least half of the total, so this skips the spans that end before that.
+  for at in @spans.partition_point(span => span.to * 2 < min_total)..@spans.size {
     invariant best is not none or every j in 0..at {
       every i in 0..=j {
-        make_no_pair(@songs, @spans[i], @spans[j], least, most, taken)
+        make_no_pair(@songs, @spans[i], @spans[j], min_total, max_total, taken)
       }
     }
 
     longer = @spans[at]
-    if longer.from > limit { break }
-    for n, shorter in reverse @spans[..min(@begun_by(limit - longer.from), at + 1)] {
-      invariant least <= limit <= most and (best is not none or limit == most)
+    if longer.from > max_useful { break }
+
+    // The shorter song's span is no later than this one, and has to begin in the time that's left.
+    for n, shorter in reverse @spans[..min(@begun_by(max_useful - longer.from), at + 1)] {
+      invariant min_total <= max_useful <= max_total
+        and (best is not none or max_useful == max_total)
       invariant if best is some(pair) {
-        least <= pair.time <= most and is_pair(@songs, pair, taken)
+        min_total <= pair.total <= max_total and is_pair(@songs, pair, taken)
       }
 
-      invariant best is not none
-        or every i in n..=at { make_no_pair(@songs, @spans[i], longer, least, most, taken) }
+      invariant best is not none or every i in n..=at {
+        make_no_pair(@songs, @spans[i], longer, min_total, max_total, taken)
+      }
 
-      if shorter.to + longer.to < least { break }
+      if shorter.to + longer.to < min_total { break }
       (a, b) = @one_from_each(shorter, longer, taken) else continue
-      time = max(shorter.from + longer.from, least)
-      best = Pair { shorter: a, longer: b, time }
-      if time == least { return best }
-      limit = time - 1
+      total = max(shorter.from + longer.from, min_total)
+      best = Pair { shorter: a, longer: b, total }
+      if total == min_total { return best }
+      max_useful = total - 1
     }
   }
 
   best
 }
 
+// Takes a song from each span, as early in its list as it can. Their keys have to differ from each
+// other, and from `taken`.
 fn Shelf.one_from_each(self, first: Span, second: Span, taken: Str?) -> (Size, Size)? {
   claim if result is some((a, b)) {
     first.indexes.has(a) and second.indexes.has(b) and not clash(@songs, a, b, taken)
@@ -218,10 +265,14 @@ fn Shelf.one_from_each(self, first: Span, second: Span, taken: Str?) -> (Size, S
   none
 }
 
-// The first song runs for as much as it can of a third of the gap.
+// One of any three songs runs for at most a third of the gap. This gives that first song as much of
+// the third as it can, for the most even split. So it tries the spans from there down, and within a
+// span, it wants the other two to have the lowest total.
+//
+// For 24, the first song runs for 7 or 8, which leaves 16 or 17. With B first, A and C make 16.
 fn Shelf.three(self, gap: Size) -> (Size, Pair)? {
   claim if result is some((a, rest)) {
-    can_run(@songs, a, gap - rest.time) and is_pair(@songs, rest, @songs[a].key)
+    can_run(@songs, a, gap - rest.total) and is_pair(@songs, rest, @songs[a].key)
   }
 
   claim if result is none { has_no_three(self, gap) }
@@ -234,7 +285,7 @@ fn Shelf.three(self, gap: Size) -> (Size, Pair)? {
         or every tried in span.indexes[..n] { leads_nowhere(self, gap, span, tried) }
 
       rest = @two(gap - min(span.to, gap / 3), gap - span.from, @songs[a].key) else continue
-      if best is some((_, other)) and other.time <= rest.time { continue }
+      if best is some((_, other)) and other.total <= rest.total { continue }
       best = (a, rest)
     }
 

@@ -25,6 +25,22 @@ test "a song isn't used twice, even if the library lists it twice" {
   expect found(copies + [Song("b", 100, 0), Song("c", 100, 0)], 300) == "a b c"
 }
 
+test "the examples in fill.stet are as its comments say" {
+  songs = [Song("A", 5, 1), Song("B", 9, 3), Song("C", 12, 5)]
+  (a, b, c) = (0, 1, 2)
+  shelf = Shelf(songs)
+  expect shelf.spans == [
+    Span { from: 4, to: 5, indexes: [a] },
+    Span { from: 6, to: 6, indexes: [b] },
+    Span { from: 7, to: 9, indexes: [b, c] },
+    Span { from: 10, to: 12, indexes: [c] },
+  ]
+  expect shelf.begun_counts == [0, 0, 0, 0, 1, 1, 2, 3, 3, 3]
+  expect shelf.two(13, 18, none) == Pair { shorter: b, longer: c, total: 13 }
+  expect shelf.three(24) == (b, Pair { shorter: a, longer: c, total: 16 })
+  expect [8, 15, 24].map(gap => found(songs, gap)) == ["B", "B C", "B A C"]
+}
+
 test "an empty library fills nothing" { expect find([], each(0, 1, 200)) is none }
 
 // Tries every set of up to three songs, and returns the size of the smallest that fits.

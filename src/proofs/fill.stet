@@ -71,7 +71,7 @@ spec fn clash(songs: [Song], a: Int, b: Int, taken: Str?) -> Bool {
 
 spec fn is_pair(songs: [Song], pair: Pair, taken: Str?) -> Bool {
   (some(a), some(b)) = (songs.get(pair.shorter), songs.get(pair.longer)) else return false
-  a.length - a.fade + b.length - b.fade <= pair.time <= a.length + b.length
+  a.length - a.fade + b.length - b.fade <= pair.total <= a.length + b.length
     and not clash(songs, pair.shorter, pair.longer, taken)
 }
 
@@ -81,14 +81,21 @@ spec fn all_clash(songs: [Song], first: Span, second: Span, taken: Str?) -> Bool
   }
 }
 
-spec fn make_no_pair(songs: [Song], a: Span, b: Span, least: Int, most: Int, taken: Str?) -> Bool {
-  a.to + b.to < least or a.from + b.from > most or all_clash(songs, a, b, taken)
+spec fn make_no_pair(
+  songs: [Song],
+  a: Span,
+  b: Span,
+  min_total: Int,
+  max_total: Int,
+  taken: Str?,
+) -> Bool {
+  a.to + b.to < min_total or a.from + b.from > max_total or all_clash(songs, a, b, taken)
 }
 
-spec fn has_no_two(shelf: Shelf, least: Int, most: Int, taken: Str?) -> Bool {
+spec fn has_no_two(shelf: Shelf, min_total: Int, max_total: Int, taken: Str?) -> Bool {
   every j in 0..shelf.spans.size {
     every i in 0..=j {
-      make_no_pair(shelf.songs, shelf.spans[i], shelf.spans[j], least, most, taken)
+      make_no_pair(shelf.songs, shelf.spans[i], shelf.spans[j], min_total, max_total, taken)
     }
   }
 }
@@ -132,8 +139,8 @@ proof fn has_stand_in(shelf: Shelf, song: Song, time: Int, one: [u8], other: [u8
 // `a` runs for `for_a`, and `b` for `for_b`.
 proof fn finds_two(
   shelf: Shelf,
-  least: Int,
-  most: Int,
+  min_total: Int,
+  max_total: Int,
   a: Song,
   b: Song,
   for_a: Int,
@@ -141,10 +148,10 @@ proof fn finds_two(
   taken: Str?,
 ) {
   require is_stocked(shelf.songs, shelf.spans, 0), shelf.songs.has(a), shelf.songs.has(b)
-  require runs_for(a, for_a), runs_for(b, for_b), least <= for_a + for_b <= most
+  require runs_for(a, for_a), runs_for(b, for_b), min_total <= for_a + for_b <= max_total
   require a.key != b.key, taken != a.key, taken != b.key
 
-  claim not has_no_two(shelf, least, most, taken)
+  claim not has_no_two(shelf, min_total, max_total, taken)
 
   spec (i, j) = (span_of(shelf, a, for_a), span_of(shelf, b, for_b))
   spec not_for_a = if taken is some(key) { key.bytes } else { b.key.bytes }
@@ -152,24 +159,24 @@ proof fn finds_two(
   spec first = stand_in(shelf, i, b.key.bytes, not_for_a)
   spec not_for_b = if taken is some(key) { key.bytes } else { key_at(shelf.songs, first) }
   has_stand_in(shelf, b, for_b, key_at(shelf.songs, first), not_for_b)
-  prove not make_no_pair(shelf.songs, shelf.spans[i], shelf.spans[j], least, most, taken)
-  prove not make_no_pair(shelf.songs, shelf.spans[j], shelf.spans[i], least, most, taken)
+  prove not make_no_pair(shelf.songs, shelf.spans[i], shelf.spans[j], min_total, max_total, taken)
+  prove not make_no_pair(shelf.songs, shelf.spans[j], shelf.spans[i], min_total, max_total, taken)
 }
 
-// `a` runs for `least`, which is at most a third of the gap, `b` for `share`, and `c` for the rest.
-proof fn finds_three(shelf: Shelf, gap: Int, a: Song, b: Song, c: Song, least: Int, share: Int) {
+// `a` runs for `for_a`, which is at most a third of the gap, `b` for `for_b`, and `c` for the rest.
+proof fn finds_three(shelf: Shelf, gap: Int, a: Song, b: Song, c: Song, for_a: Int, for_b: Int) {
   require is_stocked(shelf.songs, shelf.spans, 0)
   require shelf.songs.has(a), shelf.songs.has(b), shelf.songs.has(c)
-  require runs_for(a, least), runs_for(b, share), runs_for(c, gap - least - share), least * 3 <= gap
+  require runs_for(a, for_a), runs_for(b, for_b), runs_for(c, gap - for_a - for_b), for_a * 3 <= gap
   require a.key != b.key, a.key != c.key, b.key != c.key
 
   claim not has_no_three(shelf, gap)
 
-  has_stand_in(shelf, a, least, b.key.bytes, c.key.bytes)
-  spec at = span_of(shelf, a, least)
+  has_stand_in(shelf, a, for_a, b.key.bytes, c.key.bytes)
+  spec at = span_of(shelf, a, for_a)
   spec first = stand_in(shelf, at, b.key.bytes, c.key.bytes)
   spec (from, to) = (shelf.spans[at].from, min(shelf.spans[at].to, gap / 3))
-  finds_two(shelf, gap - to, gap - from, b, c, share, gap - least - share, shelf.songs[first].key)
+  finds_two(shelf, gap - to, gap - from, b, c, for_b, gap - for_a - for_b, shelf.songs[first].key)
 }
 
 proof fn finds_set(shelf: Shelf, gap: Int, set: [Song]) {
