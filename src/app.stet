@@ -293,7 +293,7 @@ pub fn App.accept_cuts(edit self, music: Music) {
   // **No essential item, bulletin or row with an actual duration is lost or changed.**
   claim @order.rows.filter(must_stay) == (old @order.rows).filter(must_stay)
 
-  claim keeps_the_past(old @order, @order) by { past_is_kept(old @order, @order) }
+  claim keeps_the_past(old @order, @order)
 
   bulletin = @next_bulletin() else return
   :cut(chosen, _) = @advice(bulletin, music) else return
@@ -379,7 +379,7 @@ pub fn App.plan(edit self, reach: Reach, music: Music) -> Tally {
   claim planner.adds_only_songs(old @order, @order, music, old @passed_over.ever)
   claim adds_no_repeat(music.limit, plays(old @order), plays(@order), music.other_days)
   claim planner.keeps_rows(old @order, @order)
-  claim keeps_the_past(old @order, @order) by { past_is_kept(old @order, @order) }
+  claim keeps_the_past(old @order, @order)
 
   // **If an offer could fill the gap without a song that was passed over, `p` meets the bulletin.**
   claim if reach is :this_gap and (old self).next_bulletin() is some(bulletin) {

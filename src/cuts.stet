@@ -135,9 +135,11 @@ pub fn remove(edit order: Order, bulletin: Size, cuts: [Cut]) {
 
     invariant order.rows == rows[..next] + spared(rows, cuts, next)
     invariant next <= end < order.rows.size and order.rows[end] == rows[bulletin]
+    invariant order.rows.filter(must_stay) == rows.filter(must_stay)
+
+    // Each cut so far has brought the end of the items forward by its saving.
     invariant end_of(sign_on, order.rows, end, :overlapped)
       == end_of(sign_on, rows, bulletin, :overlapped) - saved_by(cuts[at..])
-    invariant order.rows.filter(must_stay) == rows.filter(must_stay)
 
     spec more = order.rows
     order.remove(cut.index)

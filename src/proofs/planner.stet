@@ -146,6 +146,8 @@ proof fn still_no_repeat(
   spec end = was.start_of(bulletin)
   spec start = end - was.margin_before(bulletin)
   spec added = later[bulletin..bulletin + songs.size]
+
+  // The plays above the gap are as they were.
   prove every i in 0..bulletin { later[i] == today[i] } by { prove is_kept(was, i, now, i) }
 
   prove every i in 0..songs.size {

@@ -29,10 +29,7 @@ pub proof fn same_above(sign_on: Int, rows: [Row], other: [Row], bulletin: Int, 
   claim end_of(sign_on, rows, count, :overlapped) == end_of(sign_on, other, count, :overlapped)
   claim end_of(sign_on, rows, count, :in_full) == end_of(sign_on, other, count, :in_full)
 
-  if count > 0 {
-    same_above(sign_on, rows, other, bulletin, count - 1)
-    prove later_item_has_actual(rows, count - 1) == later_item_has_actual(other, count - 1)
-  }
+  if count > 0 { same_above(sign_on, rows, other, bulletin, count - 1) }
 }
 
 // An item with no actual duration has no bearing on `later_item_has_actual` for any other row.
